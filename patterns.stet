@@ -1,0 +1,64 @@
+// What a caller provides to describe a language.
+
+part of prose
+
+// The words around two texts: `before`, the first text, `between`, the second text and `after`.
+pub data Pattern { between: Text, before: Text = "", after: Text = "" }
+
+pub data InvalidPattern { source: Text }
+
+InvalidPattern is Shown {
+  fn text(self) -> Text { "the pattern \"{@source}\" needs one \{0} and then one \{1}" }
+}
+
+// Reads a pattern as CLDR writes it, such as `{0} and {1}`.
+pub fn Pattern.parse(source: Str) -> Pattern fails InvalidPattern {
+  // A missing or repeated placeholder would drop or repeat items, and swapped ones would put the
+  // count before the names.
+  if source.count(`{0}`) != 1 or source.count(`{1}`) != 1 { fail InvalidPattern { source } }
+  (before, some(rest)) = source.cut_text(`{0}`) else fail InvalidPattern { source }
+  (between, some(after)) = rest.cut_text(`{1}`) else fail InvalidPattern { source }
+  Pattern { before, between, after }
+}
+
+// Whether a list is joined by "and" or by "or".
+pub type Conjunction = all_of | one_of
+
+// The patterns for one conjunction. Each joins the last part of a list to all that comes before it.
+pub data Joining {
+  pair: Pattern,             // A and B
+  series: Pattern,           // A, B, and C
+  with_semicolons: Pattern,  // A, a; B, b; and C
+}
+
+// The patterns for a language that puts a word between spaces, and punctuates as English does.
+pub fn Joining.of_word(word: Str, serial_comma: Bool = false) -> Joining {
+  Joining {
+    pair: Pattern { between: " {word} " },
+    series: Pattern { between: if serial_comma { ", {word} " } else { " {word} " } },
+    with_semicolons: Pattern { between: "; {word} " },
+  }
+}
+
+pub data Locale {
+  all_of: Joining,
+  one_of: Joining,
+
+  // What goes between the earlier parts of a list, and what replaces it if any has a comma.
+  separator: Text = ", ",
+  semicolon: Text = "; ",
+
+  // The marks that count as a comma inside an item.
+  commas: List<Text> = [",", "،", "、", "，"],
+}
+
+fn Locale.joining(self, conjunction: Conjunction) -> read Joining {
+  match conjunction {
+    :all_of => @all_of
+    :one_of => @one_of
+  }
+}
+
+fn Locale.fill(self, pattern: Pattern, first: Str, second: Str) -> Text {
+  "{pattern.before}{first}{pattern.between}{second}{pattern.after}"
+}

@@ -1,0 +1,41 @@
+test "lists of each length" {
+  expect join_texts([]) == ""
+  expect join_texts(["Ann"]) == "Ann"
+  expect join_texts(["Ann", "Bob"]) == "Ann and Bob"
+  expect join_texts(["Ann", "Bob", "Cy"]) == "Ann, Bob, and Cy"
+  expect join_texts(["Ann", "Bob", "Cy", "Di"]) == "Ann, Bob, Cy, and Di"
+}
+
+test "the style chooses the conjunction and the locale" {
+  drinks = ["tea", "milk", "juice"]
+  expect join_texts(drinks, Style { conjunction: :one_of }) == "tea, milk, or juice"
+  expect join_texts(drinks, Style { locale: british_english() }) == "tea, milk and juice"
+}
+
+test "a comma in any item switches the list to semicolons" {
+  expect join_texts(["Paris, Texas", "Rome", "Oslo"]) == "Paris, Texas; Rome; and Oslo"
+  expect join_texts(["Rome", "Oslo", "Paris, Texas"]) == "Rome; Oslo; and Paris, Texas"
+  expect join_texts(["Paris, Texas", "Rome"]) == "Paris, Texas; and Rome"
+  expect join_texts(["Paris, Texas"]) == "Paris, Texas"
+}
+
+test "an item that looks like a placeholder is left alone" {
+  expect join_texts([`{1}`, `{0}`]) == `{1} and {0}`
+}
+
+test "a pattern is read as CLDR writes it" {
+  expect Pattern.parse(`{0} and {1}`) == Pattern { between: " and " }
+  expect Pattern.parse(`{0}{1}`) == Pattern { between: "" }
+  expect Pattern.parse(`<{0}|{1}>`) == Pattern { before: "<", between: "|", after: ">" }
+}
+
+test "a pattern that would drop, repeat or swap items is refused" {
+  source = each("", `{0}`, `{1}`, `{1} {0}`, `{0} {0} {1}`, `{1} {0} {1}`)
+  expect Pattern.parse(source) fails InvalidPattern { .. }
+}
+
+test "a pattern's outer words go around the whole list" {
+  either = Pattern.parse(`either {0}, or {1}!`)
+  locale = Locale { ..english(), one_of: Joining { ..english().one_of, series: either } }
+  expect join_texts(["a", "b", "c"], Style { locale, conjunction: :one_of }) == "either a, b, or c!"
+}
