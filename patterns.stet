@@ -40,6 +40,10 @@ pub fn Joining.of_word(word: Str, serial_comma: Bool = false) -> Joining {
   }
 }
 
+// Another form of a joining word, such as Spanish "e" for "y". If a pattern's `between` ends with
+// `usual`, and the text that comes next passes the test, that ending is replaced with `instead`.
+pub data Form { usual: Text, instead: Text, applies_before: fn(Str) -> Bool }
+
 pub data Locale {
   all_of: Joining,
   one_of: Joining,
@@ -50,6 +54,9 @@ pub data Locale {
 
   // The marks that count as a comma inside an item.
   commas: List<Text> = [",", "،", "、", "，"],
+
+  // The first form that applies is used.
+  forms: List<Form> = [],
 }
 
 fn Locale.joining(self, conjunction: Conjunction) -> read Joining {
@@ -60,5 +67,16 @@ fn Locale.joining(self, conjunction: Conjunction) -> read Joining {
 }
 
 fn Locale.fill(self, pattern: Pattern, first: Str, second: Str) -> Text {
-  "{pattern.before}{first}{pattern.between}{second}{pattern.after}"
+  "{pattern.before}{first}{@between(pattern, second)}{second}{pattern.after}"
+}
+
+// Returns the words in the middle of a pattern, in the form that suits the text after them.
+fn Locale.between(self, pattern: Pattern, next: Str) -> Text {
+  for form in @forms {
+    if pattern.between.strip_suffix(form.usual) is some(stem) and form.applies_before(next) {
+      return stem + form.instead
+    }
+  }
+
+  pattern.between
 }

@@ -4,6 +4,8 @@ pub module
 
 part patterns, locales, writing
 
+import unicode
+
 // How a list is worded.
 pub data Style { locale: Locale = english(), conjunction: Conjunction = :all_of }
 
