@@ -40,7 +40,9 @@ test "a caller's Hebrew puts a hyphen before a foreign word" {
 
 test "a caller's Chinese has its own punctuation, and no spaces" {
   he = Pattern.parse(`{0}和{1}`)
-  all_of = Joining { pair: he, series: he, with_semicolons: Pattern.parse(`{0}；以及{1}`) }
+  with_groups = Pattern.parse(`{0}，以及{1}`)
+  with_semicolons = Pattern.parse(`{0}；以及{1}`)
+  all_of = Joining { pair: he, series: he, with_groups, with_semicolons }
   style = Style { locale: Locale { ..english(), all_of, separator: "、", semicolon: "；" } }
   expect join_texts(["茶", "水", "酒"], style) == "茶、水和酒"
   expect join_texts(["茶，热的", "水", "酒"], style) == "茶，热的；水；以及酒"

@@ -28,6 +28,7 @@ pub type Conjunction = all_of | one_of
 pub data Joining {
   pair: Pattern,             // A and B
   series: Pattern,           // A, B, and C
+  with_groups: Pattern,      // A or a, and B
   with_semicolons: Pattern,  // A, a; B, b; and C
 }
 
@@ -36,6 +37,7 @@ pub fn Joining.of_word(word: Str, serial_comma: Bool = false) -> Joining {
   Joining {
     pair: Pattern { between: " {word} " },
     series: Pattern { between: if serial_comma { ", {word} " } else { " {word} " } },
+    with_groups: Pattern { between: ", {word} " },
     with_semicolons: Pattern { between: "; {word} " },
   }
 }
@@ -51,6 +53,13 @@ pub data Locale {
   // What goes between the earlier parts of a list, and what replaces it if any has a comma.
   separator: Text = ", ",
   semicolon: Text = "; ",
+
+  // A group's label and its members.
+  labeled: Pattern = Pattern { between: " (", after: ")" },
+
+  // What goes around a group that has semicolons of its own.
+  open_bracket: Text = "(",
+  close_bracket: Text = ")",
 
   // The marks that count as a comma inside an item.
   commas: List<Text> = [",", "،", "、", "，"],

@@ -39,3 +39,43 @@ test "a pattern's outer words go around the whole list" {
   locale = Locale { ..english(), one_of: Joining { ..english().one_of, series: either } }
   expect join_texts(["a", "b", "c"], Style { locale, conjunction: :one_of }) == "either a, b, or c!"
 }
+
+test "a blank item is refused, at any depth" {
+  blank = each("", " ", "\u{a0}\n")
+  expect join_texts(["Ann", blank]) fails BlankItem { entry_index: 1 }
+  expect join([group([group(items(["Ann", blank]))])]) fails BlankItem { entry_index: 0 }
+}
+
+test "a group has its own conjunction, and a comma shows where it ends" {
+  starter = group(items(["soup", "salad"]), :one_of)
+  expect join([starter]).text == "soup or salad"
+  expect join([starter, item("bread")]).text == "soup or salad, and bread"
+  expect join([item("bread"), starter]).text == "bread, and soup or salad"
+
+  british = Style { locale: british_english() }
+  expect join([item("tea"), starter, item("bread")], british).text
+    == "tea, soup or salad, and bread"
+}
+
+test "a group with commas gets semicolons around it, and one with semicolons gets brackets" {
+  trio = group(items(["Ann", "Bob", "Cy"]))
+  expect join([trio, item("Di")]).text == "Ann, Bob, and Cy; and Di"
+
+  quartet = group([trio, item("Di")], :one_of)
+  expect join([quartet]).text == "Ann, Bob, and Cy; or Di"
+  expect join([quartet, item("Ed")]).text == "(Ann, Bob, and Cy; or Di) and Ed"
+}
+
+test "a label encloses its group" {
+  design = group(items(["Ann", "Bob", "Cy"]), label: "Design")
+  sales = group(items(["Di"]), label: "Sales, West")
+  expect join([design, item("Ed")]).text == "Design (Ann, Bob, and Cy) and Ed"
+  expect join([sales, item("Ed")]).text == "Sales, West (Di); and Ed"
+}
+
+test "a group of one is just its item, and a group of none is left out" {
+  nobody = group([group([])], label: "Nobody")
+  entries = [group(items(["Ann"])), nobody, item("Bob")]
+  expect join(entries).text == "Ann and Bob"
+  expect count_items(entries) == 2
+}

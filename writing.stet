@@ -2,28 +2,85 @@
 
 part of prose
 
-// The text of one part of a list.
-data Piece { text: Text, has_comma: Bool }
+// The strongest break inside a part. The list around it needs a stronger one, or a reader couldn't
+// tell where the part ends.
+type Break = unbroken | conjunction | comma | semicolon
 
-fn name_piece(text: Str, locale: Locale) -> Piece {
-  Piece { text, has_comma: locale.commas.any(comma => text.contains(comma)) }
+// The text of one part of a list.
+data Piece { text: Text, strongest: Break = :unbroken }
+
+// What decides a list's punctuation: how many pieces it has, and how many of those have breaks.
+data Census { pieces: Int = 0, with_conjunction: Int = 0, with_comma: Int = 0 }
+
+fn Census.add(edit self, piece: Piece) {
+  @pieces += 1
+  match piece.strongest {
+    :conjunction => @with_conjunction += 1
+    :comma => @with_comma += 1
+    :unbroken | :semicolon => {}  // Brackets will hide the semicolons.
+  }
 }
 
-fn join_pieces(pieces: [Piece], conjunction: Conjunction, locale: Locale) -> Piece {
-  last = pieces.last() else return Piece { text: "", has_comma: false }
-  if pieces.size == 1 { return last }
+// How a list of two or more pieces is joined, and the strongest break that this puts in it.
+data Punctuation { separator: Str, ending: read Pattern, strongest: Break }
 
-  has_comma = pieces.any(piece => piece.has_comma)
-  joining = locale.joining(conjunction)
-  separator = if has_comma { locale.semicolon } else { locale.separator }
-  ending = if has_comma {
-    joining.with_semicolons
-  } else if pieces.size == 2 {
-    joining.pair
+fn Locale.punctuation(self, conjunction: Conjunction, census: Census) -> Punctuation {
+  joining = @joining(conjunction)
+  if census.with_comma > 0 {
+    Punctuation { separator: @semicolon, ending: joining.with_semicolons, strongest: :semicolon }
+  } else if census.with_conjunction > 0 {
+    Punctuation { separator: @separator, ending: joining.with_groups, strongest: :comma }
+  } else if census.pieces > 2 {
+    Punctuation { separator: @separator, ending: joining.series, strongest: :comma }
   } else {
-    joining.series
+    Punctuation { separator: @separator, ending: joining.pair, strongest: :conjunction }
+  }
+}
+
+fn write_parts(parts: [Part], conjunction: Conjunction, locale: Locale) -> Piece {
+  join_pieces(parts.map(each_part => write_part(each_part, locale)), conjunction, locale)
+}
+
+fn write_part(one_part: Part, locale: Locale) -> Piece {
+  match one_part {
+    :name(one) => write_name(one.text, locale)
+    :group(sublist) => {
+      members = write_parts(sublist.parts, sublist.conjunction, locale)
+      if sublist.label.is_empty() { return members }
+
+      // The pattern encloses the members, so only a comma in the label matters outside.
+      text = locale.fill(locale.labeled, sublist.label, members.text)
+      Piece { text, strongest: break_in(sublist.label, locale) }
+    }
+  }
+}
+
+fn write_name(text: Str, locale: Locale) -> Piece {
+  Piece { text, strongest: break_in(text, locale) }
+}
+
+fn break_in(text: Str, locale: Locale) -> Break {
+  if locale.commas.any(comma => text.contains(comma)) { :comma } else { :unbroken }
+}
+
+fn join_pieces(take pieces: List<Piece>, conjunction: Conjunction, locale: Locale) -> Piece {
+  if pieces.size < 2 { return pieces.pop() else Piece { text: "" } }
+
+  var census = Census {}
+  for edit piece in pieces {
+    census.add(piece)
+    piece.enclose_semicolons(locale)
   }
 
-  head = pieces[..pieces.size - 1].map(piece => piece.text[..]).join(separator)
-  Piece { text: locale.fill(ending, head, last.text), has_comma: has_comma or pieces.size > 2 }
+  marks = locale.punctuation(conjunction, census)
+  head = pieces[..pieces.size - 1].map(piece => piece.text[..]).join(marks.separator)
+  text = locale.fill(marks.ending, head, pieces[pieces.size - 1].text)
+  Piece { text, strongest: marks.strongest }
+}
+
+// No separator is stronger than a semicolon, so a group that uses them goes in brackets.
+fn Piece.enclose_semicolons(edit self, locale: Locale) {
+  if @strongest is :semicolon {
+    self = Piece { text: "{locale.open_bracket}{@text}{locale.close_bracket}" }
+  }
 }

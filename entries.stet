@@ -1,0 +1,35 @@
+// What a caller provides to be joined.
+
+part of prose
+
+pub type Entry = item(Item) | group(Group)
+
+pub data Item { text: Text }
+
+// A list inside a list, with its own conjunction. With a label, it reads "Design (Ann and Bob)".
+pub data Group { entries: List<Entry>, conjunction: Conjunction = :all_of, label: Text = "" }
+
+pub fn item(text: Str) -> Entry { :item(Item { text }) }
+
+pub fn items(texts: [Str]) -> List<Entry> { texts.map(text => item(text)) }
+
+pub fn group(entries: [Entry], conjunction: Conjunction = :all_of, label: Str = "") -> Entry {
+  :group(Group { entries, conjunction, label })
+}
+
+// Counts items at any depth. A group isn't itself an item.
+pub fn count_items(entries: [Entry]) -> Int { entries.sum(entry => entry.item_count()) }
+
+fn Entry.item_count(self) -> Int {
+  match self {
+    :item(_) => 1
+    :group(inner) => inner.entries.sum(entry => entry.item_count())
+  }
+}
+
+fn Entry.has_blank_item(self) -> Bool {
+  match self {
+    :item(one) => unicode.trim(one.text).is_empty()
+    :group(inner) => inner.entries.any(entry => entry.has_blank_item())
+  }
+}
