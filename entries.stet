@@ -4,12 +4,21 @@ part of prose
 
 pub type Entry = item(Item) | group(Group)
 
-pub data Item { text: Text }
+pub data Item {
+  text: Text,
+
+  // Items at consecutive positions of the same sequence collapse into a range. A list that mixes
+  // sequences, such as days and months, has to name them.
+  position: Int? = none,
+  sequence: Text = "",
+}
 
 // A list inside a list, with its own conjunction. With a label, it reads "Design (Ann and Bob)".
 pub data Group { entries: List<Entry>, conjunction: Conjunction = :all_of, label: Text = "" }
 
-pub fn item(text: Str) -> Entry { :item(Item { text }) }
+pub fn item(text: Str, position: Int? = none, sequence: Str = "") -> Entry {
+  :item(Item { text, position, sequence })
+}
 
 pub fn items(texts: [Str]) -> List<Entry> { texts.map(text => item(text)) }
 

@@ -7,12 +7,18 @@ pub fn english() -> Locale {
   Locale {
     all_of: Joining.of_word("and", serial_comma: true),
     one_of: Joining.of_word("or", serial_comma: true),
+    range: Pattern { between: " through " },
   }
 }
 
 // British English, without one: "Ann, Bob and Cy".
 pub fn british_english() -> Locale {
-  Locale { ..english(), all_of: Joining.of_word("and"), one_of: Joining.of_word("or") }
+  Locale {
+    ..english(),
+    all_of: Joining.of_word("and"),
+    one_of: Joining.of_word("or"),
+    range: Pattern { between: " to " },
+  }
 }
 
 // Spanish, in which "y" and "o" change before their own sound: "Ana e Inés", "siete u ocho".
@@ -20,6 +26,7 @@ pub fn spanish() -> Locale {
   Locale {
     all_of: Joining.of_word("y"),
     one_of: Joining.of_word("o"),
+    range: Pattern { between: " a " },
     forms: [
       Form { usual: " y ", instead: " e ", applies_before: starts_with_spanish_i },
       Form { usual: " o ", instead: " u ", applies_before: starts_with_spanish_o },

@@ -50,6 +50,9 @@ pub data Locale {
   all_of: Joining,
   one_of: Joining,
 
+  // The first and last items of a run.
+  range: Pattern,
+
   // What goes between the earlier parts of a list, and what replaces it if any has a comma.
   separator: Text = ", ",
   semicolon: Text = "; ",

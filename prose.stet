@@ -6,8 +6,16 @@ part entries, patterns, locales, outline, writing
 
 import unicode
 
+pub type RangeSize = Int where it >= 2
+
 // How a list is worded.
-pub data Style { locale: Locale = english(), conjunction: Conjunction = :all_of }
+pub data Style {
+  locale: Locale = english(),
+  conjunction: Conjunction = :all_of,
+
+  // A run of fewer items than this is named in full.
+  shortest_range: RangeSize = 3,
+}
 
 // A list in words. `parts` says what the text mentions, in the same order.
 pub data Phrase { text: Text, parts: List<Part> }
@@ -26,7 +34,7 @@ pub fn join(entries: [Entry], style: Style = Style {}) -> Phrase fails BlankItem
     fail BlankItem { entry_index }
   }
 
-  parts = outline(arranged(entries))
+  parts = outline(arranged(entries), style.shortest_range)
   Phrase { text: write_parts(parts, style.conjunction, style.locale).text, parts }
 }
 

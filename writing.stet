@@ -44,6 +44,7 @@ fn write_parts(parts: [Part], conjunction: Conjunction, locale: Locale) -> Piece
 fn write_part(one_part: Part, locale: Locale) -> Piece {
   match one_part {
     :name(one) => write_name(one.text, locale)
+    :range(run) => write_range(run[0].text, run[run.size - 1].text, locale)
     :group(sublist) => {
       members = write_parts(sublist.parts, sublist.conjunction, locale)
       if sublist.label.is_empty() { return members }
@@ -57,6 +58,12 @@ fn write_part(one_part: Part, locale: Locale) -> Piece {
 
 fn write_name(text: Str, locale: Locale) -> Piece {
   Piece { text, strongest: break_in(text, locale) }
+}
+
+fn write_range(first: Str, last: Str, locale: Locale) -> Piece {
+  has_comma = break_in(first, locale) is :comma or break_in(last, locale) is :comma
+  text = locale.fill(locale.range, first, last)
+  Piece { text, strongest: if has_comma { :comma } else { :unbroken } }
 }
 
 fn break_in(text: Str, locale: Locale) -> Break {
