@@ -11,13 +11,16 @@ pub data Item {
   // sequences, such as days and months, has to name them.
   position: Int? = none,
   sequence: Text = "",
+
+  // When space is short, items with the lowest priority are hidden first.
+  priority: Int = 0,
 }
 
 // A list inside a list, with its own conjunction. With a label, it reads "Design (Ann and Bob)".
 pub data Group { entries: List<Entry>, conjunction: Conjunction = :all_of, label: Text = "" }
 
-pub fn item(text: Str, position: Int? = none, sequence: Str = "") -> Entry {
-  :item(Item { text, position, sequence })
+pub fn item(text: Str, position: Int? = none, sequence: Str = "", priority: Int = 0) -> Entry {
+  :item(Item { text, position, sequence, priority })
 }
 
 pub fn items(texts: [Str]) -> List<Entry> { texts.map(text => item(text)) }
@@ -33,6 +36,14 @@ fn Entry.item_count(self) -> Int {
   match self {
     :item(_) => 1
     :group(inner) => inner.entries.sum(entry => entry.item_count())
+  }
+}
+
+// A group is as important as its most important item, so that hiding it never hides that too soon.
+fn Entry.importance(self) -> Int {
+  match self {
+    :item(one) => one.priority
+    :group(inner) => inner.entries.map(entry => entry.importance()).max() else Int.min_value()
   }
 }
 

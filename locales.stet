@@ -8,6 +8,8 @@ pub fn english() -> Locale {
     all_of: Joining.of_word("and", serial_comma: true),
     one_of: Joining.of_word("or", serial_comma: true),
     range: Pattern { between: " through " },
+    count_of_others: english_count(_, "other", "others"),
+    count_alone: english_count(_, "item", "items"),
   }
 }
 
@@ -21,16 +23,42 @@ pub fn british_english() -> Locale {
   }
 }
 
+const english_numbers = ["one", "two", "three", "four", "five", "six", "seven", "eight", "nine"]
+
+// A count and its noun, as in "one file", "nine files" and "1,200 files". To count something of
+// your own, store `english_count(_, "more file", "more files")` in a locale.
+pub fn english_count(count: Int, singular: Str, plural: Str) -> Text {
+  noun = if count == 1 { singular } else { plural }
+  if 1 <= count <= 9 {
+    "{english_numbers[count - 1]} {noun}"
+  } else {
+    "{count.with_commas()} {noun}"
+  }
+}
+
 // Spanish, in which "y" and "o" change before their own sound: "Ana e Inés", "siete u ocho".
 pub fn spanish() -> Locale {
   Locale {
     all_of: Joining.of_word("y"),
     one_of: Joining.of_word("o"),
     range: Pattern { between: " a " },
+    count_of_others: spanish_count(_, "uno más", "más"),
+    count_alone: spanish_count(_, "un elemento", "elementos"),
     forms: [
       Form { usual: " y ", instead: " e ", applies_before: starts_with_spanish_i },
       Form { usual: " o ", instead: " u ", applies_before: starts_with_spanish_o },
     ],
+  }
+}
+
+const spanish_numbers = ["dos", "tres", "cuatro", "cinco", "seis", "siete", "ocho", "nueve"]
+
+// The word for 1 depends on its noun, so `just_one` includes it.
+fn spanish_count(count: Int, just_one: Str, plural: Str) -> Text {
+  match count {
+    1 => just_one
+    2..=9 => "{spanish_numbers[count - 2]} {plural}"
+    else => "{count} {plural}"
   }
 }
 

@@ -10,6 +10,11 @@ pub type Run = List<Item> where it.size >= 2
 // A group as it appears in a phrase.
 pub data Sublist { parts: List<Part>, conjunction: Conjunction, label: Text }
 
+// What becomes of an entry. One that's kept apart is shown, but never in a range.
+type Role = shown | apart | hidden
+
+fn all_shown(entries: [Entry]) -> List<Role> { List.filled(entries.size, Role.shown) }
+
 // Puts entries in the order that they're mentioned in. Each sequence is gathered where its first
 // item stood, and sorted by position. Groups that have no items are left out.
 fn arranged(entries: [Entry]) -> List<Entry> {
@@ -34,14 +39,15 @@ fn is_successor(previous: Entry, next: Entry) -> Bool {
 }
 
 // Returns the parts for entries that have been arranged.
-fn outline(entries: [Entry], shortest_range: RangeSize) -> List<Part> {
+fn outline(entries: [Entry], roles: [Role], shortest_range: RangeSize) -> List<Part> {
+  require roles.size == entries.size
+
   var parts = List<Part>(), start = 0
   while start < entries.size {
-    var end = start + 1
-    while end < entries.size and is_successor(entries[end - 1], entries[end]) { end += 1 }
+    end = run_end(entries, roles, start)
     if end - start >= shortest_range {
       parts.push(:range(entries[start..end].map(entry => entry.as_item())))
-    } else {
+    } else if roles[start] is not :hidden {
       for entry in entries[start..end] { parts.push(part_for(entry, shortest_range)) }
     }
 
@@ -49,6 +55,22 @@ fn outline(entries: [Entry], shortest_range: RangeSize) -> List<Part> {
   }
 
   parts
+}
+
+// Returns the end of the run that begins at `start`. An entry that can't be in a range is a run of
+// one.
+fn run_end(entries: [Entry], roles: [Role], start: Size) -> Size {
+  require start < entries.size, roles.size == entries.size
+
+  var end = start + 1
+  if roles[start] is not :shown { return end }
+  while end < entries.size
+      and roles[end] is :shown
+      and is_successor(entries[end - 1], entries[end]) {
+    end += 1
+  }
+
+  end
 }
 
 fn Entry.as_item(self) -> Item {
@@ -60,7 +82,8 @@ fn part_for(entry: Entry, shortest_range: RangeSize) -> Part {
   match entry {
     :item(one) => :name(one)
     :group(inner) => {
-      parts = outline(arranged(inner.entries), shortest_range)
+      members = arranged(inner.entries)
+      parts = outline(members, all_shown(members), shortest_range)
       :group(Sublist { parts, conjunction: inner.conjunction, label: inner.label })
     }
   }

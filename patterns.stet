@@ -53,6 +53,11 @@ pub data Locale {
   // The first and last items of a run.
   range: Pattern,
 
+  // The words for a count of hidden items, which is at least 1: "four others" at the end of a list,
+  // and "four items" when nothing else fits. They're functions, since plurals differ so much.
+  count_of_others: fn(Int) -> Text,
+  count_alone: fn(Int) -> Text,
+
   // What goes between the earlier parts of a list, and what replaces it if any has a comma.
   separator: Text = ", ",
   semicolon: Text = "; ",

@@ -2,7 +2,7 @@
 
 pub module
 
-part entries, patterns, locales, outline, writing
+part entries, patterns, locales, outline, writing, hiding
 
 import unicode
 
@@ -17,8 +17,29 @@ pub data Style {
   shortest_range: RangeSize = 3,
 }
 
-// A list in words. `parts` says what the text mentions, in the same order.
-pub data Phrase { text: Text, parts: List<Part> }
+// The space that a phrase has to fit in. A limit that's none doesn't apply.
+pub data Room {
+  width: Size? = none,
+
+  // The most parts that the outer list may have. A name, a range, a group and the count are one
+  // each.
+  parts: Size? = none,
+
+  // The width of a text, which is in terminal columns unless this is replaced.
+  measure: fn(Str) -> Int = unicode.display_width,
+}
+
+// A list in words.
+pub data Phrase {
+  text: Text,
+
+  // What the text mentions before any count, in the same order.
+  parts: List<Part>,
+
+  // What's behind the count, which can be joined in its turn, and the number of items in it.
+  hidden: List<Entry>,
+  hidden_count: Int,
+}
 
 // A blank item can't be seen in a phrase, which would then seem to have lost one. The index is that
 // of the entry that is or holds the item.
@@ -28,17 +49,64 @@ BlankItem is Shown {
   fn text(self) -> Text { "entry {@entry_index} has an item with no text" }
 }
 
+// No phrase fits, not even the count by itself.
+pub data NoRoom {}
+
+NoRoom is Shown {
+  fn text(self) -> Text { "there isn't room for the list, even as a count" }
+}
+
 // Joins all of the entries into one phrase.
 pub fn join(entries: [Entry], style: Style = Style {}) -> Phrase fails BlankItem {
-  if entries.find_where(entry => entry.has_blank_item()) is some(entry_index) {
-    fail BlankItem { entry_index }
-  }
-
-  parts = outline(arranged(entries), style.shortest_range)
-  Phrase { text: write_parts(parts, style.conjunction, style.locale).text, parts }
+  refuse_blank_items(entries)
+  ordered = arranged(entries)
+  compose(ordered, all_shown(ordered), style)
 }
 
 // The same for plain texts, when only the words are wanted.
 pub fn join_texts(texts: [Str], style: Style = Style {}) -> Text fails BlankItem {
   join(items(texts), style).text
+}
+
+// Joins the entries, and hides as few of the least important as it takes to fit the room.
+pub fn fit(entries: [Entry], room: Room, style: Style = Style {}) -> Phrase
+    fails BlankItem | NoRoom {
+  refuse_blank_items(entries)
+  ordered = arranged(entries)
+  whole = compose(ordered, all_shown(ordered), style)
+  if room.holds(whole) { return whole }
+
+  for cutoff in hiding_order(ordered) {
+    if shortened(ordered, cutoff, room, style) is some(phrase) { return phrase }
+  }
+
+  fail NoRoom {}
+}
+
+// Whether a phrase is within both of the room's limits.
+pub fn Room.holds(self, phrase: Phrase) -> Bool {
+  part_count = phrase.parts.size + Int(phrase.hidden_count > 0)
+  if @parts is some(most) and part_count > most { return false }
+  width = @width else return true
+  @measure(phrase.text) <= width
+}
+
+fn refuse_blank_items(entries: [Entry]) fails BlankItem {
+  if entries.find_where(entry => entry.has_blank_item()) is some(entry_index) {
+    fail BlankItem { entry_index }
+  }
+}
+
+// Makes the phrase in which each of the arranged entries has the given role.
+fn compose(entries: [Entry], roles: [Role], style: Style) -> Phrase {
+  require roles.size == entries.size
+
+  parts = outline(entries, roles, style.shortest_range)
+  var hidden = List<Entry>()
+  for index, entry in entries {
+    if roles[index] is :hidden { hidden.push(entry) }
+  }
+
+  hidden_count = count_items(hidden)
+  Phrase { text: write_phrase(parts, hidden_count, style), parts, hidden, hidden_count }
 }

@@ -37,8 +37,18 @@ fn Locale.punctuation(self, conjunction: Conjunction, census: Census) -> Punctua
   }
 }
 
-fn write_parts(parts: [Part], conjunction: Conjunction, locale: Locale) -> Piece {
-  join_pieces(parts.map(each_part => write_part(each_part, locale)), conjunction, locale)
+fn write_phrase(parts: [Part], hidden_count: Int, style: Style) -> Text {
+  locale = style.locale
+  if parts.is_empty() and hidden_count > 0 { return locale.count_alone(hidden_count) }
+
+  var pieces = parts.map(one_part => write_part(one_part, locale))
+  if hidden_count > 0 { pieces.push(write_count(hidden_count, locale)) }
+  join_pieces(pieces, style.conjunction, locale).text
+}
+
+// The comma in "1,200 others" isn't an item's, so it doesn't call for semicolons.
+fn write_count(hidden_count: Int, locale: Locale) -> Piece {
+  Piece { text: locale.count_of_others(hidden_count) }
 }
 
 fn write_part(one_part: Part, locale: Locale) -> Piece {
@@ -46,7 +56,8 @@ fn write_part(one_part: Part, locale: Locale) -> Piece {
     :name(one) => write_name(one.text, locale)
     :range(run) => write_range(run[0].text, run[run.size - 1].text, locale)
     :group(sublist) => {
-      members = write_parts(sublist.parts, sublist.conjunction, locale)
+      pieces = sublist.parts.map(member => write_part(member, locale))
+      members = join_pieces(pieces, sublist.conjunction, locale)
       if sublist.label.is_empty() { return members }
 
       // The pattern encloses the members, so only a comma in the label matters outside.

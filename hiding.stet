@@ -1,0 +1,42 @@
+// Chooses what to hide when a phrase doesn't fit.
+
+part of prose
+
+// Names the last entry to be hidden. So are all that are less important, and all that are as
+// important and come after it.
+data Cutoff { importance: Int, index: Size }
+
+fn Cutoff.hides(self, entry: Entry, index: Int) -> Bool {
+  importance = entry.importance()
+  importance < @importance or (importance == @importance and index >= @index)
+}
+
+// Returns a cutoff for each entry, so that each hides one entry more than the one before it.
+fn hiding_order(entries: [Entry]) -> List<Cutoff> {
+  var cutoffs = List<Cutoff>()
+  for index, entry in reverse entries {
+    cutoffs.push(Cutoff { importance: entry.importance(), index })
+  }
+
+  cutoffs.sort_by_int(cutoff => cutoff.importance)
+  cutoffs
+}
+
+// Returns the phrase for a cutoff, if it fits.
+fn shortened(entries: [Entry], cutoff: Cutoff, room: Room, style: Style) -> Phrase? {
+  phrase = compose(entries, roles_at(entries, cutoff, :hidden), style)
+
+  // The whole phrase was too long, but it may have had this item at the end of a range, which can
+  // be longer than naming it.
+  if phrase.hidden_count == 1 {
+    named = compose(entries, roles_at(entries, cutoff, :apart), style)
+    if room.holds(named) { return named }
+  }
+
+  if room.holds(phrase) { phrase } else { none }
+}
+
+// Gives `role` to the entries that a cutoff hides, and shows the rest.
+fn roles_at(entries: [Entry], cutoff: Cutoff, role: Role) -> List<Role> {
+  List.filled_by(entries.size, i => if cutoff.hides(entries[i], i) { role } else { Role.shown })
+}
