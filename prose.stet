@@ -2,7 +2,7 @@
 
 pub module
 
-part entries, patterns, locales, outline, writing, hiding
+part entries, patterns, locales, outline, writing, hiding, estimating
 
 import unicode
 
@@ -25,7 +25,9 @@ pub data Room {
   // each.
   parts: Size? = none,
 
-  // The width of a text, which is in terminal columns unless this is replaced.
+  // The width of a text, which is in terminal columns unless this is replaced. If the widths of
+  // a text's pieces don't add up to its own, a phrase still fits, but it may hide more than it has
+  // to, or take longer to find.
   measure: fn(Str) -> Int = unicode.display_width,
 }
 
@@ -76,11 +78,13 @@ pub fn fit(entries: [Entry], room: Room, style: Style = Style {}) -> Phrase
   whole = compose(ordered, all_shown(ordered), style)
   if room.holds(whole) { return whole }
 
-  for cutoff in hiding_order(ordered) {
+  for cutoff in promising_cutoffs(ordered, room, style) {
     if shortened(ordered, cutoff, room, style) is some(phrase) { return phrase }
   }
 
-  fail NoRoom {}
+  bare_count = compose(ordered, List.filled(ordered.size, Role.hidden), style)
+  if not room.holds(bare_count) { fail NoRoom {} }
+  bare_count
 }
 
 // Whether a phrase is within both of the room's limits.

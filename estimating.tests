@@ -1,0 +1,75 @@
+// The plain version of `fit`, which writes out the phrase for every cutoff.
+fn plain_fit(entries: [Entry], room: Room, style: Style) -> Phrase? {
+  whole = join(entries, style)
+  if room.holds(whole) { return whole }
+
+  ordered = arranged(entries)
+  for cutoff in hiding_order(ordered) {
+    if shortened(ordered, cutoff, room, style) is some(phrase) { return phrase }
+  }
+
+  none
+}
+
+// No two of its patterns have the same width, so using the wrong one shows.
+fn uneven_locale() -> Locale {
+  joining = Joining {
+    pair: Pattern { before: "<", between: " y " },
+    series: Pattern { between: " y ", after: ">>" },
+    with_groups: Pattern { between: ",,, y " },
+    with_semicolons: Pattern { before: "<<", between: "; o ", after: ">" },
+  }
+
+  Locale {
+    ..spanish(),
+    all_of: joining,
+    range: Pattern { before: "de ", between: " o ", after: "." },
+    separator: "、",
+    semicolon: " ;; ",
+    forms: [Form { usual: " o ", instead: " uuu ", applies_before: starts_with_spanish_o }],
+  }
+}
+
+type Small = Int where 0 <= it <= 5
+type Shape = word | place | numbered | pair | places | team | empty
+type Sketches = List<(Shape, Small, Small)> where it.size <= 10
+
+fn entry_for(shape: Shape, position: Small, priority: Small) -> Entry {
+  (ann, paris) = (item("Ann", priority: priority), item("Paris, TX"))
+  match shape {
+    :word => item("東京", priority: priority)
+    :place => item("Oslo, NO", position, priority: priority)
+    :numbered => item("{position + 7}", position, priority: priority)
+    :pair => group([ann, ann], :one_of)
+    :places => group([ann, paris])
+    :team => group([ann, paris], label: "Team")
+    :empty => group([])
+  }
+}
+
+test "the estimate misses no phrase, and proposes none in vain" (
+  sketches: Sketches,
+  shortest: Small,
+) {
+  entries = sketches.map(((shape, position, priority)) => entry_for(shape, position, priority))
+  style = Style { locale: uneven_locale(), shortest_range: 2 + shortest / 2 }
+  ordered = arranged(entries)
+  for cutoff in hiding_order(ordered) {
+    phrase = compose(ordered, roles_at(ordered, cutoff, :hidden), style)
+    width = unicode.display_width(phrase.text)
+    for room in [Room { width }, Room { width: width - 1 }] {
+      expect (some(fit(entries, room, style)) catch NoRoom(_) { none })
+        == plain_fit(entries, room, style)
+      if phrase.hidden_count > 1 and not phrase.parts.is_empty() {
+        expect promising_cutoffs(ordered, room, style).has(cutoff) == room.holds(phrase)
+      }
+    }
+  }
+}
+
+fn squared_size(text: Str) -> Int { text.size * text.size }
+
+test "a phrase fits even if the measure doesn't add up" {
+  room = Room { width: 30 * 30, measure: squared_size }
+  expect fit(List.filled(9, item("Annabel")), room).text == "Annabel and eight others"
+}

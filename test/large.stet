@@ -1,0 +1,37 @@
+// Shortens very long lists, each of which would take hours if the search were quadratic.
+
+import prose { Entry, Room }
+
+const size = 200_000
+
+data Mismatch { expected: Text, found: Text }
+
+fn expect_ending(name: Str, entries: [Entry], width: Size, ending: Str) {
+  start = Clock.monotonic()
+  phrase = prose.fit(entries, Room { width })
+  Console.print("{name}: {Clock.monotonic() - start}")
+  if not phrase.text.ends_with(ending) or phrase.text.size > width {
+    fail Mismatch { expected: ending, found: phrase.text.last_bytes(80) }
+  }
+}
+
+fn main() {
+  people = List.filled_by(size, n => prose.item("u{n.zero_pad(7)}"))
+  expect_ending("names", people, 40, "u0000000, u0000001, and 199,998 others")
+
+  // Each name takes 10 columns with its separator, and the ending takes 18.
+  expect_ending("names in a wide room", people, 1_000_018, "u0099999, and 100,000 others")
+
+  // Nearly every cutoff here gives a phrase of only three parts, which is still too long.
+  pages = List.filled_by(size, n => prose.item("{size - n}", position: size - n))
+  with_index = pages + [prose.item("the index at the back", priority: 1)]
+  expect_ending("one run", with_index, 41, "the index at the back and 200,000 others")
+
+  // Hiding the even pages first breaks the run into as many parts as it can have.
+  striped = List.filled_by(size, n => prose.item("page {n}", position: n, priority: n % 2))
+  expect_ending("a broken run", striped, 25, "page 1 and 199,999 others")
+
+  var nested = prose.item("core")
+  for _ in 0..1_000 { nested = prose.group([nested, prose.item("x")]) }
+  expect_ending("deep groups", [prose.item("Ann"), nested], 20, "Ann and 1,001 others")
+}
