@@ -33,6 +33,8 @@ pub fn group(entries: [Entry], conjunction: Conjunction = :all_of, label: Str = 
 pub fn count_items(entries: [Entry]) -> Int { entries.sum(entry => entry.item_count()) }
 
 fn Entry.item_count(self) -> Int {
+  claim result == copies_in(self, none)
+
   match self {
     :item(_) => 1
     :group(inner) => inner.entries.sum(entry => entry.item_count())

@@ -18,8 +18,15 @@ fn all_shown(entries: [Entry]) -> List<Role> { List.filled(entries.size, Role.sh
 // Puts entries in the order that they're mentioned in. Each sequence is gathered where its first
 // item stood, and sorted by position. Groups that have no items are left out.
 fn arranged(entries: [Entry]) -> List<Entry> {
+  claim every wanted: Item? { copies(result, wanted) == copies(entries, wanted) }
+
   var first_places = Map<Str, Int>(), keyed = List<((Int, Int), Entry)>()
   for index, entry in entries {
+    invariant every wanted: Item? {
+      keyed.sum(pair => copies_in(pair.1, wanted)) == copies(entries[..index], wanted)
+    }
+
+    proof no_copies_if_empty(entry)
     if entry is :item(one) and one.position is some(position) {
       keyed.push(((first_places.get_or_insert(one.sequence, index), position), entry))
     } else if entry.item_count() > 0 {
@@ -38,23 +45,43 @@ fn is_successor(previous: Entry, next: Entry) -> Bool {
   from < to and from == to - 1 and a.sequence == b.sequence
 }
 
-// Returns the parts for entries that have been arranged.
-fn outline(entries: [Entry], roles: [Role], shortest_range: RangeSize) -> List<Part> {
+data Outline { parts: List<Part>, hidden: List<Entry> }
+
+// Divides entries that have been arranged into what's mentioned and what's hidden.
+fn outline(entries: [Entry], roles: [Role], shortest_range: RangeSize) -> Outline {
   require roles.size == entries.size
-
-  var parts = List<Part>(), start = 0
-  while start < entries.size {
-    end = run_end(entries, roles, start)
-    if end - start >= shortest_range {
-      parts.push(:range(entries[start..end].map(entry => entry.as_item())))
-    } else if roles[start] is not :hidden {
-      for entry in entries[start..end] { parts.push(part_for(entry, shortest_range)) }
-    }
-
-    start = end
+  claim every wanted: Item? {
+    mentions(result.parts, wanted) + copies(result.hidden, wanted) == copies(entries, wanted)
   }
 
-  parts
+  claim if not roles.has(:hidden) { result.hidden.is_empty() }
+
+  var parts = List<Part>(), hidden = List<Entry>(), start = 0
+  while start < entries.size {
+    invariant every wanted: Item? {
+      mentions(parts, wanted) + copies(hidden, wanted) == copies(entries[..start], wanted)
+    }
+
+    if roles[start] is :hidden {
+      hidden.push(entries[start])
+      start += 1
+    } else {
+      end = run_end(entries, roles, start)
+      parts.append(parts_for_run(entries[start..end], shortest_range))
+      start = end
+    }
+  }
+
+  Outline { parts, hidden }
+}
+
+fn parts_for_run(run: [Entry], shortest_range: RangeSize) -> List<Part> {
+  claim every wanted: Item? { mentions(result, wanted) == copies(run, wanted) }
+
+  if run.size >= shortest_range { return [:range(run.map(entry => entry.as_item()))] }
+
+  // allow(may-not-terminate): each level of the recursion is a group inside the one before.
+  run.map(entry => part_for(entry, shortest_range))
 }
 
 // Returns the end of the run that begins at `start`. An entry that can't be in a range is a run of
@@ -79,11 +106,13 @@ fn Entry.as_item(self) -> Item {
 }
 
 fn part_for(entry: Entry, shortest_range: RangeSize) -> Part {
+  claim every wanted: Item? { mentions_in(result, wanted) == copies_in(entry, wanted) }
+
   match entry {
     :item(one) => :name(one)
     :group(inner) => {
       members = arranged(inner.entries)
-      parts = outline(members, all_shown(members), shortest_range)
+      parts = outline(members, all_shown(members), shortest_range).parts
       :group(Sublist { parts, conjunction: inner.conjunction, label: inner.label })
     }
   }

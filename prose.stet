@@ -2,7 +2,7 @@
 
 pub module
 
-part entries, patterns, locales, outline, writing, hiding, estimating
+part entries, patterns, locales, outline, writing, hiding, estimating, rules
 
 import unicode
 
@@ -60,6 +60,8 @@ NoRoom is Shown {
 
 // Joins all of the entries into one phrase.
 pub fn join(entries: [Entry], style: Style = Style {}) -> Phrase fails BlankItem {
+  claim if succeeds { accounts_for(result, entries) and result.hidden.is_empty() }
+
   refuse_blank_items(entries)
   ordered = arranged(entries)
   compose(ordered, all_shown(ordered), style)
@@ -73,6 +75,8 @@ pub fn join_texts(texts: [Str], style: Style = Style {}) -> Text fails BlankItem
 // Joins the entries, and hides as few of the least important as it takes to fit the room.
 pub fn fit(entries: [Entry], room: Room, style: Style = Style {}) -> Phrase
     fails BlankItem | NoRoom {
+  claim if succeeds { accounts_for(result, entries) }
+
   refuse_blank_items(entries)
   ordered = arranged(entries)
   whole = compose(ordered, all_shown(ordered), style)
@@ -104,13 +108,9 @@ fn refuse_blank_items(entries: [Entry]) fails BlankItem {
 // Makes the phrase in which each of the arranged entries has the given role.
 fn compose(entries: [Entry], roles: [Role], style: Style) -> Phrase {
   require roles.size == entries.size
+  claim accounts_for(result, entries)
 
-  parts = outline(entries, roles, style.shortest_range)
-  var hidden = List<Entry>()
-  for index, entry in entries {
-    if roles[index] is :hidden { hidden.push(entry) }
-  }
-
+  Outline { parts, hidden } = outline(entries, roles, style.shortest_range)
   hidden_count = count_items(hidden)
   Phrase { text: write_phrase(parts, hidden_count, style), parts, hidden, hidden_count }
 }

@@ -1,0 +1,41 @@
+// The terms that the package's claims are written in. They're never compiled.
+
+part of prose
+
+// How many times an item occurs in an entry, at any depth. With none, every item is counted.
+pub spec fn copies_in(entry: Entry, wanted: Item?) -> Int {
+  claim 0 <= result
+
+  match entry {
+    :item(one) => Int(wanted is none or wanted == one)
+    :group(inner) => inner.entries.sum(member => copies_in(member, wanted))
+  }
+}
+
+pub spec fn copies(entries: [Entry], wanted: Item?) -> Int {
+  entries.sum(entry => copies_in(entry, wanted))
+}
+
+// How many times a part names or covers an item, in the same way.
+pub spec fn mentions_in(one_part: Part, wanted: Item?) -> Int {
+  match one_part {
+    :name(one) => Int(wanted is none or wanted == one)
+    :range(run) => run.sum(one => Int(wanted is none or wanted == one))
+    :group(sublist) => sublist.parts.sum(member => mentions_in(member, wanted))
+  }
+}
+
+pub spec fn mentions(parts: [Part], wanted: Item?) -> Int {
+  parts.sum(one_part => mentions_in(one_part, wanted))
+}
+
+// Each item is named, covered or hidden as often as it was given, and the count is of the hidden.
+pub spec fn accounts_for(phrase: Phrase, entries: [Entry]) -> Bool {
+  phrase.hidden_count == copies(phrase.hidden, none) and every wanted: Item? {
+    mentions(phrase.parts, wanted) + copies(phrase.hidden, wanted) == copies(entries, wanted)
+  }
+}
+
+proof fn no_copies_if_empty(entry: Entry) {
+  claim every wanted: Item? { copies_in(entry, wanted) <= copies_in(entry, none) }
+}
