@@ -54,10 +54,12 @@ fn outline(entries: [Entry], roles: [Role], shortest_range: RangeSize) -> Outlin
     mentions(result.parts, wanted) + copies(result.hidden, wanted) == copies(entries, wanted)
   }
 
+  claim has_no_gaps(result.parts)
   claim if not roles.has(:hidden) { result.hidden.is_empty() }
 
   var parts = List<Part>(), hidden = List<Entry>(), start = 0
   while start < entries.size {
+    invariant has_no_gaps(parts)
     invariant every wanted: Item? {
       mentions(parts, wanted) + copies(hidden, wanted) == copies(entries[..start], wanted)
     }
@@ -76,7 +78,9 @@ fn outline(entries: [Entry], roles: [Role], shortest_range: RangeSize) -> Outlin
 }
 
 fn parts_for_run(run: [Entry], shortest_range: RangeSize) -> List<Part> {
+  proved require is_run(run)
   claim every wanted: Item? { mentions(result, wanted) == copies(run, wanted) }
+  claim has_no_gaps(result)
 
   if run.size >= shortest_range { return [:range(run.map(entry => entry.as_item()))] }
 
@@ -88,12 +92,15 @@ fn parts_for_run(run: [Entry], shortest_range: RangeSize) -> List<Part> {
 // one.
 fn run_end(entries: [Entry], roles: [Role], start: Size) -> Size {
   require start < entries.size, roles.size == entries.size
+  claim start < result <= entries.size and is_run(entries[start..result])
 
   var end = start + 1
   if roles[start] is not :shown { return end }
   while end < entries.size
       and roles[end] is :shown
       and is_successor(entries[end - 1], entries[end]) {
+    invariant start < end <= entries.size and is_run(entries[start..end])
+
     end += 1
   }
 
@@ -107,6 +114,7 @@ fn Entry.as_item(self) -> Item {
 
 fn part_for(entry: Entry, shortest_range: RangeSize) -> Part {
   claim every wanted: Item? { mentions_in(result, wanted) == copies_in(entry, wanted) }
+  claim is_gapless(result)
 
   match entry {
     :item(one) => :name(one)

@@ -61,6 +61,7 @@ NoRoom is Shown {
 // Joins all of the entries into one phrase.
 pub fn join(entries: [Entry], style: Style = Style {}) -> Phrase fails BlankItem {
   claim if succeeds { accounts_for(result, entries) and result.hidden.is_empty() }
+  claim if succeeds { has_no_gaps(result.parts) }
 
   refuse_blank_items(entries)
   ordered = arranged(entries)
@@ -75,7 +76,7 @@ pub fn join_texts(texts: [Str], style: Style = Style {}) -> Text fails BlankItem
 // Joins the entries, and hides as few of the least important as it takes to fit the room.
 pub fn fit(entries: [Entry], room: Room, style: Style = Style {}) -> Phrase
     fails BlankItem | NoRoom {
-  claim if succeeds { accounts_for(result, entries) }
+  claim if succeeds { accounts_for(result, entries) and has_no_gaps(result.parts) }
 
   refuse_blank_items(entries)
   ordered = arranged(entries)
@@ -108,7 +109,7 @@ fn refuse_blank_items(entries: [Entry]) fails BlankItem {
 // Makes the phrase in which each of the arranged entries has the given role.
 fn compose(entries: [Entry], roles: [Role], style: Style) -> Phrase {
   require roles.size == entries.size
-  claim accounts_for(result, entries)
+  claim accounts_for(result, entries) and has_no_gaps(result.parts)
 
   Outline { parts, hidden } = outline(entries, roles, style.shortest_range)
   hidden_count = count_items(hidden)

@@ -36,6 +36,34 @@ pub spec fn accounts_for(phrase: Phrase, entries: [Entry]) -> Bool {
   }
 }
 
+// Every range, at any depth, has an item of its sequence for each position from its first to its
+// last.
+pub spec fn has_no_gaps(parts: [Part]) -> Bool {
+  every one_part in parts { is_gapless(one_part) }
+}
+
+spec fn is_gapless(one_part: Part) -> Bool {
+  match one_part {
+    :name(_) => true
+    :range(run) => every offset, one in run { is_after(run[0], one, offset) }
+    :group(sublist) => every member in sublist.parts { is_gapless(member) }
+  }
+}
+
+spec fn is_after(first: Item, later: Item, steps: Int) -> Bool {
+  first.position is some(from)
+    and later.position is some(to)
+    and to == from + steps
+    and later.sequence == first.sequence
+}
+
+// The entries are a single one, or else items at consecutive positions.
+spec fn is_run(entries: [Entry]) -> Bool {
+  entries.size == 1 or every offset, entry in entries {
+    entries[0] is :item(first) and entry is :item(one) and is_after(first, one, offset)
+  }
+}
+
 proof fn no_copies_if_empty(entry: Entry) {
   claim every wanted: Item? { copies_in(entry, wanted) <= copies_in(entry, none) }
 }
