@@ -24,6 +24,11 @@ fn hiding_order(entries: [Entry]) -> List<Cutoff> {
 
 // Returns the phrase for a cutoff, if it fits.
 fn shortened(entries: [Entry], cutoff: Cutoff, room: Room, style: Style) -> Phrase? {
+  // One item is never hidden if the same phrase would fit with its name.
+  claim if result is some(shorter) and shorter.hidden_count == 1 {
+    not is_within(compose(entries, roles_at(entries, cutoff, :apart), style), room)
+  }
+
   phrase = compose(entries, roles_at(entries, cutoff, :hidden), style)
 
   // The whole phrase was too long, but it may have had this item at the end of a range, which can

@@ -55,6 +55,7 @@ fn outline(entries: [Entry], roles: [Role], shortest_range: RangeSize) -> Outlin
   }
 
   claim has_no_gaps(result.parts)
+  claim if roles.all(role => role is :hidden) { result.parts.is_empty() }
   claim if not roles.has(:hidden) { result.hidden.is_empty() }
 
   var parts = List<Part>(), hidden = List<Entry>(), start = 0

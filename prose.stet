@@ -62,6 +62,7 @@ NoRoom is Shown {
 pub fn join(entries: [Entry], style: Style = Style {}) -> Phrase fails BlankItem {
   claim if succeeds { accounts_for(result, entries) and result.hidden.is_empty() }
   claim if succeeds { has_no_gaps(result.parts) }
+  claim fails == entries.any(entry => entry.has_blank_item())
 
   refuse_blank_items(entries)
   ordered = arranged(entries)
@@ -77,6 +78,17 @@ pub fn join_texts(texts: [Str], style: Style = Style {}) -> Text fails BlankItem
 pub fn fit(entries: [Entry], room: Room, style: Style = Style {}) -> Phrase
     fails BlankItem | NoRoom {
   claim if succeeds { accounts_for(result, entries) and has_no_gaps(result.parts) }
+  claim if succeeds { is_within(result, room) }
+
+  claim if fails NoRoom and count_items(entries) > 0 {
+    not has_room_for_count(room, count_items(entries), style.locale)
+  }
+
+  // Nothing is hidden, and the call doesn't fail, when the whole phrase fits.
+  claim if not entries.any(entry => entry.has_blank_item())
+      and is_within(join(entries, style), room) {
+    succeeds and result == join(entries, style)
+  }
 
   refuse_blank_items(entries)
   ordered = arranged(entries)

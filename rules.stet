@@ -64,6 +64,16 @@ spec fn is_run(entries: [Entry]) -> Bool {
   }
 }
 
+pub spec fn is_within(phrase: Phrase, room: Room) -> Bool {
+  (if room.width is some(width) { room.measure(phrase.text) <= width })
+    and (if room.parts is some(most) { phrase.parts.size + min(phrase.hidden_count, 1) <= most })
+}
+
+pub spec fn has_room_for_count(room: Room, count: Int, locale: Locale) -> Bool {
+  room.parts != 0
+    and if room.width is some(width) { room.measure(locale.count_alone(count)) <= width }
+}
+
 proof fn no_copies_if_empty(entry: Entry) {
   claim every wanted: Item? { copies_in(entry, wanted) <= copies_in(entry, none) }
 }
