@@ -43,9 +43,22 @@ fn Entry.item_count(self) -> Int {
 
 // A group is as important as its most important item, so that hiding it never hides that too soon.
 fn Entry.importance(self) -> Int {
+  claim stays_under(self, result) and entry_reaches(self, result)
+
   match self {
     :item(one) => one.priority
-    :group(inner) => inner.entries.map(entry => entry.importance()).max() else Int.min_value()
+    :group(inner) => {
+      var highest = Int.min_value()
+      for index, entry in inner.entries {
+        invariant every wanted: Item {
+          if wanted.priority > highest { copies(inner.entries[..index], wanted) == 0 }
+        }
+
+        highest = max(highest, entry.importance())
+      }
+
+      highest
+    }
   }
 }
 

@@ -24,6 +24,8 @@ fn hiding_order(entries: [Entry]) -> List<Cutoff> {
 
 // Returns the phrase for a cutoff, if it fits.
 fn shortened(entries: [Entry], cutoff: Cutoff, room: Room, style: Style) -> Phrase? {
+  claim if result is some(shorter) { hides_least_important(shorter) }
+
   // One item is never hidden if the same phrase would fit with its name.
   claim if result is some(shorter) and shorter.hidden_count == 1 {
     not is_within(compose(entries, roles_at(entries, cutoff, :apart), style), room)
@@ -43,5 +45,7 @@ fn shortened(entries: [Entry], cutoff: Cutoff, room: Room, style: Style) -> Phra
 
 // Gives `role` to the entries that a cutoff hides, and shows the rest.
 fn roles_at(entries: [Entry], cutoff: Cutoff, role: Role) -> List<Role> {
+  claim if role is :hidden { divides_at(entries, result, cutoff.importance) }
+
   List.filled_by(entries.size, i => if cutoff.hides(entries[i], i) { role } else { Role.shown })
 }

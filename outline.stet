@@ -55,12 +55,20 @@ fn outline(entries: [Entry], roles: [Role], shortest_range: RangeSize) -> Outlin
   }
 
   claim has_no_gaps(result.parts)
+  claim every priority: Int {
+    if divides_at(entries, roles, priority) { is_divided_at(result.parts, result.hidden, priority) }
+  }
+
   claim if roles.all(role => role is :hidden) { result.parts.is_empty() }
   claim if not roles.has(:hidden) { result.hidden.is_empty() }
 
   var parts = List<Part>(), hidden = List<Entry>(), start = 0
   while start < entries.size {
     invariant has_no_gaps(parts)
+    invariant every priority: Int {
+      if divides_at(entries, roles, priority) { is_divided_at(parts, hidden, priority) }
+    }
+
     invariant every wanted: Item? {
       mentions(parts, wanted) + copies(hidden, wanted) == copies(entries[..start], wanted)
     }
@@ -82,6 +90,9 @@ fn parts_for_run(run: [Entry], shortest_range: RangeSize) -> List<Part> {
   proved require is_run(run)
   claim every wanted: Item? { mentions(result, wanted) == copies(run, wanted) }
   claim has_no_gaps(result)
+  claim every priority: Int {
+    if (every entry in run { entry_reaches(entry, priority) }) { parts_reach(result, priority) }
+  }
 
   if run.size >= shortest_range { return [:range(run.map(entry => entry.as_item()))] }
 
@@ -94,6 +105,7 @@ fn parts_for_run(run: [Entry], shortest_range: RangeSize) -> List<Part> {
 fn run_end(entries: [Entry], roles: [Role], start: Size) -> Size {
   require start < entries.size, roles.size == entries.size
   claim start < result <= entries.size and is_run(entries[start..result])
+  claim every i in start + 1..result { roles[i] is :shown }
 
   var end = start + 1
   if roles[start] is not :shown { return end }
@@ -116,6 +128,9 @@ fn Entry.as_item(self) -> Item {
 fn part_for(entry: Entry, shortest_range: RangeSize) -> Part {
   claim every wanted: Item? { mentions_in(result, wanted) == copies_in(entry, wanted) }
   claim is_gapless(result)
+  claim every priority: Int {
+    part_reaches(result, priority) == entry_reaches(entry, priority)
+  }
 
   match entry {
     :item(one) => :name(one)

@@ -78,7 +78,7 @@ pub fn join_texts(texts: [Str], style: Style = Style {}) -> Text fails BlankItem
 pub fn fit(entries: [Entry], room: Room, style: Style = Style {}) -> Phrase
     fails BlankItem | NoRoom {
   claim if succeeds { accounts_for(result, entries) and has_no_gaps(result.parts) }
-  claim if succeeds { is_within(result, room) }
+  claim if succeeds { is_within(result, room) and hides_least_important(result) }
 
   claim if fails NoRoom and count_items(entries) > 0 {
     not has_room_for_count(room, count_items(entries), style.locale)
@@ -122,6 +122,9 @@ fn refuse_blank_items(entries: [Entry]) fails BlankItem {
 fn compose(entries: [Entry], roles: [Role], style: Style) -> Phrase {
   require roles.size == entries.size
   claim accounts_for(result, entries) and has_no_gaps(result.parts)
+  claim every priority: Int {
+    if divides_at(entries, roles, priority) { is_divided_at(result.parts, result.hidden, priority) }
+  }
 
   Outline { parts, hidden } = outline(entries, roles, style.shortest_range)
   hidden_count = count_items(hidden)

@@ -74,6 +74,50 @@ pub spec fn has_room_for_count(room: Room, count: Int, locale: Locale) -> Bool {
     and if room.width is some(width) { room.measure(locale.count_alone(count)) <= width }
 }
 
+// No hidden item has a higher priority than one that the outer list names or covers.
+pub spec fn hides_least_important(phrase: Phrase) -> Bool {
+  every wanted: Item {
+    if copies(phrase.hidden, wanted) > 0 { parts_reach(phrase.parts, wanted.priority) }
+  }
+}
+
+spec fn parts_reach(parts: [Part], priority: Int) -> Bool {
+  every one_part in parts { part_reaches(one_part, priority) }
+}
+
+// A group that's shown may carry items of any priority along with its most important one.
+spec fn part_reaches(one_part: Part, priority: Int) -> Bool {
+  match one_part {
+    :name(one) => one.priority >= priority
+    :range(run) => every one in run { one.priority >= priority }
+    :group(_) => true
+  }
+}
+
+spec fn entry_reaches(entry: Entry, priority: Int) -> Bool {
+  if entry is :item(one) { one.priority >= priority }
+}
+
+spec fn stays_under(entry: Entry, priority: Int) -> Bool {
+  every wanted: Item {
+    if wanted.priority > priority { copies_in(entry, wanted) == 0 }
+  }
+}
+
+// The roles hide nothing above a priority, and show nothing below it.
+spec fn divides_at(entries: [Entry], roles: [Role], priority: Int) -> Bool {
+  roles.size == entries.size and every i, entry in entries {
+    if roles[i] is :hidden { stays_under(entry, priority) } else { entry_reaches(entry, priority) }
+  }
+}
+
+// The same, of the result.
+spec fn is_divided_at(parts: [Part], hidden: [Entry], priority: Int) -> Bool {
+  parts_reach(parts, priority) and every wanted: Item {
+    if wanted.priority > priority { copies(hidden, wanted) == 0 }
+  }
+}
+
 proof fn no_copies_if_empty(entry: Entry) {
   claim every wanted: Item? { copies_in(entry, wanted) <= copies_in(entry, none) }
 }
