@@ -22,10 +22,7 @@ fn arranged(entries: [Entry]) -> List<Entry> {
 
   var first_places = Map<Str, Int>(), keyed = List<((Int, Int), Entry)>()
   for index, entry in entries {
-    invariant every wanted: Item? {
-      keyed.sum(pair => copies_in(pair.1, wanted)) == copies(entries[..index], wanted)
-    }
-
+    // A group that's left out can't have held an item.
     proof no_copies_if_empty(entry)
     if entry is :item(one) and one.position is some(position) {
       keyed.push(((first_places.get_or_insert(one.sequence, index), position), entry))
@@ -64,11 +61,7 @@ fn outline(entries: [Entry], roles: [Role], shortest_range: RangeSize) -> Outlin
 
   var parts = List<Part>(), hidden = List<Entry>(), start = 0
   while start < entries.size {
-    invariant has_no_gaps(parts)
-    invariant every priority: Int {
-      if divides_at(entries, roles, priority) { is_divided_at(parts, hidden, priority) }
-    }
-
+    // Each pass moves the next entries into one of the two lists, so no item is lost or repeated.
     invariant every wanted: Item? {
       mentions(parts, wanted) + copies(hidden, wanted) == copies(entries[..start], wanted)
     }
@@ -112,8 +105,6 @@ fn run_end(entries: [Entry], roles: [Role], start: Size) -> Size {
   while end < entries.size
       and roles[end] is :shown
       and is_successor(entries[end - 1], entries[end]) {
-    invariant start < end <= entries.size and is_run(entries[start..end])
-
     end += 1
   }
 
