@@ -6,8 +6,9 @@
 
 part of prose
 
-// The totals of some pieces, without the punctuation between them.
-data Tally { census: Census = Census {}, width: Int = 0 }
+// The totals of some pieces, without the punctuation between them. The widths come from the
+// caller's measure, so their sum may not fit in an Int.
+data Tally { census: Census = Census {}, width: i128 = 0 }
 
 fn Tally.of(take piece: Piece, room: Room, locale: Locale) -> Tally {
   piece.enclose_semicolons(locale)
@@ -37,7 +38,7 @@ fn Tally.fits_with_count(self, hidden_count: Int, room: Room, style: Style) -> B
   var census = @census
   census.add(count)
   marks = style.locale.punctuation(style.conjunction, census)
-  separators = (@census.pieces - 1) * room.measure(marks.separator)
+  separators: i128 = (@census.pieces - 1) * room.measure(marks.separator)
   @width + separators + room.measure(style.locale.fill(marks.ending, "", count.text)) <= width
 }
 

@@ -73,3 +73,12 @@ test "a phrase fits even if the measure doesn't add up" {
   room = Room { width: 30 * 30, measure: squared_size }
   expect fit(List.filled(9, item("Annabel")), room).text == "Annabel and eight others"
 }
+
+fn endless_if_multiline(text: Str) -> Int {
+  if text.has('\n') { Int.max_value() } else { text.size }
+}
+
+test "a measure may rule a text out by giving it the largest width" {
+  room = Room { width: 80, measure: endless_if_multiline }
+  expect fit(items(["Ann", "B\nob", "C\ny", "Di"]), room).text == "Ann and three others"
+}
