@@ -18,6 +18,11 @@ test "an empty list needs no room, and a blank item is still refused" {
   expect fit(items(["Ann", ""]), Room { width: 9 }) fails BlankItem { entry_index: 1 }
 }
 
+test "a shorter conjunction leaves room for more" {
+  phrase = fit(guests(), Room { width: 33 }, Style { conjunction: :one_of })
+  expect phrase.text == "Annabel, Benedict, or four others"
+}
+
 test "the least important are hidden and returned, and the rest keep their order" {
   entries = [
     item("Annabel", priority: Int.min_value()),

@@ -2,6 +2,37 @@ fn in_spanish(texts: [Str], conjunction: Conjunction = :all_of) -> Text {
   join_texts(texts, Style { locale: spanish(), conjunction })
 }
 
+test "British English has no serial comma before either conjunction" {
+  (conjunction, word) = each((Conjunction.all_of, "and"), (Conjunction.one_of, "or"))
+  style = Style { locale: british_english(), conjunction }
+  expect join_texts(["tea", "milk", "juice"], style) == "tea, milk {word} juice"
+}
+
+test "each count has its words, after a list and alone" {
+  (count, english_number, spanish_number) = each(
+    (2, "two", "dos"),
+    (3, "three", "tres"),
+    (4, "four", "cuatro"),
+    (5, "five", "cinco"),
+    (6, "six", "seis"),
+    (7, "seven", "siete"),
+    (8, "eight", "ocho"),
+    (9, "nine", "nueve"),
+    (10, "10", "10"),
+    (12, "12", "12"),
+    (21, "21", "21"),
+    (1_001, "1,001", "1001"),
+  )
+
+  for locale in [english(), british_english()] {
+    expect locale.count_of_others(count) == "{english_number} others"
+    expect locale.count_alone(count) == "{english_number} items"
+  }
+
+  expect spanish().count_of_others(count) == "{spanish_number} más"
+  expect spanish().count_alone(count) == "{spanish_number} elementos"
+}
+
 test "Spanish y becomes e before the sound of i" {
   word = each("Inés", "hijos", "Hilda", "Íñigo", "I\u{301}o", "hígado", "«Isla»", "i")
   expect in_spanish(["Ana", word]) == "Ana e {word}"

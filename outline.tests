@@ -51,6 +51,12 @@ test "runs collapse inside a group, but not across its edge" {
   expect join(entries).text == "rooms (1 through 3), 4, and 5"
 }
 
+test "a group's sequences are sorted, and collapse as the style says" {
+  expect join([group([group(numbered([5, 3, 1, 2]))])]).text == "1 through 3 and 5"
+  expect join([group([group(numbered([1, 2]))])], Style { shortest_range: 2 }).text == "1 through 2"
+  expect join([group(numbered([1, 2, 3]))], Style { shortest_range: 4 }).text == "1, 2, and 3"
+}
+
 test "only a comma that shows in a range brings semicolons" {
   (first, middle, last) = (item("a", 1), item("b, c", 2), item("d", 3))
   expect join([first, middle, last, item("x"), item("y")]).text == "a through d, x, and y"

@@ -73,6 +73,11 @@ test "a label encloses its group" {
   expect join([sales, item("Ed")]).text == "Sales, West (Di); and Ed"
 }
 
+test "a labeled group keeps its own conjunction" {
+  starter = group(items(["soup", "salad"]), :one_of, "a starter")
+  expect join([starter, item("bread")]).text == "a starter (soup or salad) and bread"
+}
+
 test "a group of one is just its item, and a group of none is left out" {
   nobody = group([group([])], label: "Nobody")
   entries = [group(items(["Ann"])), nobody, item("Bob")]
