@@ -1,103 +1,128 @@
 // Compares the package with a slow, plain model of American English lists, which shares none of its
 // code, and reads phrases back as a person would.
 
-import prose { Entry, Room, Style }
+import prose { Conjunction, Entry, Item, Room, Style }
 
-type Position = Int where 0 <= it <= 7
-type Priority = Int where 0 <= it <= 2
-type Spelling = short | long | with_comma
-type Kind = loose | day | month | pair
-
-// An entry, drawn from few enough values that runs, repeats and ties are common.
-data Sketch { kind: Kind, position: Position, priority: Priority, spelling: Spelling }
-
-fn Sketch.word(self) -> Text {
-  match @spelling {
-    :short => "{@position}"
-    :long => "number {@position} here"
-    :with_comma => "{@position}, x"
+fn items_in(entry: Entry) -> List<Item> {
+  match entry {
+    :item(one) => [one]
+    :group(inner) => inner.entries.flat_map(member => items_in(member))
   }
 }
 
-fn Sketch.is_placed(self) -> Bool { @kind is :day | :month }
-
-fn Sketch.entry(self) -> Entry {
-  match @kind {
-    :loose => prose.item(@word(), priority: @priority)
-    :day | :month => prose.item(@word(), @position, @kind.name, @priority)
-    :pair => prose.group([prose.item("p"), prose.item("q", priority: @priority)], :one_of)
-  }
+fn place_of(entry: Entry) -> (Text, Int)? {
+  :item(one) = entry else return none
+  (one.sequence, try one.position)
 }
 
-fn in_order(sketches: [Sketch]) -> List<Sketch> {
-  var ordered = List<Sketch>()
-  for sketch in sketches {
-    if not sketch.is_placed() {
-      ordered.push(sketch)
-    } else if not ordered.any(done => done.kind == sketch.kind) {
-      ordered.append(sketches.filter(other => other.kind == sketch.kind).sorted_by(s => s.position))
+fn sequence_of(entry: Entry) -> Text? { place_of(entry).map(place => place.0) }
+
+fn in_order(entries: [Entry]) -> List<Entry> {
+  var ordered = List<Entry>()
+  for entry in entries.filter(entry => not items_in(entry).is_empty()) {
+    if sequence_of(entry) is none {
+      ordered.push(entry)
+    } else if not ordered.any(done => sequence_of(done) == sequence_of(entry)) {
+      sequence = entries.filter(other => sequence_of(other) == sequence_of(entry))
+      ordered.append(sequence.sorted_by(other => place_of(other)?.1 else panic("no position")))
     }
   }
 
   ordered
 }
 
-data Outcome { text: Text, part_count: Int, hidden: List<Entry> }
+// The words for one part of a list, and the strongest mark in them that isn't enclosed.
+type Mark = no_mark | joining_word | comma | semicolon
+data Words { text: Text, mark: Mark }
+
+fn plain_words(text: Str) -> Words {
+  Words { text, mark: if text.contains(",") { :comma } else { :no_mark } }
+}
+
+fn model_join(parts: [Words], conjunction: Conjunction) -> Words {
+  if parts.size < 2 { return parts.first() else plain_words("") }
+
+  texts = parts.map(one => if one.mark is :semicolon { "({one.text})" } else { one.text })
+  (earlier, last) = (texts[..texts.size - 1], texts[texts.size - 1])
+  word = if conjunction is :all_of { "and" } else { "or" }
+  if parts.any(one => one.mark is :comma) {
+    Words { text: "{earlier.join("; ")}; {word} {last}", mark: :semicolon }
+  } else if parts.size > 2 or parts.any(one => one.mark is :joining_word) {
+    Words { text: "{earlier.join(", ")}, {word} {last}", mark: :comma }
+  } else {
+    Words { text: "{earlier[0]} {word} {last}", mark: :joining_word }
+  }
+}
+
+fn model_entry(entry: Entry, shortest: Int) -> Words {
+  match entry {
+    :item(one) => plain_words(one.text)
+    :group(inner) => {
+      members =
+        model_join(model_parts(in_order(inner.entries), [], [], shortest), inner.conjunction)
+      if inner.label == "" { return members }
+      Words { text: "{inner.label} ({members.text})", mark: plain_words(inner.label).mark }
+    }
+  }
+}
 
 // `hidden` and `apart` hold indexes. Those that are apart are named outside any range.
-fn model_phrase(ordered: [Sketch], hidden: [Int], apart: [Int], shortest: Int) -> Outcome {
-  var runs = List<List<Sketch>>(), left_out = List<Entry>(), count = 0
-  for i, sketch in ordered {
-    if hidden.has(i) {
-      left_out.push(sketch.entry())
-      count += if sketch.kind is :pair { 2 } else { 1 }
-    } else if i > 0
-        and sketch.is_placed()
-        and ordered[i - 1].kind == sketch.kind
-        and ordered[i - 1].position + 1 == sketch.position
+fn model_parts(ordered: [Entry], hidden: [Int], apart: [Int], shortest: Int) -> List<Words> {
+  var runs = List<List<Entry>>()
+  for i, entry in ordered {
+    if hidden.has(i) { continue }
+    if i > 0
+        and place_of(ordered[i - 1]) is some((sequence, position))
+        and place_of(entry) == some((sequence, position + 1))
         and not hidden.has(i - 1)
         and not apart.has(i - 1)
         and not apart.has(i) {
-      runs[runs.size - 1].push(sketch)
+      runs[runs.size - 1].push(entry)
     } else {
-      runs.push([sketch])
+      runs.push([entry])
     }
   }
 
-  var words = List<Text>()
+  var parts = List<Words>()
   for run in runs {
+    names = run.map(entry => model_entry(entry, shortest))
     if run.size >= shortest {
-      words.push("{run[0].word()} through {run[run.size - 1].word()}")
+      parts.push(plain_words("{names[0].text} through {names[run.size - 1].text}"))
     } else {
-      for sketch in run {
-        words.push(if sketch.kind is :pair { "p or q" } else { sketch.word() })
-      }
+      parts.append(names)
     }
   }
 
-  if count > 0 {
-    noun = if words.is_empty() { "item" } else { "other" }
-    words.push("{number_words.get(count) else "{count}"} {noun}{if count > 1 { "s" } else { "" }}")
-  }
-
-  Outcome { text: model_join(words), part_count: words.size, hidden: left_out }
+  parts
 }
 
 const number_words: List<Text> = [
   "", "one", "two", "three", "four", "five", "six", "seven", "eight", "nine",
 ]
 
-fn model_join(words: [Text]) -> Text {
-  if words.size < 2 { return words.join("") }
-  mark = if words.any(word => word.contains(",")) { ";" } else { "," }
-  if words.size == 2 and mark == "," and not words.has("p or q") { return words.join(" and ") }
-  "{words[..words.size - 1].join("{mark} ")}{mark} and {words[words.size - 1]}"
+fn model_count(count: Int, is_alone: Bool) -> Text {
+  noun = if is_alone { "item" } else { "other" }
+  "{number_words.get(count) else "{count}"} {noun}{if count > 1 { "s" } else { "" }}"
+}
+
+data Outcome { text: Text, part_count: Int, hidden: List<Entry> }
+
+fn model_phrase(ordered: [Entry], hidden: [Int], apart: [Int], shortest: Int) -> Outcome {
+  var parts = model_parts(ordered, hidden, apart, shortest)
+  left_out = hidden.sorted().map(i => ordered[i])
+  count = left_out.sum(entry => items_in(entry).size)
+  if count > 0 {
+    parts.push(Words { text: model_count(count, parts.is_empty()), mark: :no_mark })
+  }
+
+  Outcome { text: model_join(parts, :all_of).text, part_count: parts.size, hidden: left_out }
 }
 
 // Every phrase that the rules allow, from the most complete to the least.
-fn model_choices(sketches: [Sketch], shortest: Int) -> List<Outcome> {
-  ordered = in_order(sketches)
-  victims = List.filled_by(ordered.size, i => Int(i)).sorted_by(i => (ordered[i].priority, -i))
+fn model_choices(entries: [Entry], shortest: Int) -> List<Outcome> {
+  ordered = in_order(entries)
+  ranks = ordered.map(entry => items_in(entry).map(one => one.priority).max() else panic("empty"))
+  victims = List.filled_by(ordered.size, i => Int(i)).sorted_by(i => (ranks[i], -i))
   var choices = List<Outcome>()
   for count in 0..=ordered.size {
     if count == 1 {
@@ -110,10 +135,9 @@ fn model_choices(sketches: [Sketch], shortest: Int) -> List<Outcome> {
   choices
 }
 
-fn expect_as_model(sketches: [Sketch], shortest: prose.RangeSize, parts: Size?) {
-  entries = sketches.map(sketch => sketch.entry())
+fn expect_as_model(entries: [Entry], shortest: prose.RangeSize, parts: Size?) {
   style = Style { shortest_range: shortest }
-  choices = model_choices(sketches, shortest)
+  choices = model_choices(entries, shortest)
   expect prose.join(entries, style).text == choices[0].text
 
   // The answer can only change at the width of one of the choices.
@@ -129,12 +153,36 @@ fn expect_as_model(sketches: [Sketch], shortest: prose.RangeSize, parts: Size?) 
   }
 }
 
+type Position = Int where 0 <= it <= 7
+type Priority = Int where -1 <= it <= 2
+type Spelling = short | long | with_comma
+type Kind = loose | day | month | pair
+
+// An entry, drawn from few enough values that runs, repeats and ties are common.
+data Sketch { kind: Kind, position: Position, priority: Priority, spelling: Spelling }
+
+fn Sketch.word(self) -> Text {
+  match @spelling {
+    :short => "{@position}"
+    :long => "number {@position} here"
+    :with_comma => "{@position}, x"
+  }
+}
+
+fn Sketch.entry(self) -> Entry {
+  match @kind {
+    :loose => prose.item(@word(), priority: @priority)
+    :day | :month => prose.item(@word(), @position, @kind.name, @priority)
+    :pair => prose.group([prose.item("p"), prose.item("q", priority: @priority)], :one_of)
+  }
+}
+
 type Sketches = List<Sketch> where it.size <= 12
 type Shortest = Int where 2 <= it <= 4
 type PartLimit = Int where 0 <= it <= 6
 
 test "any list agrees with the model" (sketches: Sketches, shortest: Shortest, parts: PartLimit?) {
-  expect_as_model(sketches, shortest, parts)
+  expect_as_model(sketches.map(sketch => sketch.entry()), shortest, parts)
 }
 
 // Long runs are rare in the test above.
@@ -143,11 +191,45 @@ test "a whole run agrees with the model" (
   shortest: Shortest,
   parts: PartLimit?,
 ) {
-  sketches = List.filled_by(8, position => {
-    Sketch { kind: :day, position, priority: days[position].0, spelling: days[position].1 }
+  entries = List.filled_by(8, position => {
+    Sketch { kind: :day, position, priority: days[position].0, spelling: days[position].1 }.entry()
   })
 
-  expect_as_model(sketches, shortest, parts)
+  expect_as_model(entries, shortest, parts)
+}
+
+table Label  | text: Str {
+  unlabeled  | ""
+  team       | "Team"
+  with_comma | "Sales, West"
+}
+
+type Few = Int where 0 <= it <= 4
+
+// A step adds an entry, adds a few days in falling order, or makes a group of the last few entries.
+type Step = add(Sketch) | add_days(Few, Priority) | enclose(Few, Conjunction, Label)
+type Steps = List<Step> where it.size <= 12
+
+fn entries_from(steps: [Step]) -> List<Entry> {
+  var entries = List<Entry>()
+  for step in steps {
+    match step {
+      :add(sketch) => entries.push(sketch.entry())
+      :add_days(count, priority) => for position in reverse 0..count {
+        entries.push(Sketch { kind: :day, position, priority, spelling: :short }.entry())
+      }
+      :enclose(count, conjunction, label) => {
+        members = entries.split_off(max(entries.size - count, 0))
+        entries.push(prose.group(members, conjunction, label.text))
+      }
+    }
+  }
+
+  entries
+}
+
+test "nested groups agree with the model" (steps: Steps, shortest: Shortest, parts: PartLimit?) {
+  expect_as_model(entries_from(steps), shortest, parts)
 }
 
 // Returns the numbers that a phrase about numbers names or covers, and its count.
