@@ -1,7 +1,28 @@
-// Compares the package with a slow, plain model of American English lists, which shares none of its
-// code, and reads phrases back as a person would.
+// Compares the package with a slow, plain model of lists in each of its languages, which shares
+// none of its code, and reads phrases back as a person would.
 
 import prose { Conjunction, Entry, Item, Room, Style }
+
+table Language | and_word: Str | or_word: Str | range_word: Str | has_serial_comma: Bool {
+  american     | "and"         | "or"         | "through"       | true
+  british      | "and"         | "or"         | "to"            | false
+  spanish      | "y"           | "o"          | "a"             | false
+}
+
+type Shortest = Int where 2 <= it <= 4
+
+// The model's version of a style.
+data Wording { language: Language, conjunction: Conjunction, shortest: Shortest }
+
+fn Wording.style(self) -> Style {
+  locale = match @language {
+    :american => prose.english()
+    :british => prose.british_english()
+    :spanish => prose.spanish()
+  }
+
+  Style { locale, conjunction: @conjunction, shortest_range: @shortest }
+}
 
 fn items_in(entry: Entry) -> List<Item> {
   match entry {
@@ -39,27 +60,40 @@ fn plain_words(text: Str) -> Words {
   Words { text, mark: if text.contains(",") { :comma } else { :no_mark } }
 }
 
-fn model_join(parts: [Words], conjunction: Conjunction) -> Words {
+// Only knows the sounds of the words that these tests use.
+fn model_conjunction(conjunction: Conjunction, next: Str, language: Language) -> Text {
+  start = next.trim_chars("(")
+  match (language, conjunction) {
+    (:spanish, :all_of) if start.starts_with("Isla") => "e"
+    (:spanish, :one_of) if ["8", "ocho", "11 "].any(sound => start.starts_with(sound)) => "u"
+    (_, :all_of) => language.and_word
+    (_, :one_of) => language.or_word
+  }
+}
+
+fn model_join(parts: [Words], conjunction: Conjunction, language: Language) -> Words {
   if parts.size < 2 { return parts.first() else plain_words("") }
 
   texts = parts.map(one => if one.mark is :semicolon { "({one.text})" } else { one.text })
   (earlier, last) = (texts[..texts.size - 1], texts[texts.size - 1])
-  word = if conjunction is :all_of { "and" } else { "or" }
+  word = model_conjunction(conjunction, last, language)
   if parts.any(one => one.mark is :comma) {
     Words { text: "{earlier.join("; ")}; {word} {last}", mark: :semicolon }
-  } else if parts.size > 2 or parts.any(one => one.mark is :joining_word) {
+  } else if parts.any(one => one.mark is :joining_word)
+      or (parts.size > 2 and language.has_serial_comma) {
     Words { text: "{earlier.join(", ")}, {word} {last}", mark: :comma }
   } else {
-    Words { text: "{earlier[0]} {word} {last}", mark: :joining_word }
+    mark = if parts.size > 2 { Mark.comma } else { Mark.joining_word }
+    Words { text: "{earlier.join(", ")} {word} {last}", mark }
   }
 }
 
-fn model_entry(entry: Entry, shortest: Int) -> Words {
+fn model_entry(entry: Entry, wording: Wording) -> Words {
   match entry {
     :item(one) => plain_words(one.text)
     :group(inner) => {
-      members =
-        model_join(model_parts(in_order(inner.entries), [], [], shortest), inner.conjunction)
+      parts = model_parts(in_order(inner.entries), [], [], wording)
+      members = model_join(parts, inner.conjunction, wording.language)
       if inner.label == "" { return members }
       Words { text: "{inner.label} ({members.text})", mark: plain_words(inner.label).mark }
     }
@@ -67,7 +101,7 @@ fn model_entry(entry: Entry, shortest: Int) -> Words {
 }
 
 // `hidden` and `apart` hold indexes. Those that are apart are named outside any range.
-fn model_parts(ordered: [Entry], hidden: [Int], apart: [Int], shortest: Int) -> List<Words> {
+fn model_parts(ordered: [Entry], hidden: [Int], apart: [Int], wording: Wording) -> List<Words> {
   var runs = List<List<Entry>>()
   for i, entry in ordered {
     if hidden.has(i) { continue }
@@ -85,9 +119,10 @@ fn model_parts(ordered: [Entry], hidden: [Int], apart: [Int], shortest: Int) -> 
 
   var parts = List<Words>()
   for run in runs {
-    names = run.map(entry => model_entry(entry, shortest))
-    if run.size >= shortest {
-      parts.push(plain_words("{names[0].text} through {names[run.size - 1].text}"))
+    names = run.map(entry => model_entry(entry, wording))
+    if run.size >= wording.shortest {
+      (first, last) = (names[0].text, names[run.size - 1].text)
+      parts.push(plain_words("{first} {wording.language.range_word} {last}"))
     } else {
       parts.append(names)
     }
@@ -100,50 +135,65 @@ const number_words: List<Text> = [
   "", "one", "two", "three", "four", "five", "six", "seven", "eight", "nine",
 ]
 
-fn model_count(count: Int, is_alone: Bool) -> Text {
+const spanish_number_words: List<Text> = [
+  "", "uno", "dos", "tres", "cuatro", "cinco", "seis", "siete", "ocho", "nueve",
+]
+
+fn model_count(count: Int, is_alone: Bool, language: Language) -> Text {
+  if language is :spanish {
+    number = spanish_number_words.get(count) else "{count}"
+    if not is_alone { return "{number} más" }
+    return if count == 1 { "un elemento" } else { "{number} elementos" }
+  }
+
   noun = if is_alone { "item" } else { "other" }
   "{number_words.get(count) else "{count}"} {noun}{if count > 1 { "s" } else { "" }}"
 }
 
 data Outcome { text: Text, part_count: Int, hidden: List<Entry> }
 
-fn model_phrase(ordered: [Entry], hidden: [Int], apart: [Int], shortest: Int) -> Outcome {
-  var parts = model_parts(ordered, hidden, apart, shortest)
+fn model_phrase(ordered: [Entry], hidden: [Int], apart: [Int], wording: Wording) -> Outcome {
+  var parts = model_parts(ordered, hidden, apart, wording)
   left_out = hidden.sorted().map(i => ordered[i])
   count = left_out.sum(entry => items_in(entry).size)
   if count > 0 {
-    parts.push(Words { text: model_count(count, parts.is_empty()), mark: :no_mark })
+    parts.push(Words {
+      text: model_count(count, parts.is_empty(), wording.language),
+      mark: :no_mark,
+    })
   }
 
-  Outcome { text: model_join(parts, :all_of).text, part_count: parts.size, hidden: left_out }
+  text = model_join(parts, wording.conjunction, wording.language).text
+  Outcome { text, part_count: parts.size, hidden: left_out }
 }
 
 // Every phrase that the rules allow, from the most complete to the least.
-fn model_choices(entries: [Entry], shortest: Int) -> List<Outcome> {
+fn model_choices(entries: [Entry], wording: Wording) -> List<Outcome> {
   ordered = in_order(entries)
   ranks = ordered.map(entry => items_in(entry).map(one => one.priority).max() else panic("empty"))
   victims = List.filled_by(ordered.size, i => Int(i)).sorted_by(i => (ranks[i], -i))
   var choices = List<Outcome>()
   for count in 0..=ordered.size {
     if count == 1 {
-      choices.push(model_phrase(ordered, [], victims[..1], shortest))
+      choices.push(model_phrase(ordered, [], victims[..1], wording))
     }
 
-    choices.push(model_phrase(ordered, victims[..count], [], shortest))
+    choices.push(model_phrase(ordered, victims[..count], [], wording))
   }
 
   choices
 }
 
-fn expect_as_model(entries: [Entry], shortest: prose.RangeSize, parts: Size?) {
-  style = Style { shortest_range: shortest }
-  choices = model_choices(entries, shortest)
+fn expect_as_model(entries: [Entry], wording: Wording, parts: Size?) {
+  style = wording.style()
+  choices = model_choices(entries, wording)
   expect prose.join(entries, style).text == choices[0].text
 
   // The answer can only change at the width of one of the choices.
-  for width in choices.flat_map(choice => [choice.text.size, max(choice.text.size - 1, 0)]) {
+  widths = choices.map(choice => choice.text.char_count())
+  for width in widths.flat_map(exact => [exact, max(exact - 1, 0)]) {
     room = Room { width, parts }
-    if choices.first_where(c => c.text.size <= width and c.part_count <= (parts else 999))
+    if choices.first_where(c => c.text.char_count() <= width and c.part_count <= (parts else 999))
         is some(best) {
       phrase = prose.fit(entries, room, style)
       expect phrase.text == best.text and phrase.hidden == best.hidden
@@ -153,7 +203,7 @@ fn expect_as_model(entries: [Entry], shortest: prose.RangeSize, parts: Size?) {
   }
 }
 
-type Position = Int where 0 <= it <= 7
+type Position = Int where 0 <= it <= 8
 type Priority = Int where -1 <= it <= 2
 type Spelling = short | long | with_comma
 type Kind = loose | day | month | pair
@@ -164,7 +214,7 @@ data Sketch { kind: Kind, position: Position, priority: Priority, spelling: Spel
 fn Sketch.word(self) -> Text {
   match @spelling {
     :short => "{@position}"
-    :long => "number {@position} here"
+    :long => "Isla número {@position}"
     :with_comma => "{@position}, x"
   }
 }
@@ -178,24 +228,23 @@ fn Sketch.entry(self) -> Entry {
 }
 
 type Sketches = List<Sketch> where it.size <= 12
-type Shortest = Int where 2 <= it <= 4
 type PartLimit = Int where 0 <= it <= 6
 
-test "any list agrees with the model" (sketches: Sketches, shortest: Shortest, parts: PartLimit?) {
-  expect_as_model(sketches.map(sketch => sketch.entry()), shortest, parts)
+test "any list agrees with the model" (sketches: Sketches, wording: Wording, parts: PartLimit?) {
+  expect_as_model(sketches.map(sketch => sketch.entry()), wording, parts)
 }
 
 // Long runs are rare in the test above.
 test "a whole run agrees with the model" (
   days: [(Priority, Spelling); 8],
-  shortest: Shortest,
+  wording: Wording,
   parts: PartLimit?,
 ) {
   entries = List.filled_by(8, position => {
     Sketch { kind: :day, position, priority: days[position].0, spelling: days[position].1 }.entry()
   })
 
-  expect_as_model(entries, shortest, parts)
+  expect_as_model(entries, wording, parts)
 }
 
 table Label  | text: Str {
@@ -228,8 +277,8 @@ fn entries_from(steps: [Step]) -> List<Entry> {
   entries
 }
 
-test "nested groups agree with the model" (steps: Steps, shortest: Shortest, parts: PartLimit?) {
-  expect_as_model(entries_from(steps), shortest, parts)
+test "nested groups agree with the model" (steps: Steps, wording: Wording, parts: PartLimit?) {
+  expect_as_model(entries_from(steps), wording, parts)
 }
 
 // Returns the numbers that a phrase about numbers names or covers, and its count.
