@@ -43,7 +43,12 @@ fn Entry.item_count(self) -> Int {
 
 // A group is as important as its most important item, so that hiding it never hides that too soon.
 fn Entry.importance(self) -> Int {
-  claim stays_under(self, result) and entry_reaches(self, result)
+  claim stays_under(self, result)
+  claim if copies_in(self, none) > 0 {
+    entry_reaches(self, result)
+  } else {
+    result == Int.min_value()
+  }
 
   match self {
     :item(one) => one.priority
@@ -52,6 +57,14 @@ fn Entry.importance(self) -> Int {
       for index, entry in inner.entries {
         invariant every wanted: Item {
           if wanted.priority > highest { copies(inner.entries[..index], wanted) == 0 }
+        }
+
+        invariant if copies(inner.entries[..index], none) > 0 {
+          any one: Item {
+            one.priority >= highest and copies(inner.entries[..index], one) > 0
+          }
+        } else {
+          highest == Int.min_value()
         }
 
         highest = max(highest, entry.importance())

@@ -24,6 +24,7 @@ fn hiding_order(entries: [Entry]) -> List<Cutoff> {
 
 // Returns the phrase for a cutoff, if it fits.
 fn shortened(entries: [Entry], cutoff: Cutoff, room: Room, style: Style) -> Phrase? {
+  proved require has_no_empty_group(entries)
   claim if result is some(shorter) { hides_least_important(shorter) }
 
   // One item is never hidden if the same phrase would fit with its name.
@@ -45,7 +46,9 @@ fn shortened(entries: [Entry], cutoff: Cutoff, room: Room, style: Style) -> Phra
 
 // Gives `role` to the entries that a cutoff hides, and shows the rest.
 fn roles_at(entries: [Entry], cutoff: Cutoff, role: Role) -> List<Role> {
-  claim if role is :hidden { divides_at(entries, result, cutoff.importance) }
+  claim if role is :hidden and has_no_empty_group(entries) {
+    divides_at(entries, result, cutoff.importance)
+  }
 
   List.filled_by(entries.size, i => if cutoff.hides(entries[i], i) { role } else { Role.shown })
 }

@@ -19,6 +19,7 @@ fn all_shown(entries: [Entry]) -> List<Role> { List.filled(entries.size, Role.sh
 // item stood, and sorted by position. Groups that have no items are left out.
 fn arranged(entries: [Entry]) -> List<Entry> {
   claim every wanted: Item? { copies(result, wanted) == copies(entries, wanted) }
+  claim has_no_empty_group(result)
 
   var first_places = Map<Str, Int>(), keyed = List<((Int, Int), Entry)>()
   for index, entry in entries {

@@ -74,7 +74,8 @@ pub spec fn has_room_for_count(room: Room, count: Int, locale: Locale) -> Bool {
     and if room.width is some(width) { room.measure(locale.count_alone(count)) <= width }
 }
 
-// No hidden item has a higher priority than one that the outer list names or covers.
+// No hidden item has a higher priority than one that the outer list names or covers, or than the
+// most important item of a group that it shows.
 pub spec fn hides_least_important(phrase: Phrase) -> Bool {
   every wanted: Item {
     if copies(phrase.hidden, wanted) > 0 { parts_reach(phrase.parts, wanted.priority) }
@@ -90,12 +91,19 @@ spec fn part_reaches(one_part: Part, priority: Int) -> Bool {
   match one_part {
     :name(one) => one.priority >= priority
     :range(run) => every one in run { one.priority >= priority }
-    :group(_) => true
+    :group(_) => any one: Item { one.priority >= priority and mentions_in(one_part, one) > 0 }
   }
 }
 
 spec fn entry_reaches(entry: Entry, priority: Int) -> Bool {
-  if entry is :item(one) { one.priority >= priority }
+  match entry {
+    :item(one) => one.priority >= priority
+    :group(_) => any one: Item { one.priority >= priority and copies_in(entry, one) > 0 }
+  }
+}
+
+spec fn has_no_empty_group(entries: [Entry]) -> Bool {
+  every entry in entries { copies_in(entry, none) > 0 }
 }
 
 spec fn stays_under(entry: Entry, priority: Int) -> Bool {
