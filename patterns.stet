@@ -84,15 +84,28 @@ fn Locale.joining(self, conjunction: Conjunction) -> read Joining {
 }
 
 fn Locale.fill(self, pattern: Pattern, first: Str, second: Str) -> Text {
+  claim result == filled(pattern, first, second, self)
+
   "{pattern.before}{first}{@between(pattern, second)}{second}{pattern.after}"
 }
 
 // Returns the words in the middle of a pattern, in the form that suits the text after them.
 fn Locale.between(self, pattern: Pattern, next: Str) -> Text {
-  for form in @forms {
+  claim result == in_form(pattern.between, next, @forms)
+
+  for index, form in @forms {
+    invariant in_form(pattern.between, next, @forms)
+      == in_form(pattern.between, next, @forms[index..])
+
+    proof utf8_match(pattern.between, form.usual, pattern.between.size - form.usual.size)
     if pattern.between.strip_suffix(form.usual) is some(stem) and form.applies_before(next) {
+      prove suits(form, next)
+      prove pattern.between.ends_with(form.usual)
+      prove stem == pattern.between.bytes[..pattern.between.size - form.usual.size]
       return stem + form.instead
     }
+
+    prove not (pattern.between.ends_with(form.usual) and suits(form, next))
   }
 
   pattern.between

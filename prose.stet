@@ -2,7 +2,7 @@
 
 pub module
 
-part entries, patterns, locales, outline, writing, hiding, estimating, rules
+part entries, patterns, locales, outline, writing, hiding, estimating, rules, spelling
 
 import unicode
 
@@ -61,7 +61,10 @@ NoRoom is Shown {
 // Joins all of the entries into one phrase.
 pub fn join(entries: [Entry], style: Style = Style {}) -> Phrase fails BlankItem {
   claim if succeeds { accounts_for(result, entries) and result.hidden.is_empty() }
-  claim if succeeds { has_no_gaps(result.parts) }
+  claim if succeeds {
+    has_no_gaps(result.parts) and result.text == spelled(result.parts, 0, style)
+  }
+
   claim fails == entries.any(entry => entry.has_blank_item())
 
   refuse_blank_items(entries)
@@ -79,6 +82,9 @@ pub fn fit(entries: [Entry], room: Room, style: Style = Style {}) -> Phrase
     fails BlankItem | NoRoom {
   claim if succeeds { accounts_for(result, entries) and has_no_gaps(result.parts) }
   claim if succeeds { is_within(result, room) and hides_least_important(result) }
+  claim if succeeds {
+    result.text == spelled(result.parts, result.hidden_count, style)
+  }
 
   claim if fails NoRoom and count_items(entries) > 0 {
     not has_room_for_count(room, count_items(entries), style.locale)
@@ -122,6 +128,7 @@ fn refuse_blank_items(entries: [Entry]) fails BlankItem {
 fn compose(entries: [Entry], roles: [Role], style: Style) -> Phrase {
   require roles.size == entries.size
   claim accounts_for(result, entries) and has_no_gaps(result.parts)
+  claim result.text == spelled(result.parts, result.hidden_count, style)
   claim every priority: Int {
     if divides_at(entries, roles, priority) { is_divided_at(result.parts, result.hidden, priority) }
   }

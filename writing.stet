@@ -38,6 +38,8 @@ fn Locale.punctuation(self, conjunction: Conjunction, census: Census) -> Punctua
 }
 
 fn write_phrase(parts: [Part], hidden_count: Int, style: Style) -> Text {
+  claim result == spelled(parts, hidden_count, style)
+
   locale = style.locale
   if parts.is_empty() and hidden_count > 0 { return locale.count_alone(hidden_count) }
 
@@ -52,6 +54,8 @@ fn write_count(hidden_count: Int, locale: Locale) -> Piece {
 }
 
 fn write_part(one_part: Part, locale: Locale) -> Piece {
+  claim words_of(result) == part_words(one_part, locale)
+
   match one_part {
     :name(one) => write_name(one.text, locale)
     :range(run) => write_range(run[0].text, run[run.size - 1].text, locale)
@@ -82,17 +86,33 @@ fn break_in(text: Str, locale: Locale) -> Break {
 }
 
 fn join_pieces(take pieces: List<Piece>, conjunction: Conjunction, locale: Locale) -> Piece {
+  claim words_of(result)
+    == list_words((old pieces).map(piece => words_of(piece)), conjunction, locale)
+
   if pieces.size < 2 { return pieces.pop() else Piece { text: "" } }
 
   var census = Census {}
-  for edit piece in pieces {
+  spec list = (old pieces).map(piece => words_of(piece))
+  for index, edit piece in pieces {
+    invariant pieces.size == list.size and census.pieces == index
+    invariant census.with_comma >= 0
+      and (census.with_comma > 0) == list[..index].any(words => words.strongest is :comma)
+    invariant census.with_conjunction >= 0
+      and (census.with_conjunction > 0)
+        == list[..index].any(words => words.strongest is :conjunction)
+    invariant every i in 0..index { pieces[i].text == enclosed(list[i], locale) }
+    invariant every i in index..list.size { words_of(pieces[i]) == list[i] }
+
     census.add(piece)
     piece.enclose_semicolons(locale)
   }
 
   marks = locale.punctuation(conjunction, census)
+  prove pieces[..pieces.size - 1].map(piece => piece.text[..])
+    == list[..list.size - 1].map(words => enclosed(words, locale))
   head = pieces[..pieces.size - 1].map(piece => piece.text[..]).join(marks.separator)
   text = locale.fill(marks.ending, head, pieces[pieces.size - 1].text)
+  prove text == series(list, marks.separator, marks.ending, locale)
   Piece { text, strongest: marks.strongest }
 }
 
