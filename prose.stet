@@ -3,6 +3,7 @@
 pub module
 
 part entries, patterns, locales, outline, writing, hiding, estimating, rules, spelling
+part proofs/telling
 
 import unicode
 
@@ -65,6 +66,7 @@ pub fn join(entries: [Entry], style: Style = Style {}) -> Phrase fails BlankItem
     has_no_gaps(result.parts) and result.text == spelled(result.parts, 0, style)
   }
 
+  claim if succeeds { tells_all(result, style.locale) }
   claim fails == entries.any(entry => entry.has_blank_item())
 
   refuse_blank_items(entries)
@@ -85,6 +87,8 @@ pub fn fit(entries: [Entry], room: Room, style: Style = Style {}) -> Phrase
   claim if succeeds {
     result.text == spelled(result.parts, result.hidden_count, style)
   }
+
+  claim if succeeds { tells_all(result, style.locale) }
 
   claim if fails NoRoom and count_items(entries) > 0 {
     not has_room_for_count(room, count_items(entries), style.locale)
@@ -129,6 +133,7 @@ fn compose(entries: [Entry], roles: [Role], style: Style) -> Phrase {
   require roles.size == entries.size
   claim accounts_for(result, entries) and has_no_gaps(result.parts)
   claim result.text == spelled(result.parts, result.hidden_count, style)
+  claim tells_all(result, style.locale) by { spelling_tells_all(result, style) }
   claim every priority: Int {
     if divides_at(entries, roles, priority) { is_divided_at(result.parts, result.hidden, priority) }
   }

@@ -64,6 +64,29 @@ spec fn is_run(entries: [Entry]) -> Bool {
   }
 }
 
+// Whatever its punctuation, the text has each name, each label, both ends of each range, and the
+// locale's words for the number that's hidden.
+pub spec fn tells_all(phrase: Phrase, locale: Locale) -> Bool {
+  count = phrase.hidden_count
+  (every one_part in phrase.parts { tells_part(phrase.text, one_part) })
+    and if count > 0 {
+      if phrase.parts.is_empty() {
+        phrase.text == locale.count_alone(count)
+      } else {
+        phrase.text.bytes.contains(locale.count_of_others(count))
+      }
+    }
+}
+
+spec fn tells_part(text: [u8], one_part: Part) -> Bool {
+  match one_part {
+    :name(one) => text.contains(one.text)
+    :range(run) => text.contains(run[0].text) and text.contains(run[run.size - 1].text)
+    :group(sublist) => text.contains(sublist.label)
+      and every member in sublist.parts { tells_part(text, member) }
+  }
+}
+
 pub spec fn is_within(phrase: Phrase, room: Room) -> Bool {
   (if room.width is some(width) { room.measure(phrase.text) <= width })
     and (if room.parts is some(most) { phrase.parts.size + min(phrase.hidden_count, 1) <= most })

@@ -1,0 +1,121 @@
+// Proves that a phrase's exact text leaves nothing out. Each lemma starts from a text that contains
+// some longer words, and shows that it contains the shorter ones that those were made from.
+
+part of prose
+
+proof fn spelling_tells_all(phrase: Phrase, style: Style) {
+  claim if phrase.text == spelled(phrase.parts, phrase.hidden_count, style) {
+    tells_all(phrase, style.locale)
+  }
+
+  if phrase.text != spelled(phrase.parts, phrase.hidden_count, style) { return }
+  locale = style.locale
+  text = phrase.text
+  prove appears_at(text, text, 0)
+  named = phrase.parts.map(one_part => part_words(one_part, locale))
+  if phrase.hidden_count <= 0 {
+    list_is_told(text, named, style.conjunction, locale)
+  } else if not phrase.parts.is_empty() {
+    others = Words { text: locale.count_of_others(phrase.hidden_count), strongest: :unbroken }
+    list = named + [others]
+    list_is_told(text, list, style.conjunction, locale)
+    prove text.bytes.contains(list[named.size].text)
+    prove every i in 0..named.size { named[i] == list[i] }
+  }
+
+  prove every i, one_part in phrase.parts { tells_part(text, one_part) } by {
+    prove text.bytes.contains(named[i].text)
+    part_is_told(text, one_part, locale)
+  }
+}
+
+proof fn part_is_told(text: [u8], one_part: Part, locale: Locale) {
+  require text.contains(part_words(one_part, locale).text)
+  claim tells_part(text, one_part)
+
+  match one_part {
+    :name(_) => {}
+    :range(run) => pattern_is_told(text, locale.range, run[0].text, run[run.size - 1].text, locale)
+    :group(sublist) => {
+      inner = sublist.parts.map(member => part_words(member, locale))
+      members = list_words(inner, sublist.conjunction, locale)
+      if sublist.label != "" {
+        pattern_is_told(text, locale.labeled, sublist.label, members.text, locale)
+      } else {
+        prove appears_at(text, sublist.label, 0)
+      }
+
+      list_is_told(text, inner, sublist.conjunction, locale)
+      prove every i, member in sublist.parts { tells_part(text, member) } by {
+        prove text.contains(inner[i].text)
+        part_is_told(text, member, locale)
+      }
+    }
+  }
+}
+
+proof fn list_is_told(text: [u8], list: [Words], conjunction: Conjunction, locale: Locale) {
+  require text.contains(list_words(list, conjunction, locale).text)
+  claim every words in list { text.contains(words.text) }
+
+  joining = if conjunction is :all_of { locale.all_of } else { locale.one_of }
+  series_is_told(text, list, locale.semicolon, joining.with_semicolons, locale)
+  series_is_told(text, list, locale.separator, joining.with_groups, locale)
+  series_is_told(text, list, locale.separator, joining.series, locale)
+  series_is_told(text, list, locale.separator, joining.pair, locale)
+}
+
+proof fn series_is_told(
+  text: [u8],
+  list: [Words],
+  separator: [u8],
+  ending: Pattern,
+  locale: Locale,
+) {
+  claim if text.contains(series(list, separator, ending, locale)) {
+    every words in list { text.contains(words.text) }
+  }
+
+  if not text.contains(series(list, separator, ending, locale)) { return }
+  last = list.last() else return
+  earlier = list[..list.size - 1].map(words => enclosed(words, locale))
+  pattern_is_told(text, ending, earlier.join(separator), enclosed(last, locale), locale)
+  joined_are_told(text, earlier, separator)
+  prove every i, words in list { text.contains(words.text) } by {
+    prove if i < earlier.size { text.contains(earlier[i]) }
+    prove text.contains(enclosed(words, locale))
+    each_is_told(text, locale.open_bracket, words.text, locale.close_bracket)
+  }
+}
+
+proof fn pattern_is_told(text: [u8], pattern: Pattern, first: [u8], second: [u8], locale: Locale) {
+  require text.contains(filled(pattern, first, second, locale))
+  claim text.contains(first) and text.contains(second)
+
+  between = in_form(pattern.between, second, locale.forms)
+  each_is_told(text, pattern.before + first + between, second, pattern.after)
+  each_is_told(text, pattern.before, first, between)
+}
+
+proof fn joined_are_told(text: [u8], texts: [[u8]], separator: [u8]) {
+  require text.contains(texts.join(separator))
+  claim every one in texts { text.contains(one) }
+  decreases texts.size
+
+  if texts.size < 2 { return }
+  earlier = texts[..texts.size - 1]
+  each_is_told(text, earlier.join(separator), separator, texts[texts.size - 1])
+  joined_are_told(text, earlier, separator)
+}
+
+proof fn each_is_told(text: [u8], a: [u8], b: [u8], c: [u8]) {
+  claim if text.contains(a + b + c) { text.contains(a) and text.contains(b) and text.contains(c) }
+
+  prove every at in 0..text.size + 1 {
+    if appears_at(text, a + b + c, at) {
+      appears_at(text, a, at)
+        and appears_at(text, b, at + a.size)
+        and appears_at(text, c, at + a.size + b.size)
+    }
+  }
+}
