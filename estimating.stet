@@ -99,12 +99,11 @@ fn Estimate.run_tally(self, first: Size, last: Size) -> Tally {
   Tally.of(piece, @room, @style.locale)
 }
 
-// Returns the cutoffs that show something and are expected to fit, from the one that hides least.
-// That's exact if a text's width is the sum of its pieces'.
-fn promising_cutoffs(entries: [Entry], room: Room, style: Style) -> List<Cutoff> {
-  cutoffs = hiding_order(entries)
+// Returns the indexes of the cutoffs that show something and are expected to fit, from the one that
+// hides least. That's exact if a text's width is the sum of its pieces'.
+fn promising_steps(entries: [Entry], cutoffs: [Cutoff], room: Room, style: Style) -> List<Size> {
   var estimate = Estimate(entries, room, style), hidden_count = count_items(entries)
-  var promising = List<Cutoff>()
+  var promising = List<Size>()
   for step in reverse 1..cutoffs.size {
     index = cutoffs[step].index
     estimate.show(index)
@@ -112,7 +111,7 @@ fn promising_cutoffs(entries: [Entry], room: Room, style: Style) -> List<Cutoff>
 
     // A single item may fit by name even if its count doesn't.
     if hidden_count == 1 or estimate.revealed.fits_with_count(hidden_count, room, style) {
-      promising.push(cutoffs[step - 1])
+      promising.push(step - 1)
     }
   }
 

@@ -11,6 +11,10 @@ fn plain_fit(entries: [Entry], room: Room, style: Style) -> Phrase? {
   none
 }
 
+fn fitted(entries: [Entry], room: Room, style: Style = Style {}) -> Phrase? {
+  some(fit(entries, room, style)) catch NoRoom(_) { none }
+}
+
 // No two of its patterns have the same width, so using the wrong one shows.
 fn uneven_locale() -> Locale {
   joining = Joining {
@@ -54,14 +58,14 @@ test "the estimate misses no phrase, and proposes none in vain" (
   entries = sketches.map(((shape, position, priority)) => entry_for(shape, position, priority))
   style = Style { locale: uneven_locale(), shortest_range: 2 + shortest / 2 }
   ordered = arranged(entries)
-  for cutoff in hiding_order(ordered) {
+  cutoffs = hiding_order(ordered)
+  for step, cutoff in cutoffs {
     phrase = compose(ordered, roles_at(ordered, cutoff, :hidden), style)
     width = unicode.display_width(phrase.text)
     for room in [Room { width }, Room { width: width - 1 }] {
-      expect (some(fit(entries, room, style)) catch NoRoom(_) { none })
-        == plain_fit(entries, room, style)
+      expect fitted(entries, room, style) == plain_fit(entries, room, style)
       if phrase.hidden_count > 1 and not phrase.parts.is_empty() {
-        expect promising_cutoffs(ordered, room, style).has(cutoff) == room.holds(phrase)
+        expect promising_steps(ordered, cutoffs, room, style).has(step) == room.holds(phrase)
       }
     }
   }
@@ -72,6 +76,24 @@ fn squared_size(text: Str) -> Int { text.size * text.size }
 test "a phrase fits even if the measure doesn't add up" {
   room = Room { width: 30 * 30, measure: squared_size }
   expect fit(List.filled(9, item("Annabel")), room).text == "Annabel and eight others"
+}
+
+fn lines_of_40(text: Str) -> Int { text.size.ceil_div(40) }
+
+test "a measure that counts lines doesn't bring the bare count too soon" {
+  crowd = List.filled(20, item("Annabel"))
+  expect fit(crowd, Room { width: 1, measure: lines_of_40 }).text
+    == "Annabel, Annabel, Annabel, and 17 others"
+  expect fit(crowd, Room { width: 4, measure: lines_of_40 }).hidden_count == 4
+}
+
+fn padded_size(text: Str) -> Int { text.size + 6 }
+
+test "a measure that adds padding gives the same phrase as a narrower room" {
+  (size, width) = (each(1, 2, 3, 12), each(9..110))
+  crowd = List.filled(size, item("Annabel"))
+  padded = Room { width: width + 6, measure: padded_size }
+  expect fitted(crowd, padded) == fitted(crowd, Room { width })
 }
 
 fn endless_if_multiline(text: Str) -> Int {

@@ -22,6 +22,44 @@ fn hiding_order(entries: [Entry]) -> List<Cutoff> {
   cutoffs
 }
 
+// Returns the phrase that fits and hides least, when the whole one is too long.
+fn least_shortened(entries: [Entry], room: Room, style: Style) -> Phrase? {
+  if entries.is_empty() { return none }
+  cutoffs = hiding_order(entries)
+
+  // The last cutoff hides everything, which leaves the bare count.
+  for step in promising_steps(entries, cutoffs, room, style) + [cutoffs.size - 1] {
+    if shortened(entries, cutoffs[step], room, style) is some(phrase) {
+      return with_more_shown(phrase, entries, cutoffs[..step], room, style)
+    }
+  }
+
+  none
+}
+
+// The estimate is too high if a measure gives a text less than the sum of its pieces. So this tries
+// the cutoff just before the phrase's, and if that fits too, bisects the earlier ones.
+fn with_more_shown(
+  take phrase: Phrase,
+  entries: [Entry],
+  earlier: [Cutoff],
+  room: Room,
+  style: Style,
+) -> Phrase {
+  var best = phrase, low = 0, high = earlier.size
+  while low < high {
+    step = if high == earlier.size { high - 1 } else { (low + high) / 2 }
+    if shortened(entries, earlier[step], room, style) is some(fuller) {
+      best = fuller
+      high = step
+    } else {
+      low = step + 1
+    }
+  }
+
+  best
+}
+
 // Returns the phrase for a cutoff, if it fits.
 fn shortened(entries: [Entry], cutoff: Cutoff, room: Room, style: Style) -> Phrase? {
   proved require has_no_empty_group(entries)

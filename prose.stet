@@ -27,8 +27,9 @@ pub data Room {
   parts: Size? = none,
 
   // The width of a text, which is in terminal columns unless this is replaced. If the widths of
-  // a text's pieces don't add up to its own, a phrase still fits, but it may hide more than it has
-  // to, or take longer to find.
+  // a text's pieces don't add up to its own, as with a count of lines, a phrase still fits, and
+  // wouldn't with one more entry. But it may take longer to find, or miss one that shows several
+  // more.
   measure: fn(Str) -> Int = unicode.display_width,
 }
 
@@ -104,14 +105,7 @@ pub fn fit(entries: [Entry], room: Room, style: Style = Style {}) -> Phrase
   ordered = arranged(entries)
   whole = compose(ordered, all_shown(ordered), style)
   if room.holds(whole) { return whole }
-
-  for cutoff in promising_cutoffs(ordered, room, style) {
-    if shortened(ordered, cutoff, room, style) is some(phrase) { return phrase }
-  }
-
-  bare_count = compose(ordered, List.filled(ordered.size, Role.hidden), style)
-  if not room.holds(bare_count) { fail NoRoom {} }
-  bare_count
+  least_shortened(ordered, room, style) else fail NoRoom {}
 }
 
 // Whether a phrase is within both of the room's limits.

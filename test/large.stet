@@ -6,9 +6,17 @@ const size = 200_000
 
 data Mismatch { expected: Text, found: Text }
 
-fn expect_ending(name: Str, entries: [Entry], width: Size, ending: Str) {
+fn padded_size(text: Str, padding: Int) -> Int { text.size + padding }
+
+fn expect_ending(name: Str, entries: [Entry], width: Size, ending: Str, padding: Int = 0) {
   start = Clock.monotonic()
-  phrase = prose.fit(entries, Room { width })
+  room = if padding == 0 {
+    Room { width }
+  } else {
+    Room { width: width + padding, measure: padded_size(_, padding) }
+  }
+
+  phrase = prose.fit(entries, room)
   Console.print("{name}: {Clock.monotonic() - start}")
   if not phrase.text.ends_with(ending) or phrase.text.size > width {
     fail Mismatch { expected: ending, found: phrase.text.last_bytes(80) }
@@ -21,6 +29,15 @@ fn main() {
 
   // Each name takes 10 columns with its separator, and the ending takes 18.
   expect_ending("names in a wide room", people, 1_000_018, "u0099999, and 100,000 others")
+
+  // The estimate counts the padding once for each piece, so it's wrong by nearly 100,000 names.
+  expect_ending(
+    "a padded measure",
+    people,
+    1_000_018,
+    "u0099999, and 100,000 others",
+    padding: 1_000_000,
+  )
 
   // Nearly every cutoff here gives a phrase of only three parts, which is still too long.
   pages = List.filled_by(size, n => prose.item("{size - n}", position: size - n))
