@@ -22,6 +22,7 @@ fn arranged(entries: [Entry]) -> List<Entry> {
   claim has_no_empty_group(result)
 
   var first_places = Map<Str, Int>(), keyed = List<((Int, Int), Entry)>()
+  keyed.reserve(entries.size)
   for index, entry in entries {
     // A group that's left out can't have held an item.
     proof no_copies_if_empty(entry)
@@ -33,7 +34,12 @@ fn arranged(entries: [Entry]) -> List<Entry> {
   }
 
   keyed.sort_by(pair => pair.0)
-  keyed.map(pair => pair.1)
+
+  // A `map` would copy each entry again, with all that's inside it.
+  var ordered = List<Entry>()
+  ordered.reserve(keyed.size)
+  for (_, entry) in take keyed { ordered.push(entry) }
+  ordered
 }
 
 // Whether `next` comes directly after `previous` in a sequence.
@@ -61,6 +67,7 @@ fn outline(entries: [Entry], roles: [Role], shortest_range: RangeSize) -> Outlin
   claim if not roles.has(:hidden) { result.hidden.is_empty() }
 
   var parts = List<Part>(), hidden = List<Entry>(), start = 0
+  hidden.reserve(roles.count(role => role is :hidden))
   while start < entries.size {
     // Each pass moves the next entries into one of the two lists, so no item is lost or repeated.
     invariant every wanted: Item? {
