@@ -43,7 +43,7 @@ fn Entry.item_count(self) -> Int {
 
 // A group is as important as its most important item, so that hiding it never hides that too soon.
 fn Entry.importance(self) -> Int {
-  claim stays_under(self, result)
+  claim result == top_priority(self) and stays_under(self, result)
   claim if copies_in(self, none) > 0 {
     entry_reaches(self, result)
   } else {
@@ -55,6 +55,7 @@ fn Entry.importance(self) -> Int {
     :group(inner) => {
       var highest = Int.min_value()
       for index, entry in inner.entries {
+        invariant highest == largest(inner.entries[..index].map(member => top_priority(member)))
         invariant every wanted: Item {
           if wanted.priority > highest { copies(inner.entries[..index], wanted) == 0 }
         }

@@ -13,12 +13,24 @@ fn Cutoff.hides(self, entry: Entry, index: Int) -> Bool {
 
 // Returns a cutoff for each entry, so that each hides one entry more than the one before it.
 fn hiding_order(entries: [Entry]) -> List<Cutoff> {
+  claim is_hiding_order(result, entries)
+
   var cutoffs = List<Cutoff>()
   for index, entry in reverse entries {
+    invariant cutoffs.size == entries.size - index and every i, cutoff in cutoffs {
+      is_cutoff_of(cutoff, entries) and cutoff.index == entries.size - 1 - i
+    }
+
     cutoffs.push(Cutoff { importance: entry.importance(), index })
   }
 
+  spec unsorted = cutoffs
   cutoffs.sort_by_int(cutoff => cutoff.importance)
+  prove every j in 0..cutoffs.size {
+    every i in 0..j { comes_before(cutoffs[i], cutoffs[j]) }
+  }
+
+  proof sorted_cutoffs_take_turns(cutoffs, unsorted, entries)
   cutoffs
 }
 
@@ -86,6 +98,12 @@ fn shortened(entries: [Entry], cutoff: Cutoff, room: Room, style: Style) -> Phra
 fn roles_at(entries: [Entry], cutoff: Cutoff, role: Role) -> List<Role> {
   claim if role is :hidden and has_no_empty_group(entries) {
     divides_at(entries, result, cutoff.importance)
+  }
+
+  claim if is_cutoff_of(cutoff, entries) {
+    result == roles_hiding(entries, turn(entries, cutoff.index) + 1, role)
+  } by {
+    turns_are_in_order(entries, cutoff.index)
   }
 
   List.filled_by(entries.size, i => if cutoff.hides(entries[i], i) { role } else { Role.shown })

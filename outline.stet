@@ -63,6 +63,7 @@ fn outline(entries: [Entry], roles: [Role], shortest_range: RangeSize) -> Outlin
     if divides_at(entries, roles, priority) { is_divided_at(result.parts, result.hidden, priority) }
   }
 
+  claim result.hidden.size == roles.count(role => role is :hidden)
   claim if roles.all(role => role is :hidden) { result.parts.is_empty() }
   claim if not roles.has(:hidden) { result.hidden.is_empty() }
 

@@ -149,6 +149,37 @@ spec fn is_divided_at(parts: [Part], hidden: [Entry], priority: Int) -> Bool {
   }
 }
 
+// The priority of an item, or the highest of any in a group.
+spec fn top_priority(entry: Entry) -> Int {
+  match entry {
+    :item(one) => one.priority
+    :group(inner) => largest(inner.entries.map(member => top_priority(member)))
+  }
+}
+
+spec fn largest(numbers: [Int]) -> Int {
+  last = numbers.last() else return Int.min_value()
+  max(largest(numbers[..numbers.size - 1]), last)
+}
+
+// Of two entries, the less important is hidden first, or else the later.
+spec fn is_hidden_before(entries: [Entry], a: Int, b: Int) -> Bool {
+  entries.get(a) is some(first)
+    and entries.get(b) is some(second)
+    and (top_priority(first) < top_priority(second)
+      or (top_priority(first) == top_priority(second) and a > b))
+}
+
+// The number of entries that are hidden before this one.
+spec fn turn(entries: [Entry], index: Int) -> Int {
+  range_list(0, entries.size).count(other => is_hidden_before(entries, other, index))
+}
+
+// Gives `role` to the first `count` entries to be hidden, and shows the rest.
+spec fn roles_hiding(entries: [Entry], count: Int, role: Role) -> [Role] {
+  range_list(0, entries.size).map(i => if turn(entries, i) < count { role } else { Role.shown })
+}
+
 proof fn no_copies_if_empty(entry: Entry) {
   claim every wanted: Item? { copies_in(entry, wanted) <= copies_in(entry, none) }
 }

@@ -1,0 +1,84 @@
+// Proves that sorting the cutoffs puts each entry at its turn to be hidden.
+
+part of prose
+
+spec fn is_cutoff_of(cutoff: Cutoff, entries: [Entry]) -> Bool {
+  cutoff.index < entries.size and cutoff.importance == top_priority(entries[cutoff.index])
+}
+
+// Each cutoff is that of the entry whose turn it is.
+spec fn is_hiding_order(cutoffs: [Cutoff], entries: [Entry]) -> Bool {
+  cutoffs.size == entries.size and every step, cutoff in cutoffs {
+    is_cutoff_of(cutoff, entries) and turn(entries, cutoff.index) == step
+  }
+}
+
+spec fn comes_before(a: Cutoff, b: Cutoff) -> Bool {
+  a.importance < b.importance or (a.importance == b.importance and a.index > b.index)
+}
+
+proof fn sorted_cutoffs_take_turns(sorted: [Cutoff], unsorted: [Cutoff], entries: [Entry]) {
+  require unsorted.size == entries.size, is_permutation(sorted, unsorted)
+  require every i, cutoff in unsorted {
+    is_cutoff_of(cutoff, entries) and cutoff.index == entries.size - 1 - i
+  }
+
+  require every j in 0..sorted.size {
+    every i in 0..j { comes_before(sorted[i], sorted[j]) }
+  }
+
+  claim is_hiding_order(sorted, entries)
+
+  permutation_size(sorted, unsorted)
+  prove every cutoff in sorted { is_cutoff_of(cutoff, entries) }
+  prove every step, cutoff in sorted { turn(entries, cutoff.index) == step } by {
+    prove sorted[..step].count(other => comes_before(other, cutoff)) == step
+    prove sorted[step..].count(other => comes_before(other, cutoff)) == 0
+    prove sorted.count(other => comes_before(other, cutoff)) == step
+    prove unsorted.count(other => comes_before(other, cutoff)) == step
+    prove unsorted.reversed().count(other => comes_before(other, cutoff)) == step
+    prove unsorted.reversed().count(other => comes_before(other, cutoff))
+      == turn(entries, cutoff.index)
+  }
+}
+
+// An entry's turn comes after those of the entries that are hidden before it, and of no others.
+proof fn turns_are_in_order(entries: [Entry], last: Int) {
+  require 0 <= last < entries.size
+  claim every i in 0..entries.size {
+    (turn(entries, i) <= turn(entries, last)) == not is_hidden_before(entries, last, i)
+  }
+
+  claim roles_hiding(entries, turn(entries, last) + 1, :hidden).count(role => role is :hidden)
+    == turn(entries, last) + 1
+
+  prove every i in 0..entries.size {
+    (turn(entries, i) <= turn(entries, last)) == not is_hidden_before(entries, last, i)
+  } by {
+    turn_grows(entries, i, last, entries.size)
+    turn_grows(entries, last, i, entries.size)
+  }
+
+  includes_itself(entries, last, entries.size)
+}
+
+proof fn turn_grows(entries: [Entry], a: Int, b: Int, size: Int) {
+  require 0 <= size <= entries.size
+  claim if is_hidden_before(entries, a, b) {
+    range_list(0, size).count(i => is_hidden_before(entries, i, a)) + Int(a < size)
+      <= range_list(0, size).count(i => is_hidden_before(entries, i, b))
+  }
+
+  decreases size
+
+  if size > 0 { turn_grows(entries, a, b, size - 1) }
+}
+
+proof fn includes_itself(entries: [Entry], last: Int, size: Int) {
+  require 0 <= size <= entries.size, 0 <= last < entries.size
+  claim range_list(0, size).count(i => not is_hidden_before(entries, last, i))
+    == range_list(0, size).count(i => is_hidden_before(entries, i, last)) + Int(last < size)
+  decreases size
+
+  if size > 0 { includes_itself(entries, last, size - 1) }
+}
