@@ -30,7 +30,11 @@ pub fn group(entries: [Entry], conjunction: Conjunction = :all_of, label: Str = 
 }
 
 // Counts items at any depth. A group isn't itself an item.
-pub fn count_items(entries: [Entry]) -> Int { entries.sum(entry => entry.item_count()) }
+pub fn count_items(entries: [Entry]) -> Int {
+  claim result == copies(entries, none)
+
+  entries.sum(entry => entry.item_count())
+}
 
 fn Entry.item_count(self) -> Int {
   claim result == copies_in(self, none)

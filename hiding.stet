@@ -13,7 +13,7 @@ fn Cutoff.hides(self, entry: Entry, index: Int) -> Bool {
 
 // Returns a cutoff for each entry, so that each hides one entry more than the one before it.
 fn hiding_order(entries: [Entry]) -> List<Cutoff> {
-  claim is_hiding_order(result, entries)
+  claim result.size == entries.size and begins_hiding_order(result, entries)
 
   var cutoffs = List<Cutoff>()
   for index, entry in reverse entries {
@@ -36,16 +36,41 @@ fn hiding_order(entries: [Entry]) -> List<Cutoff> {
 
 // Returns the phrase that fits and hides least, when the whole one is too long.
 fn least_shortened(entries: [Entry], room: Room, style: Style) -> Phrase? {
+  proved require has_no_empty_group(entries)
+  proved require not is_within(phrase_hiding(entries, 0, :hidden, style), room)
+  claim if result is some(phrase) {
+    is_sound(phrase, entries, room, style)
+      and hides_no_more_than_needed(phrase, entries, room, style)
+  }
+
+  claim if result is none and not entries.is_empty() {
+    not has_room_for_count(room, copies(entries, none), style.locale)
+  }
+
   if entries.is_empty() { return none }
   cutoffs = hiding_order(entries)
 
   // The last cutoff hides everything, which leaves the bare count.
-  for step in promising_steps(entries, cutoffs, room, style) + [cutoffs.size - 1] {
+  steps = promising_steps(entries, cutoffs, room, style) + [cutoffs.size - 1]
+  for tried, step in steps {
+    invariant if tried == steps.size {
+      not is_within(phrase_hiding(entries, entries.size, :hidden, style), room)
+    }
+
     if shortened(entries, cutoffs[step], room, style) is some(phrase) {
       return with_more_shown(phrase, entries, cutoffs[..step], room, style)
     }
   }
 
+  prove every i in 0..entries.size { turn(entries, i) < entries.size } by {
+    includes_itself(entries, i, entries.size)
+  }
+
+  prove roles_hiding(entries, entries.size, :hidden).all(role => role is :hidden)
+  spec bare = phrase_hiding(entries, entries.size, :hidden, style)
+  prove bare.parts.is_empty() and bare.hidden_count == copies(entries, none)
+  prove bare.hidden_count > 0
+  prove bare.text == style.locale.count_alone(bare.hidden_count)
   none
 }
 
@@ -58,8 +83,19 @@ fn with_more_shown(
   room: Room,
   style: Style,
 ) -> Phrase {
+  proved require has_no_empty_group(entries) and begins_hiding_order(earlier, entries)
+  proved require is_shortening(phrase, entries, earlier.size + 1, room, style)
+  proved require not is_within(phrase_hiding(entries, 0, :hidden, style), room)
+  claim is_sound(result, entries, room, style)
+    and hides_no_more_than_needed(result, entries, room, style)
+
   var best = phrase, low = 0, high = earlier.size
   while low < high {
+    // Hiding `high + 1` entries fits, and hiding `low` doesn't.
+    invariant 0 <= low <= high <= earlier.size
+      and is_shortening(best, entries, high + 1, room, style)
+    invariant not is_within(phrase_hiding(entries, low, :hidden, style), room)
+
     step = if high == earlier.size { high - 1 } else { (low + high) / 2 }
     if shortened(entries, earlier[step], room, style) is some(fuller) {
       best = fuller
@@ -74,14 +110,19 @@ fn with_more_shown(
 
 // Returns the phrase for a cutoff, if it fits.
 fn shortened(entries: [Entry], cutoff: Cutoff, room: Room, style: Style) -> Phrase? {
-  proved require has_no_empty_group(entries)
-  claim if result is some(shorter) { hides_least_important(shorter) }
+  proved require has_no_empty_group(entries) and is_cutoff_of(cutoff, entries)
+  spec count = turn(entries, cutoff.index) + 1
+  claim if result is some(shorter) { is_shortening(shorter, entries, count, room, style) }
+  claim if result is none {
+    not is_within(phrase_hiding(entries, count, :hidden, style), room)
+  }
 
   // One item is never hidden if the same phrase would fit with its name.
   claim if result is some(shorter) and shorter.hidden_count == 1 {
     not is_within(compose(entries, roles_at(entries, cutoff, :apart), style), room)
   }
 
+  proof turns_are_in_order(entries, cutoff.index)
   phrase = compose(entries, roles_at(entries, cutoff, :hidden), style)
 
   // The whole phrase was too long, but it may have had this item at the end of a range, which can

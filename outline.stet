@@ -38,7 +38,15 @@ fn arranged(entries: [Entry]) -> List<Entry> {
   // A `map` would copy each entry again, with all that's inside it.
   var ordered = List<Entry>()
   ordered.reserve(keyed.size)
-  for (_, entry) in take keyed { ordered.push(entry) }
+  spec sorted = keyed.map(pair => pair.1)
+  prove every wanted: Item? { copies(sorted, wanted) == copies(entries, wanted) }
+  for done, (_, entry) in take keyed {
+    invariant ordered == sorted[..done]
+
+    ordered.push(entry)
+  }
+
+  prove ordered == sorted
   ordered
 }
 

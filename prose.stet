@@ -91,6 +91,11 @@ pub fn fit(entries: [Entry], room: Room, style: Style = Style {}) -> Phrase
 
   claim if succeeds { tells_all(result, style.locale) }
 
+  // One more entry wouldn't fit, whatever the measure.
+  claim if succeeds {
+    hides_no_more_than_needed(result, arranged(entries), room, style)
+  }
+
   claim if fails NoRoom and count_items(entries) > 0 {
     not has_room_for_count(room, count_items(entries), style.locale)
   }
@@ -105,6 +110,8 @@ pub fn fit(entries: [Entry], room: Room, style: Style = Style {}) -> Phrase
   ordered = arranged(entries)
   whole = compose(ordered, all_shown(ordered), style)
   if room.holds(whole) { return whole }
+
+  prove all_shown(ordered) == roles_hiding(ordered, 0, :hidden)
   least_shortened(ordered, room, style) else fail NoRoom {}
 }
 
@@ -127,6 +134,8 @@ fn compose(entries: [Entry], roles: [Role], style: Style) -> Phrase {
   require roles.size == entries.size
   claim accounts_for(result, entries) and has_no_gaps(result.parts)
   claim result.text == spelled(result.parts, result.hidden_count, style)
+  claim result.hidden.size == roles.count(role => role is :hidden)
+  claim if roles.all(role => role is :hidden) { result.parts.is_empty() }
   claim tells_all(result, style.locale) by { spelling_tells_all(result, style) }
   claim every priority: Int {
     if divides_at(entries, roles, priority) { is_divided_at(result.parts, result.hidden, priority) }

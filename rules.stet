@@ -180,6 +180,25 @@ spec fn roles_hiding(entries: [Entry], count: Int, role: Role) -> [Role] {
   range_list(0, entries.size).map(i => if turn(entries, i) < count { role } else { Role.shown })
 }
 
+// The phrase for arranged entries in which the first `count` to be hidden have a role.
+spec fn phrase_hiding(entries: [Entry], count: Int, role: Role, style: Style) -> Phrase {
+  compose(entries, roles_hiding(entries, count, role), style)
+}
+
+// What's hidden is the first few entries in turn, and the last of them had to go too.
+spec fn hides_no_more_than_needed(
+  phrase: Phrase,
+  entries: [Entry],
+  room: Room,
+  style: Style,
+) -> Bool {
+  count = phrase.hidden.size
+  if count > 0 {
+    phrase == phrase_hiding(entries, count, :hidden, style)
+      and not is_within(phrase_hiding(entries, count - 1, :hidden, style), room)
+  }
+}
+
 proof fn no_copies_if_empty(entry: Entry) {
   claim every wanted: Item? { copies_in(entry, wanted) <= copies_in(entry, none) }
 }

@@ -7,10 +7,34 @@ spec fn is_cutoff_of(cutoff: Cutoff, entries: [Entry]) -> Bool {
 }
 
 // Each cutoff is that of the entry whose turn it is.
-spec fn is_hiding_order(cutoffs: [Cutoff], entries: [Entry]) -> Bool {
-  cutoffs.size == entries.size and every step, cutoff in cutoffs {
+spec fn begins_hiding_order(cutoffs: [Cutoff], entries: [Entry]) -> Bool {
+  every step, cutoff in cutoffs {
     is_cutoff_of(cutoff, entries) and turn(entries, cutoff.index) == step
   }
+}
+
+// All that `shortened` guarantees of its phrase, for the cutoff that hides `count` entries.
+spec fn is_shortening(
+  phrase: Phrase,
+  entries: [Entry],
+  count: Int,
+  room: Room,
+  style: Style,
+) -> Bool {
+  is_sound(phrase, entries, room, style)
+    and if not phrase.hidden.is_empty() {
+      phrase.hidden.size == count and phrase == phrase_hiding(entries, count, :hidden, style)
+    }
+}
+
+// The claims on `fit` that hold however much is hidden.
+spec fn is_sound(phrase: Phrase, entries: [Entry], room: Room, style: Style) -> Bool {
+  accounts_for(phrase, entries)
+    and has_no_gaps(phrase.parts)
+    and is_within(phrase, room)
+    and hides_least_important(phrase)
+    and phrase.text == spelled(phrase.parts, phrase.hidden_count, style)
+    and tells_all(phrase, style.locale)
 }
 
 spec fn comes_before(a: Cutoff, b: Cutoff) -> Bool {
@@ -27,7 +51,7 @@ proof fn sorted_cutoffs_take_turns(sorted: [Cutoff], unsorted: [Cutoff], entries
     every i in 0..j { comes_before(sorted[i], sorted[j]) }
   }
 
-  claim is_hiding_order(sorted, entries)
+  claim sorted.size == entries.size and begins_hiding_order(sorted, entries)
 
   permutation_size(sorted, unsorted)
   prove every cutoff in sorted { is_cutoff_of(cutoff, entries) }
