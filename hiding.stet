@@ -111,6 +111,7 @@ fn with_more_shown(
 // Returns the phrase for a cutoff, if it fits.
 fn shortened(entries: [Entry], cutoff: Cutoff, room: Room, style: Style) -> Phrase? {
   proved require has_no_empty_group(entries) and is_cutoff_of(cutoff, entries)
+  proved require not is_within(phrase_hiding(entries, 0, :hidden, style), room)
   spec count = turn(entries, cutoff.index) + 1
   claim if result is some(shorter) { is_shortening(shorter, entries, count, room, style) }
   claim if result is none {
@@ -130,6 +131,10 @@ fn shortened(entries: [Entry], cutoff: Cutoff, room: Room, style: Style) -> Phra
   if phrase.hidden_count == 1 {
     named = compose(entries, roles_at(entries, cutoff, :apart), style)
     if room.holds(named) { return named }
+    prove has_no_empty_group(phrase.hidden)
+    proof no_more_entries_than_items(phrase.hidden)
+    prove count == 1
+    prove names_instead(named, phrase.hidden)
   }
 
   if room.holds(phrase) { phrase } else { none }

@@ -42,6 +42,19 @@ test "one item is hidden only if its name doesn't fit" {
   expect within_width(items(["Ann", "Bartholomew"]), 18) == "Ann and one other"
 }
 
+test "a list of one item is only a count if its name doesn't fit" {
+  expect within_width(items(["Bartholomew"]), 11) == "Bartholomew"
+  expect within_width(items(["Bartholomew"]), 10) == "one item"
+  expect within_width(items(["Ann"]), 3) == "Ann"
+  expect within_width(items(["Ann"]), 2) fails NoRoom {}
+}
+
+test "naming the only item of a group takes its label too" {
+  entries = [item("Bob"), group(items(["Ann"]), label: "Engineering")]
+  expect within_width(entries, 25) == "Bob and Engineering (Ann)"
+  expect within_width(entries, 24) == "Bob and one other"
+}
+
 test "one item isn't hidden for being in a range, when it would fit by name" {
   entries = [item("X"), item("1", 1), item("2", 2), item("the third", 3)]
   expect within_width(entries, 25) == "X and 1 through the third"

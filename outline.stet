@@ -71,6 +71,7 @@ fn outline(entries: [Entry], roles: [Role], shortest_range: RangeSize) -> Outlin
     if divides_at(entries, roles, priority) { is_divided_at(result.parts, result.hidden, priority) }
   }
 
+  claim follows_roles(result.parts, result.hidden, entries, roles)
   claim result.hidden.size == roles.count(role => role is :hidden)
   claim if roles.all(role => role is :hidden) { result.parts.is_empty() }
   claim if not roles.has(:hidden) { result.hidden.is_empty() }
@@ -81,6 +82,14 @@ fn outline(entries: [Entry], roles: [Role], shortest_range: RangeSize) -> Outlin
     // Each pass moves the next entries into one of the two lists, so no item is lost or repeated.
     invariant every wanted: Item? {
       mentions(parts, wanted) + copies(hidden, wanted) == copies(entries[..start], wanted)
+    }
+
+    invariant every entry in hidden {
+      any i in 0..entries.size { roles[i] is :hidden and entries[i] == entry }
+    }
+
+    invariant every i in 0..start {
+      if roles[i] is :apart { is_named(entries[i], parts) }
     }
 
     if roles[start] is :hidden {
@@ -100,6 +109,7 @@ fn parts_for_run(run: [Entry], shortest_range: RangeSize) -> List<Part> {
   proved require is_run(run)
   claim every wanted: Item? { mentions(result, wanted) == copies(run, wanted) }
   claim has_no_gaps(result)
+  claim if run.size == 1 { is_named(run[0], result) }
   claim every priority: Int {
     if (every entry in run { entry_reaches(entry, priority) }) { parts_reach(result, priority) }
   }
@@ -116,6 +126,7 @@ fn run_end(entries: [Entry], roles: [Role], start: Size) -> Size {
   require start < entries.size, roles.size == entries.size
   claim start < result <= entries.size and is_run(entries[start..result])
   claim every i in start + 1..result { roles[i] is :shown }
+  claim if roles[start] is not :shown { result == start + 1 }
 
   var end = start + 1
   if roles[start] is not :shown { return end }
@@ -136,6 +147,7 @@ fn Entry.as_item(self) -> Item {
 fn part_for(entry: Entry, shortest_range: RangeSize) -> Part {
   claim every wanted: Item? { mentions_in(result, wanted) == copies_in(entry, wanted) }
   claim is_gapless(result)
+  claim if entry is :item(one) { result == :name(one) }
   claim every priority: Int {
     part_reaches(result, priority) == entry_reaches(entry, priority)
   }

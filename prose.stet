@@ -96,6 +96,10 @@ pub fn fit(entries: [Entry], room: Room, style: Style = Style {}) -> Phrase
     hides_no_more_than_needed(result, arranged(entries), room, style)
   }
 
+  claim if succeeds {
+    names_a_lone_item_if_it_fits(result, arranged(entries), room, style)
+  }
+
   claim if fails NoRoom and count_items(entries) > 0 {
     not has_room_for_count(room, count_items(entries), style.locale)
   }
@@ -134,6 +138,7 @@ fn compose(entries: [Entry], roles: [Role], style: Style) -> Phrase {
   require roles.size == entries.size
   claim accounts_for(result, entries) and has_no_gaps(result.parts)
   claim result.text == spelled(result.parts, result.hidden_count, style)
+  claim follows_roles(result.parts, result.hidden, entries, roles)
   claim result.hidden.size == roles.count(role => role is :hidden)
   claim if roles.all(role => role is :hidden) { result.parts.is_empty() }
   claim tells_all(result, style.locale) by { spelling_tells_all(result, style) }

@@ -199,6 +199,30 @@ spec fn hides_no_more_than_needed(
   }
 }
 
+// If just one item is hidden, neither way of showing it would fit: in the whole phrase, where a
+// range may cover it, or by its own name.
+spec fn names_a_lone_item_if_it_fits(
+  phrase: Phrase,
+  entries: [Entry],
+  room: Room,
+  style: Style,
+) -> Bool {
+  if phrase.hidden_count != 1 { return true }
+  whole = phrase_hiding(entries, 0, :hidden, style)
+  named = phrase_hiding(entries, 1, :apart, style)
+  not is_within(whole, room) and not is_within(named, room) and names_instead(named, phrase.hidden)
+}
+
+// The phrase hides nothing, and has each of these items by name.
+spec fn names_instead(named: Phrase, hidden: [Entry]) -> Bool {
+  named.hidden.is_empty() and every entry in hidden { is_named(entry, named.parts) }
+}
+
+// A group is never in a range, so this asks nothing of one.
+spec fn is_named(entry: Entry, parts: [Part]) -> Bool {
+  if entry is :item(one) { parts.has(:name(one)) }
+}
+
 proof fn no_copies_if_empty(entry: Entry) {
   claim every wanted: Item? { copies_in(entry, wanted) <= copies_in(entry, none) }
 }

@@ -35,6 +35,18 @@ spec fn is_sound(phrase: Phrase, entries: [Entry], room: Room, style: Style) -> 
     and hides_least_important(phrase)
     and phrase.text == spelled(phrase.parts, phrase.hidden_count, style)
     and tells_all(phrase, style.locale)
+    and names_a_lone_item_if_it_fits(phrase, entries, room, style)
+}
+
+// The entries that were hidden had that role, and those that were kept apart have their own names.
+spec fn follows_roles(parts: [Part], hidden: [Entry], entries: [Entry], roles: [Role]) -> Bool {
+  roles.size == entries.size
+    and (every entry in hidden {
+      any i in 0..entries.size { roles[i] is :hidden and entries[i] == entry }
+    })
+    and every i, entry in entries {
+      if roles[i] is :apart { is_named(entry, parts) }
+    }
 }
 
 spec fn comes_before(a: Cutoff, b: Cutoff) -> Bool {
@@ -105,4 +117,9 @@ proof fn includes_itself(entries: [Entry], last: Int, size: Int) {
   decreases size
 
   if size > 0 { includes_itself(entries, last, size - 1) }
+}
+
+proof fn no_more_entries_than_items(entries: [Entry]) {
+  require has_no_empty_group(entries)
+  claim entries.size <= copies(entries, none)
 }

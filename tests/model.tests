@@ -281,6 +281,36 @@ test "nested groups agree with the model" (steps: Steps, wording: Wording, parts
   expect_as_model(entries_from(steps), wording, parts)
 }
 
+type Measure = lines | padded | squared | erratic
+
+// None of these gives a text the sum of its pieces' widths.
+fn odd_width(text: Str, measure: Measure) -> Int {
+  match measure {
+    :lines => text.size.ceil_div(25)
+    :padded => text.size + 4
+    :squared => text.size * text.size
+    :erratic => text.size * 7 % 31
+  }
+}
+
+test "under any measure, the phrase fits and the model's next fuller one doesn't" (
+  steps: Steps,
+  wording: Wording,
+  measure: Measure,
+) {
+  entries = entries_from(steps)
+  choices = model_choices(entries, wording)
+  widths = choices.map(choice => odd_width(choice.text, measure))
+  for width in widths.filter(width => width >= widths[widths.size - 1]) {
+    phrase = prose.fit(entries, Room { width, measure: odd_width(_, measure) }, wording.style())
+    at = choices.find_where(c => c.text == phrase.text and c.hidden == phrase.hidden)
+      else panic("the rules don't allow {phrase.text}")
+
+    expect widths[at] <= width
+    expect at == 0 or (widths[0] > width and widths[at - 1] > width)
+  }
+}
+
 // Returns the numbers that a phrase about numbers names or covers, and its count.
 fn read_back(text: Str) -> (List<Int>, Int) {
   var told = List<Int>(), count = 0
@@ -312,4 +342,19 @@ test "the words and what was hidden give back exactly the numbers given" (
   (hidden, _) = read_back(prose.join(phrase.hidden).text)
   expect count == hidden.size
   expect (told + hidden).sorted() == numbers.map(((n, _)) => Int(n)).sorted()
+}
+
+type Days = List<(Priority, Spelling)> where 1 <= it.size <= 6
+
+test "writing the hidden name over a count of one never gives a phrase that fits" (days: Days) {
+  entries = List.filled_by(days.size, position => {
+    Sketch { kind: :day, position, priority: days[position].0, spelling: days[position].1 }.entry()
+  }) + [prose.item("Saturday", priority: 1)]
+
+  for width in 11..70 {
+    phrase = prose.fit(entries, Room { width })
+    if phrase.hidden is [:item(one)] {
+      expect phrase.text.replace("one other", one.text).char_count() > width
+    }
+  }
 }
