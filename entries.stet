@@ -81,6 +81,8 @@ fn Entry.importance(self) -> Int {
 }
 
 fn Entry.has_blank_item(self) -> Bool {
+  claim result == holds_a_blank(self)
+
   match self {
     :item(one) => unicode.trim(one.text).is_empty()
     :group(inner) => inner.entries.any(entry => entry.has_blank_item())

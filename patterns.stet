@@ -13,6 +13,10 @@ InvalidPattern is Shown {
 
 // Reads a pattern as CLDR writes it, such as `{0} and {1}`.
 pub fn Pattern.parse(source: Str) -> Pattern fails InvalidPattern {
+  claim if succeeds {
+    source == result.before + `{0}` + result.between + `{1}` + result.after
+  }
+
   // A missing or repeated placeholder would drop or repeat items, and swapped ones would put the
   // count before the names.
   if source.count(`{0}`) != 1 or source.count(`{1}`) != 1 { fail InvalidPattern { source } }

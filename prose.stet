@@ -68,7 +68,7 @@ pub fn join(entries: [Entry], style: Style = Style {}) -> Phrase fails BlankItem
   }
 
   claim if succeeds { tells_all(result, style.locale) }
-  claim fails == entries.any(entry => entry.has_blank_item())
+  claim fails == has_a_blank(entries)
 
   refuse_blank_items(entries)
   ordered = arranged(entries)
@@ -77,7 +77,19 @@ pub fn join(entries: [Entry], style: Style = Style {}) -> Phrase fails BlankItem
 
 // The same for plain texts, when only the words are wanted.
 pub fn join_texts(texts: [Str], style: Style = Style {}) -> Text fails BlankItem {
-  join(items(texts), style).text
+  claim fails == texts.any(text => is_blank(text))
+  claim if succeeds {
+    every text in texts { result.contains(text) }
+  }
+
+  phrase = join(items(texts), style)
+  prove every i, text in texts { phrase.text.contains(text) } by {
+    prove items(texts)[i] == :item(Item { text })
+    prove copies(items(texts), Item { text }) > 0
+    loose_item_is_told(phrase.text, phrase.parts, Item { text })
+  }
+
+  phrase.text
 }
 
 // Joins the entries, and hides as few of the least important as it takes to fit the room.
@@ -100,13 +112,13 @@ pub fn fit(entries: [Entry], room: Room, style: Style = Style {}) -> Phrase
     names_a_lone_item_if_it_fits(result, arranged(entries), room, style)
   }
 
+  claim (fails BlankItem) == has_a_blank(entries)
   claim if fails NoRoom and count_items(entries) > 0 {
     not has_room_for_count(room, count_items(entries), style.locale)
   }
 
   // Nothing is hidden, and the call doesn't fail, when the whole phrase fits.
-  claim if not entries.any(entry => entry.has_blank_item())
-      and is_within(join(entries, style), room) {
+  claim if not has_a_blank(entries) and is_within(join(entries, style), room) {
     succeeds and result == join(entries, style)
   }
 
@@ -128,6 +140,8 @@ pub fn Room.holds(self, phrase: Phrase) -> Bool {
 }
 
 fn refuse_blank_items(entries: [Entry]) fails BlankItem {
+  claim fails == has_a_blank(entries)
+
   if entries.find_where(entry => entry.has_blank_item()) is some(entry_index) {
     fail BlankItem { entry_index }
   }

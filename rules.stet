@@ -36,6 +36,20 @@ pub spec fn accounts_for(phrase: Phrase, entries: [Entry]) -> Bool {
   }
 }
 
+// An item, at any depth, has nothing but white space.
+pub spec fn has_a_blank(entries: [Entry]) -> Bool {
+  any entry in entries { holds_a_blank(entry) }
+}
+
+spec fn holds_a_blank(entry: Entry) -> Bool {
+  match entry {
+    :item(one) => is_blank(one.text)
+    :group(inner) => any member in inner.entries { holds_a_blank(member) }
+  }
+}
+
+spec fn is_blank(text: Str) -> Bool { unicode.trim(text).is_empty() }
+
 // Every range, at any depth, has an item of its sequence for each position from its first to its
 // last.
 pub spec fn has_no_gaps(parts: [Part]) -> Bool {

@@ -29,6 +29,34 @@ proof fn spelling_tells_all(phrase: Phrase, style: Style) {
   }
 }
 
+// An item with no position can't be inside a range, so if it's mentioned, it's named.
+proof fn loose_item_is_told(text: [u8], parts: [Part], one: Item) {
+  require one.position is none
+  require every one_part in parts { is_gapless(one_part) and tells_part(text, one_part) }
+  claim mentions(parts, one) == 0 or text.contains(one.text)
+
+  if text.contains(one.text) { return }
+  prove every one_part in parts { mentions_in(one_part, one) == 0 } by {
+    untold_item_is_absent(text, one_part, one)
+  }
+}
+
+proof fn untold_item_is_absent(text: [u8], one_part: Part, one: Item) {
+  require one.position is none,
+    is_gapless(one_part),
+    tells_part(text, one_part),
+    not text.contains(one.text)
+  claim mentions_in(one_part, one) == 0
+
+  match one_part {
+    :name(_) => {}
+    :range(run) => prove every covered in run { covered != one }
+    :group(sublist) => prove every member in sublist.parts { mentions_in(member, one) == 0 } by {
+      untold_item_is_absent(text, member, one)
+    }
+  }
+}
+
 proof fn part_is_told(text: [u8], one_part: Part, locale: Locale) {
   require text.contains(part_words(one_part, locale).text)
   claim tells_part(text, one_part)
