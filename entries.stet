@@ -59,7 +59,6 @@ fn Entry.importance(self) -> Int {
     :group(inner) => {
       var highest = Int.min_value()
       for index, entry in inner.entries {
-        invariant highest == largest(inner.entries[..index].map(member => top_priority(member)))
         invariant every wanted: Item {
           if wanted.priority > highest { copies(inner.entries[..index], wanted) == 0 }
         }

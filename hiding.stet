@@ -17,19 +17,11 @@ fn hiding_order(entries: [Entry]) -> List<Cutoff> {
 
   var cutoffs = List<Cutoff>()
   for index, entry in reverse entries {
-    invariant cutoffs.size == entries.size - index and every i, cutoff in cutoffs {
-      is_cutoff_of(cutoff, entries) and cutoff.index == entries.size - 1 - i
-    }
-
     cutoffs.push(Cutoff { importance: entry.importance(), index })
   }
 
   spec unsorted = cutoffs
   cutoffs.sort_by_int(cutoff => cutoff.importance)
-  prove every j in 0..cutoffs.size {
-    every i in 0..j { comes_before(cutoffs[i], cutoffs[j]) }
-  }
-
   proof sorted_cutoffs_take_turns(cutoffs, unsorted, entries)
   cutoffs
 }
@@ -62,10 +54,7 @@ fn least_shortened(entries: [Entry], room: Room, style: Style) -> Phrase? {
     }
   }
 
-  prove every i in 0..entries.size { turn(entries, i) < entries.size } by {
-    includes_itself(entries, i, entries.size)
-  }
-
+  // The phrase that was tried last is the bare count.
   prove roles_hiding(entries, entries.size, :hidden).all(role => role is :hidden)
   spec bare = phrase_hiding(entries, entries.size, :hidden, style)
   prove bare.parts.is_empty() and bare.hidden_count == copies(entries, none)

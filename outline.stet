@@ -40,13 +40,7 @@ fn arranged(entries: [Entry]) -> List<Entry> {
   ordered.reserve(keyed.size)
   spec sorted = keyed.map(pair => pair.1)
   prove every wanted: Item? { copies(sorted, wanted) == copies(entries, wanted) }
-  for done, (_, entry) in take keyed {
-    invariant ordered == sorted[..done]
-
-    ordered.push(entry)
-  }
-
-  prove ordered == sorted
+  for (_, entry) in take keyed { ordered.push(entry) }
   ordered
 }
 
@@ -82,10 +76,6 @@ fn outline(entries: [Entry], roles: [Role], shortest_range: RangeSize) -> Outlin
     // Each pass moves the next entries into one of the two lists, so no item is lost or repeated.
     invariant every wanted: Item? {
       mentions(parts, wanted) + copies(hidden, wanted) == copies(entries[..start], wanted)
-    }
-
-    invariant every entry in hidden {
-      any i in 0..entries.size { roles[i] is :hidden and entries[i] == entry }
     }
 
     invariant every i in 0..start {

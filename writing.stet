@@ -100,8 +100,6 @@ fn join_pieces(take pieces: List<Piece>, conjunction: Conjunction, locale: Local
     invariant census.with_conjunction >= 0
       and (census.with_conjunction > 0)
         == list[..index].any(words => words.strongest is :conjunction)
-    invariant every i in 0..index { pieces[i].text == enclosed(list[i], locale) }
-    invariant every i in index..list.size { words_of(pieces[i]) == list[i] }
 
     census.add(piece)
     piece.enclose_semicolons(locale)

@@ -1,4 +1,4 @@
-// Proves that sorting the cutoffs puts each entry at its turn to be hidden.
+// The terms and lemmas that link the cutoffs in hiding.stet to the turns that rules.stet defines.
 
 part of prose
 
@@ -91,6 +91,7 @@ proof fn turns_are_in_order(entries: [Entry], last: Int) {
   prove every i in 0..entries.size {
     (turn(entries, i) <= turn(entries, last)) == not is_hidden_before(entries, last, i)
   } by {
+    // One of any two entries is hidden before the other, and has the earlier turn.
     turn_grows(entries, i, last, entries.size)
     turn_grows(entries, last, i, entries.size)
   }
@@ -98,6 +99,7 @@ proof fn turns_are_in_order(entries: [Entry], last: Int) {
   includes_itself(entries, last, entries.size)
 }
 
+// Whatever is hidden before `a` is also hidden before `b`, and so is `a` itself.
 proof fn turn_grows(entries: [Entry], a: Int, b: Int, size: Int) {
   require 0 <= size <= entries.size
   claim if is_hidden_before(entries, a, b) {
@@ -110,6 +112,7 @@ proof fn turn_grows(entries: [Entry], a: Int, b: Int, size: Int) {
   if size > 0 { turn_grows(entries, a, b, size - 1) }
 }
 
+// A cutoff hides the entries that go before its own, and that one too.
 proof fn includes_itself(entries: [Entry], last: Int, size: Int) {
   require 0 <= size <= entries.size, 0 <= last < entries.size
   claim range_list(0, size).count(i => not is_hidden_before(entries, last, i))

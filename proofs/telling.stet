@@ -11,16 +11,12 @@ proof fn spelling_tells_all(phrase: Phrase, style: Style) {
   if phrase.text != spelled(phrase.parts, phrase.hidden_count, style) { return }
   locale = style.locale
   text = phrase.text
-  prove appears_at(text, text, 0)
   named = phrase.parts.map(one_part => part_words(one_part, locale))
   if phrase.hidden_count <= 0 {
     list_is_told(text, named, style.conjunction, locale)
   } else if not phrase.parts.is_empty() {
     others = Words { text: locale.count_of_others(phrase.hidden_count), strongest: :unbroken }
-    list = named + [others]
-    list_is_told(text, list, style.conjunction, locale)
-    prove text.bytes.contains(list[named.size].text)
-    prove every i in 0..named.size { named[i] == list[i] }
+    list_is_told(text, named + [others], style.conjunction, locale)
   }
 
   prove every i, one_part in phrase.parts { tells_part(text, one_part) } by {
@@ -34,27 +30,6 @@ proof fn loose_item_is_told(text: [u8], parts: [Part], one: Item) {
   require one.position is none
   require every one_part in parts { is_gapless(one_part) and tells_part(text, one_part) }
   claim mentions(parts, one) == 0 or text.contains(one.text)
-
-  if text.contains(one.text) { return }
-  prove every one_part in parts { mentions_in(one_part, one) == 0 } by {
-    untold_item_is_absent(text, one_part, one)
-  }
-}
-
-proof fn untold_item_is_absent(text: [u8], one_part: Part, one: Item) {
-  require one.position is none,
-    is_gapless(one_part),
-    tells_part(text, one_part),
-    not text.contains(one.text)
-  claim mentions_in(one_part, one) == 0
-
-  match one_part {
-    :name(_) => {}
-    :range(run) => prove every covered in run { covered != one }
-    :group(sublist) => prove every member in sublist.parts { mentions_in(member, one) == 0 } by {
-      untold_item_is_absent(text, member, one)
-    }
-  }
 }
 
 proof fn part_is_told(text: [u8], one_part: Part, locale: Locale) {
@@ -69,13 +44,10 @@ proof fn part_is_told(text: [u8], one_part: Part, locale: Locale) {
       members = list_words(inner, sublist.conjunction, locale)
       if sublist.label != "" {
         pattern_is_told(text, locale.labeled, sublist.label, members.text, locale)
-      } else {
-        prove appears_at(text, sublist.label, 0)
       }
 
       list_is_told(text, inner, sublist.conjunction, locale)
       prove every i, member in sublist.parts { tells_part(text, member) } by {
-        prove text.contains(inner[i].text)
         part_is_told(text, member, locale)
       }
     }
@@ -111,7 +83,6 @@ proof fn series_is_told(
   joined_are_told(text, earlier, separator)
   prove every i, words in list { text.contains(words.text) } by {
     prove if i < earlier.size { text.contains(earlier[i]) }
-    prove text.contains(enclosed(words, locale))
     each_is_told(text, locale.open_bracket, words.text, locale.close_bracket)
   }
 }
@@ -120,6 +91,7 @@ proof fn pattern_is_told(text: [u8], pattern: Pattern, first: [u8], second: [u8]
   require text.contains(filled(pattern, first, second, locale))
   claim text.contains(first) and text.contains(second)
 
+  // Peel off the second text, and then the first.
   between = in_form(pattern.between, second, locale.forms)
   each_is_told(text, pattern.before + first + between, second, pattern.after)
   each_is_told(text, pattern.before, first, between)
@@ -138,12 +110,4 @@ proof fn joined_are_told(text: [u8], texts: [[u8]], separator: [u8]) {
 
 proof fn each_is_told(text: [u8], a: [u8], b: [u8], c: [u8]) {
   claim if text.contains(a + b + c) { text.contains(a) and text.contains(b) and text.contains(c) }
-
-  prove every at in 0..text.size + 1 {
-    if appears_at(text, a + b + c, at) {
-      appears_at(text, a, at)
-        and appears_at(text, b, at + a.size)
-        and appears_at(text, c, at + a.size + b.size)
-    }
-  }
 }
