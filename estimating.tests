@@ -27,6 +27,7 @@ fn uneven_locale() -> Locale {
   Locale {
     ..spanish(),
     all_of: joining,
+    one_of: Joining.of_word("o bien", serial_comma: true),
     range: Pattern { before: "de ", between: " o ", after: "." },
     separator: "、",
     semicolon: " ;; ",
@@ -35,7 +36,7 @@ fn uneven_locale() -> Locale {
 }
 
 type Small = Int where 0 <= it <= 5
-type Shape = word | place | numbered | pair | places | team | empty
+type Shape = word | place | numbered | pair | places | team | run | empty
 type Sketches = List<(Shape, Small, Small)> where it.size <= 10
 
 fn entry_for(shape: Shape, position: Small, priority: Small) -> Entry {
@@ -47,6 +48,7 @@ fn entry_for(shape: Shape, position: Small, priority: Small) -> Entry {
     :pair => group([ann, ann], :one_of)
     :places => group([ann, paris])
     :team => group([ann, paris], label: "Team")
+    :run => group([item("c", 3), item("a", 1), item("b", 2, priority: priority)])
     :empty => group([])
   }
 }
@@ -54,9 +56,10 @@ fn entry_for(shape: Shape, position: Small, priority: Small) -> Entry {
 test "the estimate misses no phrase, and proposes none in vain" (
   sketches: Sketches,
   shortest: Small,
+  conjunction: Conjunction,
 ) {
   entries = sketches.map(((shape, position, priority)) => entry_for(shape, position, priority))
-  style = Style { locale: uneven_locale(), shortest_range: 2 + shortest / 2 }
+  style = Style { locale: uneven_locale(), conjunction, shortest_range: 2 + shortest / 2 }
   ordered = arranged(entries)
   cutoffs = hiding_order(ordered)
   for step, cutoff in cutoffs {

@@ -45,8 +45,30 @@ test "Spanish y stays before any other sound" {
   expect in_spanish(["Inés", word]) == "Inés y {word}"
 }
 
+test "Spanish y stays when the i glides into any vowel" {
+  vowel = each("a", "e", "o", "u", "á", "é", "ó", "ú")
+  expect in_spanish(["agua", "hi{vowel}n"]) == "agua y hi{vowel}n"
+}
+
+test "an opening mark doesn't hide a Spanish sound" {
+  mark = each(" ", "\"", "'", "«", "“", "‘", "(", "¿", "¡")
+  expect in_spanish(["Ana", "{mark}Inés"]) == "Ana e {mark}Inés"
+}
+
 test "Spanish o becomes u before the sound of o" {
-  word = each("ocho", "Óscar", "hoy", "Holanda", "8", "800", "11", "11.000", "11000", "11 días")
+  word = each(
+    "ocho",
+    "Óscar",
+    "hoy",
+    "Holanda",
+    "8",
+    "800",
+    "11",
+    "11.000",
+    "11000",
+    "11000000",
+    "11 días",
+  )
   expect in_spanish(["siete", word], :one_of) == "siete u {word}"
 }
 

@@ -19,6 +19,11 @@ test "a comma in any item switches the list to semicolons" {
   expect join_texts(["Paris, Texas"]) == "Paris, Texas"
 }
 
+test "the commas of other scripts count too" {
+  comma = each("،", "、", "，")
+  expect join_texts(["a{comma}b", "c", "d"]) == "a{comma}b; c; and d"
+}
+
 test "an item that looks like a placeholder is left alone" {
   expect join_texts([`{1}`, `{0}`]) == `{1} and {0}`
 }
@@ -43,6 +48,7 @@ test "a pattern's outer words go around the whole list" {
 test "a blank item is refused, at any depth" {
   blank = each("", " ", "\u{a0}\n")
   expect join_texts(["Ann", blank]) fails BlankItem { entry_index: 1 }
+  expect join_texts(["Ann", blank, blank]) fails BlankItem { entry_index: 1 }
   expect join([group([group(items(["Ann", blank]))])]) fails BlankItem { entry_index: 0 }
 }
 
