@@ -17,21 +17,22 @@
 3. I never read "and one other" when naming that item would have fitted.
 4. A shortened phrase fits the room that I gave it.
 5. Nothing is hidden while something less important is shown.
+6. I never get less than there was room for: showing the next hidden entry wouldn't have fitted.
 
 ## Other rules that a user would notice
 - Among equally important entries, the later ones are hidden first. Those that remain keep their order.
 - Priority is strict. If the most important item is too long, the phrase is a bare count, even though
   a lesser item would fit.
 - Hiding more can lengthen a phrase, so the fullest one is found from the widths of its pieces. With a
-  measure whose pieces don't add up, such as a count of lines, one more entry never fits, but
-  several more might.
+  measure whose pieces don't add up, such as a count of lines, a phrase that shows several more
+  entries may be missed.
 - Items are hidden one by one, so hiding can shorten or split a range.
 - A sequence is gathered where its first item stood. Positions don't wrap around, so Saturday through
   Monday needs the positions 6, 7 and 8.
 - Repeated items are all kept. A repeated position ends a run: "1 through 3 and 3".
 - A run doesn't cross the edge of a group. A group with no items is left out, along with its label.
-- Any comma in a shown item or label brings semicolons, even in a list of two. One in the count, in a
-  hidden item or in the middle of a range doesn't.
+- Any comma in a shown item or label brings semicolons to the list that it's in, even a list of two.
+  One in the count, in a hidden item or in the middle of a range doesn't.
 - An unlabeled group is set off by the next stronger mark than its own: a comma, then semicolons, then
   brackets.
 - A conjunction's form applies to the words between two texts, and not to those before the first.

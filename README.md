@@ -67,20 +67,43 @@ fn main() {
 ```
 
 ## What's proved
-These hold for any entries, locale and room, in calls that return. rules.stet defines their terms.
+These hold for any entries, locale and room, in calls that return. rules.stet and spelling.stet
+define their terms.
 - Each item is in the phrase's `parts` or in `hidden` exactly as often as you gave it, and
   `hidden_count` is the number of hidden items.
 - Each range in `parts`, at any depth, has an item of yours for every position from its first to its last.
-- What `fit` returns is within the room.
-- If the phrase that `join` gives would fit, `fit` returns that and hides nothing. It only fails with
-  `NoRoom` on a list of items when the count alone doesn't fit.
-- No hidden item has a higher priority than an item that's named or covered outside a group.
+- The `text` is exactly the `parts` in order and then the count, joined by the locale's patterns. So
+  it has every name, every label, both ends of each range, and the locale's words for `hidden_count`.
+  What `join_texts` returns has every text that you gave it.
+- What `fit` returns is within the room. If the phrase that `join` gives would fit, it returns that.
+- No hidden item has a higher priority than an item that's named or covered outside a group, or than
+  the most important item of a group that's shown. In a tie, the later entry is hidden first.
+- If `fit` hides anything, showing the entry that it hid last wouldn't fit. So it only gives a bare
+  count if the phrase with just the most important entry shown is too long.
+- If `fit` hides just one item, the whole phrase wouldn't fit, and nor would the one that names that
+  item outside any range.
+- A call fails with `BlankItem` exactly when an item is blank. `fit` only fails with `NoRoom` on a
+  list of items when the count alone doesn't fit.
+- A pattern that `Pattern.parse` accepts keeps all of its words, in order.
+
+### Where the proofs stop
+- They take a locale and a measure as given. They don't say that its words are good English or
+  Spanish, or that its words for 12 mean twelve.
+- They'd allow a run to be named in full, and entries to be put in any order. The fuller phrases that
+  `fit` is proved to have ruled out are ordered and collapsed by the package's own code.
+- They rule out showing one more entry, but not several more. Hiding less can complete a range, which
+  shortens the phrase.
+- `fit` keeps to the room, and to the rules about the entry hidden last and a lone item, because it
+  writes those phrases out and measures them on every call. Nothing is proved about the estimate
+  that tells it which to try.
+- They don't rule out a panic or an endless loop. Some indexes and sums, and running out of stack,
+  are only checked at run time.
 
 ## What's only tested
-- That the text says what `parts` and `hidden_count` do, and all of its wording and punctuation.
-- That every run is collapsed, that no more is hidden than has to be, and how groups are ranked.
-  These are compared with a plain model.
-- That a lone hidden item wouldn't fit by name outside its range. That's checked on every call that
-  would hide one item.
-- Speed. Shortening 200,000 items takes about 0.1 s. Time grows with the square of how deeply groups
-  are nested, and is about 0.2 s at 1,000 levels. Running out of stack is only caught at run time.
+- The order of the entries, that every run is collapsed, and that no fuller phrase at all would fit.
+  These are compared with a plain model in all three locales, with either conjunction and with
+  nested groups. The last only holds if a text's width is the sum of its pieces'.
+- The words of the three locales, including their counts and Spanish "e" and "u".
+- Which patterns `Pattern.parse` refuses, and which entry a `BlankItem` points to.
+- Speed. Shortening 200,000 items takes about 0.1 s, or 0.5 s with a measure that adds padding. Time
+  grows with the square of how deeply groups are nested, and is about 0.15 s at 1,000 levels.

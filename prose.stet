@@ -28,8 +28,8 @@ pub data Room {
 
   // The width of a text, which is in terminal columns unless this is replaced. If the widths of
   // a text's pieces don't add up to its own, as with a count of lines, a phrase still fits, and
-  // wouldn't with one more entry. But it may take longer to find, or miss one that shows several
-  // more.
+  // wouldn't with one more entry. But it may take longer to find, and one that shows several more
+  // may be missed.
   measure: fn(Str) -> Int = unicode.display_width,
 }
 
