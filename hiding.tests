@@ -49,10 +49,13 @@ test "a list of one item is only a count if its name doesn't fit" {
   expect within_width(items(["Ann"]), 2) fails NoRoom {}
 }
 
-test "naming the only item of a group takes its label too" {
-  entries = [item("Bob"), group(items(["Ann"]), label: "Engineering")]
+test "the only item of a group is named without its label, if that's all that fits" {
+  engineering = group(items(["Ann"]), label: "Engineering")
+  entries = [item("Bob"), engineering]
   expect within_width(entries, 25) == "Bob and Engineering (Ann)"
-  expect within_width(entries, 24) == "Bob and one other"
+  expect within_width(entries, each(11, 24)) == "Bob and Ann"
+  expect within_width(entries, 10) == "two items"
+  expect within_width([group([group([]), engineering], label: "Staff")], each(3, 8)) == "Ann"
 }
 
 test "one item isn't hidden for being in a range, when it would fit by name" {
