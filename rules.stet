@@ -214,7 +214,7 @@ spec fn hides_no_more_than_needed(
 }
 
 // If just one item is hidden, neither way of showing it would fit: in the whole phrase, where a
-// range may cover it, or by its own name.
+// range may cover it or a label come with it, or by its name alone.
 spec fn names_a_lone_item_if_it_fits(
   phrase: Phrase,
   entries: [Entry],
@@ -227,9 +227,12 @@ spec fn names_a_lone_item_if_it_fits(
   not is_within(whole, room) and not is_within(named, room) and names_instead(named, phrase.hidden)
 }
 
-// The phrase hides nothing, and has each of these items by name.
+// The phrase hides nothing, and its outer list has each of these items by name, however deep in a
+// group the item was given.
 spec fn names_instead(named: Phrase, hidden: [Entry]) -> Bool {
-  named.hidden.is_empty() and every entry in hidden { is_named(entry, named.parts) }
+  named.hidden.is_empty() and every one: Item {
+    if copies(hidden, one) > 0 { named.parts.has(:name(one)) }
+  }
 }
 
 // A group is never in a range, so this asks nothing of one.

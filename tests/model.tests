@@ -174,8 +174,10 @@ fn model_choices(entries: [Entry], wording: Wording) -> List<Outcome> {
   victims = List.filled_by(ordered.size, i => Int(i)).sorted_by(i => (ranks[i], -i))
   var choices = List<Outcome>()
   for count in 0..=ordered.size {
-    if count == 1 {
-      choices.push(model_phrase(ordered, [], victims[..1], wording))
+    if count == 1 and items_in(ordered[victims[0]]) is [only] {
+      var unwrapped = copy ordered
+      unwrapped[victims[0]] = :item(only)
+      choices.push(model_phrase(unwrapped, [], victims[..1], wording))
     }
 
     choices.push(model_phrase(ordered, victims[..count], [], wording))
@@ -355,6 +357,24 @@ test "writing the hidden name over a count of one never gives a phrase that fits
     phrase = prose.fit(entries, Room { width })
     if phrase.hidden is [:item(one)] {
       expect phrase.text.replace("one other", one.text).char_count() > width
+    }
+  }
+}
+
+test "nor does it when the item was in groups" (
+  steps: Steps,
+  spelling: Spelling,
+  labels: [Label; 2],
+) {
+  name = Sketch { kind: :loose, position: 0, priority: -1, spelling }.entry()
+  wrapped = prose.group([prose.group([name], label: labels[0].text)], label: labels[1].text)
+  entries = entries_from(steps) + [wrapped]
+  whole_width = prose.join(entries).text.char_count()
+  for width in max(whole_width - 40, 11)..whole_width {
+    phrase = prose.fit(entries, Room { width })
+    if phrase.hidden.flat_map(entry => items_in(entry)) is [one] {
+      named = phrase.text.replace("one other", one.text).replace("one item", one.text)
+      expect named.char_count() > width
     }
   }
 }
