@@ -4,8 +4,10 @@
 - **Can part of a group be hidden?** The spec doesn't say. Here a group is shown or hidden whole,
   because "soup or salad, and bread" cut down to "soup, bread, and one other" says something else.
   So a group is as important as its most important item, and a hidden group adds each of its items
-  to the count. An item is never named without its group's label, so "Bob and one other" can stand
-  for "Bob and Engineering (Ann)" where "Bob and Ann" would have fitted.
+  to the count.
+- **May a label be dropped?** Only to keep rule 3: if "Bob and Engineering (Ann)" is too long, it's
+  "Bob and Ann" and not "Bob and one other". That reads badly if the name needs its label, as in
+  "rooms (4)". The alternative is an exception to the spec's rule.
 - **May items be reordered?** Here the items of one sequence are sorted by position, so that a run
   is found however it arrives. Everything else keeps the order that it was given in.
 - **What if not even the count fits?** Here the call fails, and doesn't overflow or cut a word.

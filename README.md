@@ -81,7 +81,7 @@ define their terms.
 - If `fit` hides anything, showing the entry that it hid last wouldn't fit. So it only gives a bare
   count if the phrase with just the most important entry shown is too long.
 - If `fit` hides just one item, the whole phrase wouldn't fit, and nor would the one that names that
-  item outside any range.
+  item in its place, outside any range and without any group's label.
 - A call fails with `BlankItem` exactly when an item is blank. `fit` only fails with `NoRoom` on a
   list of items when the count alone doesn't fit.
 - A pattern that `Pattern.parse` accepts keeps all of its words, in order.

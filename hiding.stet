@@ -115,8 +115,8 @@ fn shortened(entries: [Entry], cutoff: Cutoff, room: Room, style: Style) -> Phra
   proof turns_are_in_order(entries, cutoff.index)
   phrase = compose(entries, roles_at(entries, cutoff, :hidden), style)
 
-  // The whole phrase was too long, but it may have had this item at the end of a range, which can
-  // be longer than naming it.
+  // The whole phrase was too long, but it may have had this item at the end of a range or under a
+  // label, and either can be longer than naming it.
   if phrase.hidden_count == 1 {
     named = compose(entries, roles_at(entries, cutoff, :apart), style)
     if room.holds(named) { return named }

@@ -10,7 +10,7 @@ pub type Run = List<Item> where it.size >= 2
 // A group as it appears in a phrase.
 pub data Sublist { parts: List<Part>, conjunction: Conjunction, label: Text }
 
-// What becomes of an entry. One that's kept apart is shown, but never in a range.
+// What becomes of an entry. One that's kept apart is just named, outside any range or group.
 type Role = shown | apart | hidden
 
 fn all_shown(entries: [Entry]) -> List<Role> { List.filled(entries.size, Role.shown) }
@@ -85,6 +85,9 @@ fn outline(entries: [Entry], roles: [Role], shortest_range: RangeSize) -> Outlin
     if roles[start] is :hidden {
       hidden.push(entries[start])
       start += 1
+    } else if roles[start] is :apart {
+      parts.append(bare_names(entries[start]))
+      start += 1
     } else {
       end = run_end(entries, roles, start)
       parts.append(parts_for_run(entries[start..end], shortest_range))
@@ -95,11 +98,26 @@ fn outline(entries: [Entry], roles: [Role], shortest_range: RangeSize) -> Outlin
   Outline { parts, hidden }
 }
 
+// Names an entry's items, without any labels.
+fn bare_names(entry: Entry) -> List<Part> {
+  claim every wanted: Item? { mentions(result, wanted) == copies_in(entry, wanted) }
+  claim every one_part in result { one_part is :name(_) }
+  claim is_named(entry, result) by {
+    prove every one: Item {
+      if mentions(result, one) > 0 { result.has(:name(one)) }
+    }
+  }
+
+  match entry {
+    :item(one) => [:name(one)]
+    :group(inner) => inner.entries.flat_map(member => bare_names(member))
+  }
+}
+
 fn parts_for_run(run: [Entry], shortest_range: RangeSize) -> List<Part> {
   proved require is_run(run)
   claim every wanted: Item? { mentions(result, wanted) == copies(run, wanted) }
   claim has_no_gaps(result)
-  claim if run.size == 1 { is_named(run[0], result) }
   claim every priority: Int {
     if (every entry in run { entry_reaches(entry, priority) }) { parts_reach(result, priority) }
   }
@@ -116,10 +134,8 @@ fn run_end(entries: [Entry], roles: [Role], start: Size) -> Size {
   require start < entries.size, roles.size == entries.size
   claim start < result <= entries.size and is_run(entries[start..result])
   claim every i in start + 1..result { roles[i] is :shown }
-  claim if roles[start] is not :shown { result == start + 1 }
 
   var end = start + 1
-  if roles[start] is not :shown { return end }
   while end < entries.size
       and roles[end] is :shown
       and is_successor(entries[end - 1], entries[end]) {
@@ -137,7 +153,6 @@ fn Entry.as_item(self) -> Item {
 fn part_for(entry: Entry, shortest_range: RangeSize) -> Part {
   claim every wanted: Item? { mentions_in(result, wanted) == copies_in(entry, wanted) }
   claim is_gapless(result)
-  claim if entry is :item(one) { result == :name(one) }
   claim every priority: Int {
     part_reaches(result, priority) == entry_reaches(entry, priority)
   }

@@ -149,10 +149,14 @@ spec fn stays_under(entry: Entry, priority: Int) -> Bool {
   }
 }
 
-// The roles hide nothing above a priority, and show nothing below it.
+// The roles hide nothing above a priority, show nothing below it, and keep nothing apart.
 spec fn divides_at(entries: [Entry], roles: [Role], priority: Int) -> Bool {
   roles.size == entries.size and every i, entry in entries {
-    if roles[i] is :hidden { stays_under(entry, priority) } else { entry_reaches(entry, priority) }
+    match roles[i] {
+      :hidden => stays_under(entry, priority)
+      :shown => entry_reaches(entry, priority)
+      :apart => false
+    }
   }
 }
 
@@ -227,17 +231,16 @@ spec fn names_a_lone_item_if_it_fits(
   not is_within(whole, room) and not is_within(named, room) and names_instead(named, phrase.hidden)
 }
 
-// The phrase hides nothing, and its outer list has each of these items by name, however deep in a
-// group the item was given.
+// The phrase hides nothing, and has each of these entries' items by name.
 spec fn names_instead(named: Phrase, hidden: [Entry]) -> Bool {
-  named.hidden.is_empty() and every one: Item {
-    if copies(hidden, one) > 0 { named.parts.has(:name(one)) }
-  }
+  named.hidden.is_empty() and every entry in hidden { is_named(entry, named.parts) }
 }
 
-// A group is never in a range, so this asks nothing of one.
+// Each item of the entry, however deep in groups, is a part by itself.
 spec fn is_named(entry: Entry, parts: [Part]) -> Bool {
-  if entry is :item(one) { parts.has(:name(one)) }
+  every one: Item {
+    if copies_in(entry, one) > 0 { parts.has(:name(one)) }
+  }
 }
 
 proof fn no_copies_if_empty(entry: Entry) {
