@@ -90,3 +90,13 @@ test "a group of one is just its item, and a group of none is left out" {
   expect join(entries).text == "Ann and Bob"
   expect count_items(entries) == 2
 }
+
+test "a label that doesn't enclose its group leaves its commas in the outer list" {
+  style = Style { locale: Locale { ..english(), labeled: Pattern.parse(`{0}: {1}`) } }
+  american = group(items(["Paris, Texas"]), label: "US")
+  expect join([american] + items(["Rome", "Oslo"]), style).text
+    == "US: Paris, Texas; Rome; and Oslo"
+
+  design = group(items(["Ann", "Bob", "Cy"]), label: "Design")
+  expect join([design] + items(["Di", "Ed"]), style).text == "Design: Ann, Bob, and Cy; Di; and Ed"
+}
