@@ -1,7 +1,7 @@
 // Compares the package with a slow, plain model of lists in each of its languages, which shares
 // none of its code, and reads phrases back as a person would.
 
-import prose { Conjunction, Entry, Item, Room, Style }
+import prose { Conjunction, Entry, Item, Locale, Pattern, Room, Style }
 
 table Language | and_word: Str | or_word: Str | range_word: Str | has_serial_comma: Bool {
   american     | "and"         | "or"         | "through"       | true
@@ -377,4 +377,27 @@ test "nor does it when the item was in groups" (
       expect named.char_count() > width
     }
   }
+}
+
+// What a reader sees of a text's outer list.
+fn outside_brackets(text: Str) -> Text {
+  var outside = "", depth = 0
+  for c in text.chars {
+    match c {
+      '(' | '[' => depth += 1
+      ')' | ']' => depth -= 1
+      else => if depth == 0 { outside.push_char(c) }
+    }
+  }
+
+  outside
+}
+
+test "a phrase's strongest mark is only found between its parts" (steps: Steps) {
+  labeled = Pattern.parse(each(`{0} ({1})`, `[{0}: {1}]`, `{0}: {1}`, `for {0} {1}`))
+  style = Style { locale: Locale { ..prose.english(), labeled } }
+  phrase = prose.join(entries_from(steps) + [prose.item("Zed")], style)
+  outside = outside_brackets(phrase.text).replace(" or ", " and ")
+  strongest = [";", ","].first_where(mark => outside.contains(mark)) else " and "
+  expect outside.count(strongest) == phrase.parts.size - 1
 }
