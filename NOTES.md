@@ -36,6 +36,6 @@
 - Any comma in a shown item or label brings semicolons to the list that it's in, even a list of two.
   One in the count, in a hidden item or in the middle of a range doesn't.
 - An unlabeled group is set off by the next stronger mark than its own: a comma, then semicolons, then
-  brackets.
+  brackets. So is a labeled one, if the locale's pattern has nothing after the members.
 - A conjunction's form applies to the words between two texts, and not to those before the first.
 - Counts up to nine are spelled out, and larger ones are in digits. Spanish counts are masculine.

@@ -66,7 +66,8 @@ pub data Locale {
   separator: Text = ", ",
   semicolon: Text = "; ",
 
-  // A group's label and its members.
+  // A group's label and its members. Whatever comes `after` them has to show where they end. If
+  // nothing does, as in `{0}: {1}`, the list around them sets them off with a stronger mark.
   labeled: Pattern = Pattern { between: " (", after: ")" },
 
   // What goes around a group that has semicolons of its own.

@@ -29,10 +29,18 @@ spec fn part_words(one_part: Part, locale: Locale) -> Words {
     :group(sublist) => {
       inner = sublist.parts.map(member => part_words(member, locale))
       members = list_words(inner, sublist.conjunction, locale)
-      if sublist.label == "" { return members }
-      text = filled(locale.labeled, sublist.label, members.text, locale)
-      Words { text, strongest: comma_in([sublist.label], locale) }
+      if sublist.label == "" { members } else { labeled_words(sublist.label, members, locale) }
     }
+  }
+}
+
+spec fn labeled_words(label: [u8], members: Words, locale: Locale) -> Words {
+  text = filled(locale.labeled, label, members.text, locale)
+  in_label = comma_in([label], locale)
+  if locale.labeled.after == "" and (in_label is :unbroken or members.strongest is :semicolon) {
+    Words { text, strongest: members.strongest }
+  } else {
+    Words { text, strongest: in_label }
   }
 }
 

@@ -63,11 +63,20 @@ fn write_part(one_part: Part, locale: Locale) -> Piece {
       pieces = sublist.parts.map(member => write_part(member, locale))
       members = join_pieces(pieces, sublist.conjunction, locale)
       if sublist.label.is_empty() { return members }
-
-      // The pattern encloses the members, so only a comma in the label matters outside.
-      text = locale.fill(locale.labeled, sublist.label, members.text)
-      Piece { text, strongest: break_in(sublist.label, locale) }
+      write_labeled(sublist.label, members, locale)
     }
+  }
+}
+
+fn write_labeled(label: Str, members: Piece, locale: Locale) -> Piece {
+  claim words_of(result) == labeled_words(label, words_of(members), locale)
+
+  // The members' breaks only matter outside if the pattern has nothing to close them with.
+  exposed = if locale.labeled.after.is_empty() { members.strongest } else { Break.unbroken }
+  has_comma = break_in(label, locale) is :comma
+  Piece {
+    text: locale.fill(locale.labeled, label, members.text),
+    strongest: if has_comma and exposed is not :semicolon { :comma } else { exposed },
   }
 }
 
