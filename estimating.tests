@@ -81,13 +81,27 @@ test "a phrase fits even if the measure doesn't add up" {
   expect fit(List.filled(9, item("Annabel")), room).text == "Annabel and eight others"
 }
 
-fn lines_of_40(text: Str) -> Int { text.size.ceil_div(40) }
+fn lines_of(text: Str, columns: Int) -> Int { unicode.display_width(text).ceil_div(columns) }
 
 test "a measure that counts lines doesn't bring the bare count too soon" {
   crowd = List.filled(20, item("Annabel"))
-  expect fit(crowd, Room { width: 1, measure: lines_of_40 }).text
+  expect fit(crowd, Room { width: 1, measure: lines_of(_, 40) }).text
     == "Annabel, Annabel, Annabel, and 17 others"
-  expect fit(crowd, Room { width: 4, measure: lines_of_40 }).hidden_count == 4
+  expect fit(crowd, Room { width: 4, measure: lines_of(_, 40) }).hidden_count == 4
+}
+
+test "a phrase that fits on one line is found, even if the count alone doesn't fit" {
+  guests = items(["Ana", "Benedicto", "Cornelia"])
+  room = Room { width: 1, measure: lines_of(_, 13) }
+  expect fit(guests, room, Style { locale: spanish() }).text == "Ana y dos más"
+}
+
+test "a range that fits on one line is found, even if its beginning doesn't fit" {
+  names = ["Monday", "Tuesday", "Wednesday", "Thursday", "Friday"]
+  days = List.filled_by(5, day => item(names[day], position: day))
+  entries = days + items(["public holidays", "school holidays"])
+  expect fit(entries, Room { width: 1, measure: lines_of(_, 36) }).text
+    == "Monday through Friday and two others"
 }
 
 fn padded_size(text: Str) -> Int { text.size + 6 }
