@@ -186,19 +186,31 @@ fn model_choices(entries: [Entry], wording: Wording) -> List<Outcome> {
   choices
 }
 
-fn expect_as_model(entries: [Entry], wording: Wording, parts: Size?) {
+type Padding = Int where 0 <= it <= 30
+type Unit = Int where 1 <= it <= 30
+
+// A measure that never falls as a text gains columns. It can add padding, count lines or round
+// down.
+data Scale { padding: Padding = 0, unit: Unit = 1 }
+
+fn scaled_width(text: Str, scale: Scale) -> Int { (text.char_count() + scale.padding) / scale.unit }
+
+fn expect_as_model(entries: [Entry], wording: Wording, parts: Size?, scale: Scale? = none) {
   style = wording.style()
   choices = model_choices(entries, wording)
   expect prose.join(entries, style).text == choices[0].text
 
   // The answer can only change at the width of one of the choices.
-  widths = choices.map(choice => choice.text.char_count())
+  widths = choices.map(choice => scaled_width(choice.text, scale else Scale {}))
   for width in widths.flat_map(exact => [exact, max(exact - 1, 0)]) {
-    room = Room { width, parts }
-    if choices.first_where(c => c.text.char_count() <= width and c.part_count <= (parts else 999))
+    var room = Room { width, parts }
+    if scale is some(chosen) { room.measure = scaled_width(_, chosen) }
+    if List
+          .filled_by(choices.size, i => Int(i))
+          .first_where(i => widths[i] <= width and choices[i].part_count <= (parts else 999))
         is some(best) {
       phrase = prose.fit(entries, room, style)
-      expect phrase.text == best.text and phrase.hidden == best.hidden
+      expect phrase.text == choices[best].text and phrase.hidden == choices[best].hidden
     } else {
       expect prose.fit(entries, room, style) fails prose.NoRoom {}
     }
@@ -236,17 +248,19 @@ test "any list agrees with the model" (sketches: Sketches, wording: Wording, par
   expect_as_model(sketches.map(sketch => sketch.entry()), wording, parts)
 }
 
+fn run_of(days: [(Priority, Spelling)]) -> List<Entry> {
+  List.filled_by(days.size, position => {
+    Sketch { kind: :day, position, priority: days[position].0, spelling: days[position].1 }.entry()
+  })
+}
+
 // Long runs are rare in the test above.
 test "a whole run agrees with the model" (
   days: [(Priority, Spelling); 8],
   wording: Wording,
   parts: PartLimit?,
 ) {
-  entries = List.filled_by(8, position => {
-    Sketch { kind: :day, position, priority: days[position].0, spelling: days[position].1 }.entry()
-  })
-
-  expect_as_model(entries, wording, parts)
+  expect_as_model(run_of(days), wording, parts)
 }
 
 table Label  | text: Str {
@@ -281,6 +295,17 @@ fn entries_from(steps: [Step]) -> List<Entry> {
 
 test "nested groups agree with the model" (steps: Steps, wording: Wording, parts: PartLimit?) {
   expect_as_model(entries_from(steps), wording, parts)
+}
+
+test "a measure that grows with the columns agrees with the model" (
+  days: [(Priority, Spelling); 6],
+  steps: Steps,
+  wording: Wording,
+  parts: PartLimit?,
+  scale: Scale,
+) {
+  expect_as_model(entries_from(steps), wording, parts, scale)
+  expect_as_model(run_of(days) + entries_from(steps.first_items(3)), wording, parts, scale)
 }
 
 type Measure = lines | padded | squared | erratic
@@ -349,10 +374,7 @@ test "the words and what was hidden give back exactly the numbers given" (
 type Days = List<(Priority, Spelling)> where 1 <= it.size <= 6
 
 test "writing the hidden name over a count of one never gives a phrase that fits" (days: Days) {
-  entries = List.filled_by(days.size, position => {
-    Sketch { kind: :day, position, priority: days[position].0, spelling: days[position].1 }.entry()
-  }) + [prose.item("Saturday", priority: 1)]
-
+  entries = run_of(days) + [prose.item("Saturday", priority: 1)]
   for width in 11..70 {
     phrase = prose.fit(entries, Room { width })
     if phrase.hidden is [:item(one)] {
