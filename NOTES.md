@@ -25,9 +25,9 @@
 - Among equally important entries, the later ones are hidden first. Those that remain keep their order.
 - Priority is strict. If the most important item is too long, the phrase is a bare count, even though
   a lesser item would fit.
-- Hiding more can lengthen a phrase, so the fullest one is found from the widths of its pieces. With a
-  measure whose pieces don't add up, such as a count of lines, a phrase that shows several more
-  entries may be missed.
+- Hiding more can lengthen a phrase. The fullest one that fits is still found, if the measure adds up
+  over a text's pieces or grows with its columns. With any other, such as lines that wrap at spaces, a
+  phrase that shows several more entries may be missed.
 - Items are hidden one by one, so hiding can shorten or split a range.
 - A sequence is gathered where its first item stood. Positions don't wrap around, so Saturday through
   Monday needs the positions 6, 7 and 8.

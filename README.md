@@ -102,7 +102,8 @@ define their terms.
 ## What's only tested
 - The order of the entries, that every run is collapsed, and that no fuller phrase at all would fit.
   These are compared with a plain model in all three locales, with either conjunction and with
-  nested groups. The last only holds if a text's width is the sum of its pieces'.
+  nested groups. The last only holds if a text's width is the sum of its pieces', or never falls as
+  the text gains columns.
 - The words of the three locales, including their counts and Spanish "e" and "u".
 - Which patterns `Pattern.parse` refuses, and which entry a `BlankItem` points to.
 - Speed. Shortening 200,000 items takes about 0.1 s, or 0.5 s with a measure that adds padding. Time

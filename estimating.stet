@@ -29,17 +29,14 @@ fn Tally.plus(self, other: Tally, times: Int = 1) -> Tally {
 
 fn Tally.minus(self, other: Tally) -> Tally { @plus(other, times: -1) }
 
-// Whether these pieces, of which there's at least one, would fit with a count after them.
-fn Tally.fits_with_count(self, hidden_count: Int, room: Room, style: Style) -> Bool {
-  if room.parts is some(most) and @census.pieces >= most { return false }
-  width = room.width else return true
-
+// The width of these pieces, of which there's at least one, with a count after them.
+fn Tally.width_with_count(self, hidden_count: Int, room: Room, style: Style) -> i128 {
   count = write_count(hidden_count, style.locale)
   var census = @census
   census.add(count)
   marks = style.locale.punctuation(style.conjunction, census)
   separators: i128 = (@census.pieces - 1) * room.measure(marks.separator)
-  @width + separators + room.measure(style.locale.fill(marks.ending, "", count.text)) <= width
+  @width + separators + room.measure(style.locale.fill(marks.ending, "", count.text))
 }
 
 type Estimate {
@@ -99,21 +96,55 @@ fn Estimate.run_tally(self, first: Size, last: Size) -> Tally {
   Tally.of(piece, @room, @style.locale)
 }
 
-// Returns the indexes of the cutoffs that show something and are expected to fit, from the one that
-// hides least. That's exact if a text's width is the sum of its pieces'.
-fn promising_steps(entries: [Entry], cutoffs: [Cutoff], room: Room, style: Style) -> List<Size> {
+// What's expected of the phrase for the cutoff at index `step`. The width is exact if a text's
+// width is the sum of its pieces'.
+data Forecast { step: Size, hidden_count: Int, width: i128 }
+
+fn Forecast.fits(self, room: Room) -> Bool {
+  most = room.width else return true
+  @width <= most
+}
+
+// Has one for each cutoff that shows something and leaves few enough parts, from the one that hides
+// least.
+fn forecasts(entries: [Entry], cutoffs: [Cutoff], room: Room, style: Style) -> List<Forecast> {
   var estimate = Estimate(entries, room, style), hidden_count = count_items(entries)
-  var promising = List<Size>()
+  var found = List<Forecast>()
   for step in reverse 1..cutoffs.size {
     index = cutoffs[step].index
     estimate.show(index)
     hidden_count -= entries[index].item_count()
-
-    // A single item may fit by name even if its count doesn't.
-    if hidden_count == 1 or estimate.revealed.fits_with_count(hidden_count, room, style) {
-      promising.push(step - 1)
-    }
+    if room.parts is some(most) and estimate.revealed.census.pieces >= most { continue }
+    width = estimate.revealed.width_with_count(hidden_count, room, style)
+    found.push(Forecast { step: step - 1, hidden_count, width })
   }
 
-  promising.reversed()
+  found.reverse()
+  found
+}
+
+// Returns the indexes of the cutoffs that show something and are expected to fit.
+fn promising_steps(entries: [Entry], cutoffs: [Cutoff], room: Room, style: Style) -> List<Size> {
+  // A single item may fit by name even if its count doesn't.
+  forecasts(entries, cutoffs, room, style)
+    .filter(one => one.hidden_count == 1 or one.fits(room))
+    .map(one => one.step)
+}
+
+// Returns the indexes of the cutoffs whose phrases have fewer columns than any fuller one. If the
+// measure grows with the columns, as a count of lines does, the best cutoff is among these, and so
+// they can be bisected even though the measure doesn't add up.
+fn narrowing_steps(entries: [Entry], cutoffs: [Cutoff], room: Room, style: Style) -> List<Size> {
+  // With no width, or one in columns, the promising steps are exact already.
+  in_columns = Room { width: room.width, parts: room.parts }
+  if room.width is none or room == in_columns { return [] }
+
+  var steps = List<Size>(), narrowest: i128? = none
+  for one in forecasts(entries, cutoffs, in_columns, style) {
+    if narrowest is some(width) and one.width >= width { continue }
+    steps.push(one.step)
+    narrowest = one.width
+  }
+
+  steps
 }

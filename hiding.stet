@@ -41,16 +41,19 @@ fn least_shortened(entries: [Entry], room: Room, style: Style) -> Phrase? {
 
   if entries.is_empty() { return none }
   cutoffs = hiding_order(entries)
+  narrowing = narrowing_steps(entries, cutoffs, room, style)
 
-  // The last cutoff hides everything, which leaves the bare count.
-  steps = promising_steps(entries, cutoffs, room, style) + [cutoffs.size - 1]
+  // If the estimate finds nothing, that leaves the narrowest phrase that shows something, and the
+  // last cutoff, which gives the bare count.
+  steps =
+    promising_steps(entries, cutoffs, room, style) + narrowing.last_items(1) + [cutoffs.size - 1]
   for tried, step in steps {
     invariant if tried == steps.size {
       not is_within(phrase_hiding(entries, entries.size, :hidden, style), room)
     }
 
     if shortened(entries, cutoffs[step], room, style) is some(phrase) {
-      return with_more_shown(phrase, entries, cutoffs[..step], room, style)
+      return with_more_shown(phrase, entries, cutoffs[..step], narrowing, room, style)
     }
   }
 
@@ -63,12 +66,13 @@ fn least_shortened(entries: [Entry], room: Room, style: Style) -> Phrase? {
   none
 }
 
-// The estimate is too high if a measure gives a text less than the sum of its pieces. So this tries
-// the cutoff just before the phrase's, and if that fits too, bisects the earlier ones.
+// The estimate is too high if a measure gives a text less than the sum of its pieces. So this
+// searches the cutoffs before the phrase's.
 fn with_more_shown(
   take phrase: Phrase,
   entries: [Entry],
   earlier: [Cutoff],
+  narrowing: [Size],
   room: Room,
   style: Style,
 ) -> Phrase {
@@ -85,7 +89,7 @@ fn with_more_shown(
       and is_shortening(best, entries, high + 1, room, style)
     invariant not is_within(phrase_hiding(entries, low, :hidden, style), room)
 
-    step = if high == earlier.size { high - 1 } else { (low + high) / 2 }
+    step = step_to_try(low, high, narrowing, trusts_estimate: high == earlier.size)
     if shortened(entries, earlier[step], room, style) is some(fuller) {
       best = fuller
       high = step
@@ -95,6 +99,20 @@ fn with_more_shown(
   }
 
   best
+}
+
+// Chooses a step in `low..high`, and a narrowing one while there are any. The estimate is usually
+// right, so this takes the last until one has fitted, and only then bisects.
+fn step_to_try(low: Size, high: Size, narrowing: [Size], trusts_estimate: Bool) -> Size {
+  proved require low < high
+  claim low <= result < high
+
+  untried = narrowing.filter(step => low <= step < high)
+  if untried.is_empty() {
+    return if trusts_estimate { high - 1 } else { (low + high) / 2 }
+  }
+
+  untried[if trusts_estimate { untried.size - 1 } else { untried.size / 2 }]
 }
 
 // Returns the phrase for a cutoff, if it fits.

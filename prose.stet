@@ -26,10 +26,10 @@ pub data Room {
   // each.
   parts: Size? = none,
 
-  // The width of a text, which is in terminal columns unless this is replaced. If the widths of
-  // a text's pieces don't add up to its own, as with a count of lines, a phrase still fits, and
-  // wouldn't with one more entry. But it may take longer to find, and one that shows several more
-  // may be missed.
+  // The width of a text, which is in terminal columns unless this is replaced. The fullest phrase
+  // is found if a text's width is the sum of its pieces', or never falls as it gains columns. With
+  // any other measure, a phrase still fits, and wouldn't with one more entry, but one that shows
+  // several more may be missed.
   measure: fn(Str) -> Int = unicode.display_width,
 }
 
