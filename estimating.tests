@@ -121,3 +121,10 @@ test "a measure may rule a text out by giving it the largest width" {
   room = Room { width: 80, measure: endless_if_multiline }
   expect fit(items(["Ann", "B\nob", "C\ny", "Di"]), room).text == "Ann and three others"
 }
+
+fn tokens_in(text: Str) -> Int { text.size / 4 }
+
+test "a measure that rounds down doesn't make a long list slow" {
+  crowd = List.filled(20_000, item("Annabel"))
+  expect fit(crowd, Room { width: 20_000, measure: tokens_in }).hidden_count == 11_113
+}
