@@ -26,6 +26,10 @@ fn hiding_order(entries: [Entry]) -> List<Cutoff> {
   cutoffs
 }
 
+// The estimate is too low if a measure gives a text more than the sum of its pieces, as when it
+// rounds down. Each try writes the whole list, so after this many, bisecting is cheaper.
+const most_promising = 8
+
 // Returns the phrase that fits and hides least, when the whole one is too long.
 fn least_shortened(entries: [Entry], room: Room, style: Style) -> Phrase? {
   proved require has_no_empty_group(entries)
@@ -45,8 +49,8 @@ fn least_shortened(entries: [Entry], room: Room, style: Style) -> Phrase? {
 
   // If the estimate finds nothing, that leaves the narrowest phrase that shows something, and the
   // last cutoff, which gives the bare count.
-  steps =
-    promising_steps(entries, cutoffs, room, style) + narrowing.last_items(1) + [cutoffs.size - 1]
+  promising = promising_steps(entries, cutoffs, room, style)
+  steps = promising.first_items(most_promising) + narrowing.last_items(1) + [cutoffs.size - 1]
   for tried, step in steps {
     invariant if tried == steps.size {
       not is_within(phrase_hiding(entries, entries.size, :hidden, style), room)
