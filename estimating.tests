@@ -65,12 +65,21 @@ test "the estimate misses no phrase, and proposes none in vain" (
   for step, cutoff in cutoffs {
     phrase = compose(ordered, roles_at(ordered, cutoff, :hidden), style)
     width = unicode.display_width(phrase.text)
-    for room in [Room { width }, Room { width: width - 1 }] {
+    parts = phrase.parts.size
+    for room in [
+      Room { width },
+      Room { width: width - 1 },
+      Room { parts },
+      Room { parts: parts + 1 },
+    ] {
       expect fitted(entries, room, style) == plain_fit(entries, room, style)
       if phrase.hidden_count > 1 and not phrase.parts.is_empty() {
         expect promising_steps(ordered, cutoffs, room, style).has(step) == room.holds(phrase)
       }
     }
+
+    too_few_parts = Room { width, parts, measure: padded_size }
+    expect not narrowing_steps(ordered, cutoffs, too_few_parts, style).has(step)
   }
 }
 
