@@ -32,13 +32,13 @@ demo/main.stet is a longer example.
 | `item(text, position, sequence, priority)` | Makes an item. Only the text is needed. Consecutive positions of one sequence become a range, and a higher priority is hidden later. |
 | `group(entries, conjunction, label)` | Makes a list inside a list. With a label, it reads "Design (Ann and Bob)". |
 | `join(entries, style)` | Returns a `Phrase` that hides nothing. `join_texts` goes from plain texts to plain text. |
-| `fit(entries, room, style)` | Hides as few of the least important entries as it takes. It fails with `NoRoom` if not even "six items" fits. |
+| `fit(entries, room, style)` | Hides as few of the least important entries as it takes. It fails with `NoRoom` if no phrase fits, not even "six items". |
 
 - A `Phrase` has its `text`, the `parts` that it mentions, the `hidden` entries and their `hidden_count`.
 - A `Room` limits the `width`, the number of `parts`, or both. Width is in terminal columns, unless you
   give a `measure` of your own, such as bytes.
 - A `Style` has the `locale`, the `conjunction` (`:all_of` or `:one_of`) and the `shortest_range` (3).
-- An item whose text is blank fails the call with `BlankItem`.
+- An item whose text is empty or only white space fails the call with `BlankItem`.
 
 ## Locales
 `english()` is the default, and `british_english()` and `spanish()` come with it. Any other is a
@@ -73,11 +73,13 @@ define their terms.
   `hidden_count` is the number of hidden items.
 - Each range in `parts`, at any depth, has an item of yours for every position from its first to its last.
 - The `text` is exactly the `parts` in order and then the count, joined by the locale's patterns. So
-  it has every name, every label, both ends of each range, and the locale's words for `hidden_count`.
+  it has every name and label in `parts`, both ends of each range, and the locale's words for
+  `hidden_count`.
   What `join_texts` returns has every text that you gave it.
 - What `fit` returns is within the room. If the phrase that `join` gives would fit, it returns that.
 - No hidden item has a higher priority than an item that's named or covered outside a group, or than
-  the most important item of a group that's shown. In a tie, the later entry is hidden first.
+  the most important item of a group that's shown. In a tie, the entry that would come later in the
+  phrase is hidden first.
 - If `fit` hides anything, showing the entry that it hid last wouldn't fit. So it only gives a bare
   count if the phrase with just the most important entry shown is too long.
 - If `fit` hides just one item, the whole phrase wouldn't fit, and nor would the one that names that
@@ -91,8 +93,10 @@ define their terms.
   Spanish, or that its words for 12 mean twelve.
 - They'd allow a run to be named in full, and entries to be put in any order. The fuller phrases that
   `fit` is proved to have ruled out are ordered and collapsed by the package's own code.
+- They follow items, and not groups. They'd allow a group in `parts` to lose its label, change its
+  conjunction, or have other members than you gave it.
 - They rule out showing one more entry, but not several more. Hiding less can complete a range, which
-  shortens the phrase.
+  shortens the phrase. They'd also allow `NoRoom` when a phrase is shorter than the count alone, and fits.
 - `fit` keeps to the room, and to the rules about the entry hidden last and a lone item, because it
   writes those phrases out and measures them on every call. Nothing is proved about the estimate
   that tells it which to try.
@@ -100,11 +104,15 @@ define their terms.
   are only checked at run time.
 
 ## What's only tested
-- The order of the entries, that every run is collapsed, and that no fuller phrase at all would fit.
-  These are compared with a plain model in all three locales, with either conjunction and with
-  nested groups. The last only holds if a text's width is the sum of its pieces', or never falls as
-  the text gains columns.
+- The order of the entries, that every run is collapsed, and that a group keeps its members, its label
+  and its conjunction. These are compared with a plain model in all three locales, with either
+  conjunction and with nested groups.
+- That no fuller phrase at all would fit, and that none fits when `fit` fails with `NoRoom`, against
+  the same model. These only hold if a text's width is the sum of its pieces', or never falls as the
+  text gains columns.
+- That the punctuation shows where each part of the outer list ends.
 - The words of the three locales, including their counts and Spanish "e" and "u".
 - Which patterns `Pattern.parse` refuses, and which entry a `BlankItem` points to.
-- Speed. Shortening 200,000 items takes about 0.1 s, or 0.5 s with a measure that adds padding. Time
-  grows with the square of how deeply groups are nested, and is about 0.15 s at 1,000 levels.
+- Speed. Shortening 200,000 items takes about 0.2 s, or 0.5 s with a measure that adds padding. Time
+  and memory grow with the square of how deeply groups are nested: 1,000 levels take about 0.2 s and
+  90 MB, and 4,000 take 1.4 GB. So limit the depth of groups that you build from outside input.
