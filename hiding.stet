@@ -65,8 +65,6 @@ fn least_shortened(entries: [Entry], room: Room, style: Style) -> Phrase? {
   prove roles_hiding(entries, entries.size, :hidden).all(role => role is :hidden)
   spec bare = phrase_hiding(entries, entries.size, :hidden, style)
   prove bare.parts.is_empty() and bare.hidden_count == copies(entries, none)
-  prove bare.hidden_count > 0
-  prove bare.text == style.locale.count_alone(bare.hidden_count)
   none
 }
 

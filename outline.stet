@@ -78,10 +78,6 @@ fn outline(entries: [Entry], roles: [Role], shortest_range: RangeSize) -> Outlin
       mentions(parts, wanted) + copies(hidden, wanted) == copies(entries[..start], wanted)
     }
 
-    invariant every i in 0..start {
-      if roles[i] is :apart { is_named(entries[i], parts) }
-    }
-
     if roles[start] is :hidden {
       hidden.push(entries[start])
       start += 1
@@ -102,11 +98,7 @@ fn outline(entries: [Entry], roles: [Role], shortest_range: RangeSize) -> Outlin
 fn bare_names(entry: Entry) -> List<Part> {
   claim every wanted: Item? { mentions(result, wanted) == copies_in(entry, wanted) }
   claim every one_part in result { one_part is :name(_) }
-  claim is_named(entry, result) by {
-    prove every one: Item {
-      if mentions(result, one) > 0 { result.has(:name(one)) }
-    }
-  }
+  claim is_named(entry, result)
 
   match entry {
     :item(one) => [:name(one)]

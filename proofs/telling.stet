@@ -91,8 +91,9 @@ proof fn pattern_is_told(text: [u8], pattern: Pattern, first: [u8], second: [u8]
   require text.contains(filled(pattern, first, second, locale))
   claim text.contains(first) and text.contains(second)
 
-  // Peel off the second text, and then the first.
   between = in_form(pattern.between, second, locale.forms)
+
+  // Peel off the second text, and then the first.
   each_is_told(text, pattern.before + first + between, second, pattern.after)
   each_is_told(text, pattern.before, first, between)
 }
