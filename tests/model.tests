@@ -383,7 +383,7 @@ test "writing the hidden name over a count of one never gives a phrase that fits
   }
 }
 
-test "nor does it when the item was in groups" (
+test "a count of one never stands for a name in groups that would fit" (
   steps: Steps,
   spelling: Spelling,
   labels: [Label; 2],
