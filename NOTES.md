@@ -1,40 +1,67 @@
 # Notes
 
 ## Open questions about the spec
-- **Can part of a group be hidden?** The spec doesn't say. Here a group is shown or hidden whole,
-  because "soup or salad, and bread" cut down to "soup, bread, and one other" says something else.
-  So a group is as important as its most important item, and a hidden group adds each of its items
-  to the count. So a minor member can be shown while a more important item is hidden, and a list that
-  is one long group goes straight to "four items". The alternative is "Design (Ann and three others)".
-- **May a label be dropped?** Only to keep rule 3: if "Bob and Engineering (Ann)" is too long, it's
-  "Bob and Ann" and not "Bob and one other". That reads badly if the name needs its label, as in
-  "rooms (4)". The alternative is an exception to the spec's rule.
-- **May items be reordered?** Here the items of one sequence are sorted by position, so that a run
-  is found however it arrives. Everything else keeps the order that it was given in.
-- **What if not even the count fits?** Here the call fails, and doesn't overflow or cut a word.
-- **How deep may groups be?** Here there's no limit, though memory grows with the square of the depth.
-  The alternative is to fail beyond a depth that the caller sets.
+All three are about shortening inside groups.
+- **Should groups hide more to make room for a lone outer item?** Here they don't. Each step tries the
+  item as usual, by name and as a count, so "Design (Ann and six others) and one other" can win over
+  "Design (seven items) and Bartholomew". The alternative is to go on hiding members until the name fits.
+- **What does a group save, if it holds other groups?** Here it's compared with its whole text, with
+  nothing hidden at any depth. So once an inner group saves enough, "Al and Bo" beside it can become
+  "two others". The alternative is to judge each count by itself.
+- **May a form look past the next word?** Here the widths of shortened groups are worked out from how
+  each text begins. If a form's test reads further and changes the width, the phrase still fits and
+  adds up, but may not be the fullest. The alternative takes quadratic time.
 
 ## Rules that must always hold
 1. Nothing is lost or told twice: the items named, covered by a range or counted add up to the
    items I gave, and I get back exactly the ones that were counted.
-2. A range never covers something that I didn't give, or something that was hidden.
-3. I never read "and one other" when naming that item would have fitted.
-4. A shortened phrase fits the room that I gave it.
-5. Nothing is hidden while a less important entry is shown. A group ranks as its most important item.
-6. I never get less than there was room for: showing the next hidden entry wouldn't have fitted.
+2. Every group that I read adds up by itself: the items named, covered or counted under its label are
+   exactly those that I put in it.
+3. A range never covers something that I didn't give, or something that was hidden.
+4. I never read "and one other" when naming that item would have fitted, and never inside a group.
+5. A shortened phrase fits the room that I gave it.
+6. Nothing is hidden while a less important member, label or outer entry is shown, apart from the
+   three exceptions below. A label or an unlabeled group ranks as its most important item.
+7. I never get less than there was room for: undoing the last step of hiding wouldn't have fitted.
+8. Unless I ask for groups to be shortened, each is shown or hidden whole, and the option costs me no time.
+
+## Shortening inside groups
+- A labeled group, at any depth, can hide members behind a count of its own. A member is an item or an
+  unlabeled group directly inside it. An unlabeled group stays whole, with everything in it.
+- A group's count comes last, joined by the group's conjunction, under the usual rules for ranges,
+  semicolons and forms. With nothing else shown, it's the bare count: "Sales (four items)".
+- Hiding a label hides its whole group, whose items join the count of the list around it.
+- Each step hides one thing, lowest priority first, wherever it is. Within one priority:
+  1. Members go first, each from the group that has the most members left, counting its more important
+     ones too. In a tie, the member that's later in the phrase goes.
+  2. Then labels and the outer list's other entries go, the deepest first, and then the later.
+- Hiding stops at the first phrase that fits. Then members of the priority hidden last come back, in
+  reverse order, to the groups still shown, and the most that fit are kept.
+- Three exceptions outrank priority and fullness. They change what a step shows, and not the order.
+  1. A group's count is never one. That item stays shown as usual until another joins it.
+  2. A group is shown in full if shortening it wouldn't save columns, whatever the room's measure.
+     Inner groups are settled first. Only the group's own text is compared, and not the marks around it.
+  3. If the outer count would be one, that item is shown wherever that fits, whatever the groups hide:
+     as usual if possible, or else by name alone.
+- A limit on parts counts only the outer list.
+- The hidden count is the total of all the counts. Among the hidden entries, a shortened group stands in
+  its place, with its label, its conjunction and only what it hid.
+- Fitting 200,000 items takes a few seconds at most, in one group or in 50,000.
 
 ## Other rules that a user would notice
-- Among equally important entries, the later ones are hidden first. Those that remain keep their order.
+- Among equally important outer entries, the later ones are hidden first. Those that remain keep their order.
+- A group that's kept whole shows its minor members, even while a more important item is hidden.
+- A lone item loses its label rather than be counted: "Bob and Ann" for "Bob and Engineering (Ann)".
 - Priority is strict. If the most important item is too long, the phrase is a bare count, even though
   a lesser item would fit.
 - Hiding more can lengthen a phrase. The fullest one that fits is still found, if the measure adds up
   over a text's pieces or grows with its columns. With any other, such as lines that wrap at spaces, a
   phrase that shows several more entries may be missed.
 - Items are hidden one by one, so hiding can shorten or split a range.
-- A sequence is gathered where its first item stood. Positions don't wrap around, so Saturday through
-  Monday needs the positions 6, 7 and 8.
+- A sequence is gathered where its first item stood, and sorted by position. Everything else keeps its
+  order. Positions don't wrap around, so Saturday through Monday needs the positions 6, 7 and 8.
 - Repeated items are all kept. A repeated position ends a run, even if it's hidden: "1 through 3 and 3".
+- Groups may be nested to any depth.
 - A run doesn't cross the edge of a group. A group with no items is left out, along with its label.
 - Any comma in a shown item or label brings semicolons to the list that it's in, even a list of two.
   One in the count, in a hidden item or in the middle of a range doesn't.
