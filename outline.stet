@@ -8,10 +8,27 @@ pub type Part = name(Item) | range(Run) | group(Sublist)
 pub type Run = List<Item> where it.size >= 2
 
 // A group as it appears in a phrase.
-pub data Sublist { parts: List<Part>, conjunction: Conjunction, label: Text }
+pub data Sublist {
+  parts: List<Part>,
+  conjunction: Conjunction,
+  label: Text,
 
-// What becomes of an entry. One that's kept apart is just named, outside any range or group.
-type Role = shown | apart | hidden
+  // The number in the group's own count. The groups inside it have theirs.
+  hidden_count: GroupCount = 0,
+}
+
+// A group names a lone item, and doesn't count it.
+pub type GroupCount = Int where it >= 0 and it != 1
+
+// The total of the counts in a part's groups, at any depth.
+fn Part.counted_items(self) -> Int {
+  :group(sublist) = self else return 0
+  sublist.hidden_count + sublist.parts.sum(member => member.counted_items())
+}
+
+// What becomes of an entry. One that's kept apart is just named, outside any range or group. A
+// group that's shortened has a role for each of its arranged entries.
+type Role = shown | apart | hidden | shortened(List<Role>)
 
 fn all_shown(entries: [Entry]) -> List<Role> { List.filled(entries.size, Role.shown) }
 
@@ -51,7 +68,8 @@ fn is_successor(previous: Entry, next: Entry) -> Bool {
   from < to and from == to - 1 and a.sequence == b.sequence
 }
 
-data Outline { parts: List<Part>, hidden: List<Entry> }
+// The list's own count leaves out what its shortened groups hide.
+data Outline { parts: List<Part>, hidden: List<Entry>, own_count: Int }
 
 // Divides entries that have been arranged into what's mentioned and what's hidden.
 fn outline(entries: [Entry], roles: [Role], shortest_range: RangeSize) -> Outline {
@@ -70,7 +88,7 @@ fn outline(entries: [Entry], roles: [Role], shortest_range: RangeSize) -> Outlin
   claim if roles.all(role => role is :hidden) { result.parts.is_empty() }
   claim if not roles.has(:hidden) { result.hidden.is_empty() }
 
-  var parts = List<Part>(), hidden = List<Entry>(), start = 0
+  var parts = List<Part>(), hidden = List<Entry>(), own_count = 0, start = 0
   hidden.reserve(roles.count(role => role is :hidden))
   while start < entries.size {
     // Each pass moves the next entries into one of the two lists, so no item is lost or repeated.
@@ -80,6 +98,12 @@ fn outline(entries: [Entry], roles: [Role], shortest_range: RangeSize) -> Outlin
 
     if roles[start] is :hidden {
       hidden.push(entries[start])
+      own_count += entries[start].item_count()
+      start += 1
+    } else if roles[start] is :shortened(inner_roles) {
+      (shown, rest) = split_group(entries[start], inner_roles, shortest_range)
+      parts.push(shown)
+      hidden.push(rest)
       start += 1
     } else if roles[start] is :apart {
       parts.append(bare_names(entries[start]))
@@ -91,7 +115,17 @@ fn outline(entries: [Entry], roles: [Role], shortest_range: RangeSize) -> Outlin
     }
   }
 
-  Outline { parts, hidden }
+  Outline { parts, hidden, own_count }
+}
+
+// Divides a group into the part that's shown, and a group of what it hides.
+fn split_group(entry: Entry, roles: [Role], shortest_range: RangeSize) -> (Part, Entry) {
+  :group(Group { entries, conjunction, label }) = entry else panic("only groups are shortened")
+  Outline { parts, hidden, own_count } = outline(arranged(entries), roles, shortest_range)
+  (
+    :group(Sublist { parts, conjunction, label, hidden_count: own_count }),
+    :group(Group { entries: hidden, conjunction, label }),
+  )
 }
 
 // Names an entry's items, without any labels.

@@ -69,3 +69,22 @@ test "each locale has its own range" {
   either = Style { locale: spanish(), conjunction: :one_of }
   expect join(numbered([5, 8, 9, 10]), either).text == "5 u 8 a 10"
 }
+
+fn team() -> Entry { group(items(["Ann", "Bob", "Cy", "Di"]), :one_of, "Team") }
+
+test "a shortened group ends with its own count, and gives back what it hid" {
+  roles: List<Role> = [:shortened([:hidden, :shown, :hidden, :hidden]), :hidden]
+  phrase = compose([team(), item("Ed")], roles, Style {})
+  expect phrase.text == "Team (Bob or three others) and one other"
+  expect phrase.hidden == [group(items(["Ann", "Cy", "Di"]), :one_of, "Team"), item("Ed")]
+  expect phrase.hidden_count == 4 and phrase.outer_count() == 1
+  expect phrase.parts is [:group(sublist)] and sublist.hidden_count == 3
+}
+
+test "a group that shows nothing has the bare count, which isn't a part of the outer list" {
+  staff = group([team()], label: "Staff")
+  phrase = compose([staff], [:shortened([:shortened(List.filled(4, Role.hidden))])], Style {})
+  expect phrase.text == "Staff (Team (four items))"
+  expect phrase.hidden == [staff] and phrase.outer_count() == 0
+  expect Room { parts: 1 }.holds(phrase)
+}

@@ -40,9 +40,15 @@ pub data Phrase {
   // What the text mentions before any count, in the same order.
   parts: List<Part>,
 
-  // What's behind the count, which can be joined in its turn, and the number of items in it.
+  // What's behind the counts, which can be joined in its turn, and the number of items in it. A
+  // shortened group is here with only what it hid.
   hidden: List<Entry>,
   hidden_count: Int,
+}
+
+// The number in the count at the end of the outer list, which leaves out the groups' own counts.
+pub fn Phrase.outer_count(self) -> Int {
+  @hidden_count - @parts.sum(one_part => one_part.counted_items())
 }
 
 // A blank item can't be seen in a phrase, which would then seem to have lost one. The index is that
@@ -133,8 +139,10 @@ pub fn fit(entries: [Entry], room: Room, style: Style = Style {}) -> Phrase
 
 // Whether a phrase is within both of the room's limits.
 pub fn Room.holds(self, phrase: Phrase) -> Bool {
-  part_count = phrase.parts.size + Int(phrase.hidden_count > 0)
-  if @parts is some(most) and part_count > most { return false }
+  if @parts is some(most) and phrase.parts.size + Int(phrase.outer_count() > 0) > most {
+    return false
+  }
+
   width = @width else return true
   @measure(phrase.text) <= width
 }
@@ -160,7 +168,7 @@ fn compose(entries: [Entry], roles: [Role], style: Style) -> Phrase {
     if divides_at(entries, roles, priority) { is_divided_at(result.parts, result.hidden, priority) }
   }
 
-  Outline { parts, hidden } = outline(entries, roles, style.shortest_range)
+  Outline { parts, hidden, own_count } = outline(entries, roles, style.shortest_range)
   hidden_count = count_items(hidden)
-  Phrase { text: write_phrase(parts, hidden_count, style), parts, hidden, hidden_count }
+  Phrase { text: write_phrase(parts, own_count, style), parts, hidden, hidden_count }
 }

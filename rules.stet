@@ -149,13 +149,13 @@ spec fn stays_under(entry: Entry, priority: Int) -> Bool {
   }
 }
 
-// The roles hide nothing above a priority, show nothing below it, and keep nothing apart.
+// The roles hide nothing above a priority, show nothing below it, and only hide or show.
 spec fn divides_at(entries: [Entry], roles: [Role], priority: Int) -> Bool {
   roles.size == entries.size and every i, entry in entries {
     match roles[i] {
       :hidden => stays_under(entry, priority)
       :shown => entry_reaches(entry, priority)
-      :apart => false
+      :apart | :shortened(_) => false
     }
   }
 }

@@ -40,12 +40,22 @@ fn Locale.punctuation(self, conjunction: Conjunction, census: Census) -> Punctua
 fn write_phrase(parts: [Part], hidden_count: Int, style: Style) -> Text {
   claim result == spelled(parts, hidden_count, style)
 
-  locale = style.locale
-  if parts.is_empty() and hidden_count > 0 { return locale.count_alone(hidden_count) }
+  pieces = parts.map(one_part => write_part(one_part, style.locale))
+  join_with_count(pieces, hidden_count, style.conjunction, style.locale).text
+}
 
-  var pieces = parts.map(one_part => write_part(one_part, locale))
-  if hidden_count > 0 { pieces.push(write_count(hidden_count, locale)) }
-  join_pieces(pieces, style.conjunction, locale).text
+fn join_with_count(
+  take pieces: List<Piece>,
+  hidden_count: Int,
+  conjunction: Conjunction,
+  locale: Locale,
+) -> Piece {
+  if hidden_count > 0 {
+    if pieces.is_empty() { return Piece { text: locale.count_alone(hidden_count) } }
+    pieces.push(write_count(hidden_count, locale))
+  }
+
+  join_pieces(pieces, conjunction, locale)
 }
 
 // The comma in "1,200 others" isn't an item's, so it doesn't call for semicolons.
@@ -61,7 +71,7 @@ fn write_part(one_part: Part, locale: Locale) -> Piece {
     :range(run) => write_range(run[0].text, run[run.size - 1].text, locale)
     :group(sublist) => {
       pieces = sublist.parts.map(member => write_part(member, locale))
-      members = join_pieces(pieces, sublist.conjunction, locale)
+      members = join_with_count(pieces, sublist.hidden_count, sublist.conjunction, locale)
       if sublist.label.is_empty() { return members }
       write_labeled(sublist.label, members, locale)
     }
