@@ -1,0 +1,86 @@
+// Finds the lists that can have a count, and the order in which their entries are hidden.
+
+part of prose
+
+// The outer list, or a labeled group that can be shortened.
+data Branch {
+  // These are arranged. One that's a branch itself is left empty here, and `inner` has its index.
+  entries: List<Entry> = [],
+  inner: List<Size?> = [],
+  conjunction: Conjunction,
+  label: Text = "",
+  item_count: Int,
+
+  // Where the group stands. It's none for the outer list.
+  parent: Spot? = none,
+}
+
+// Names an entry of a branch.
+data Spot { branch: Size, index: Size }
+
+// The hiding of one member, label or outer entry.
+data Step { spot: Spot, priority: Int, is_member: Bool, item_count: Int }
+
+// The outer list is the first branch, and each group comes after the one that it's in.
+const outer = 0
+
+data Tree { branches: List<Branch>, steps: List<Step> }
+
+// Takes entries that have been arranged, and returns the steps in the order that they're taken in.
+fn Tree.new(entries: [Entry], conjunction: Conjunction) -> Tree {
+  var builder = TreeBuilder {}
+  builder.add(Branch { conjunction, item_count: count_items(entries) }, entries, depth: 0)
+  TreeBuilder { branches, ranked } = take builder
+
+  // The sort is stable, so a tie goes to the step that's later in the phrase.
+  var order = ranked
+  order.reverse()
+  order.sort_by(one => (one.step.priority, not one.step.is_member, -one.urgency))
+  Tree { branches, steps: order.map(one => one.step) }
+}
+
+// A member's urgency is the number of members that its group has left, with itself, when its turn
+// comes. That of any other step is its depth.
+data RankedStep { step: Step, urgency: Int }
+
+// The steps are in the order of the phrase.
+data TreeBuilder { branches: List<Branch> = [], ranked: List<RankedStep> = [] }
+
+fn TreeBuilder.add(edit self, take empty: Branch, take entries: List<Entry>, depth: Int) {
+  branch = @branches.size
+  @branches.push(empty)
+
+  var members = List<Size>()
+  for index, entry in take entries {
+    step = Step {
+      spot: Spot { branch, index },
+      priority: entry.importance(),
+      is_member: branch != outer and not entry.is_labeled(),
+      item_count: entry.item_count(),
+    }
+
+    if step.is_member { members.push(@ranked.size) }
+    @ranked.push(RankedStep { step, urgency: depth })
+
+    // A group of one item can't be shortened, since its count would be one.
+    if entry.is_labeled() and step.item_count > 1 {
+      :group(Group { entries: inside, conjunction, label }) =
+        entry else panic("only groups have labels")
+      @branches[branch].entries.push(group([]))
+      @branches[branch].inner.push(@branches.size)
+      inner = Branch { conjunction, label, item_count: step.item_count, parent: step.spot }
+
+      // allow(may-not-terminate): each level of the recursion is a group inside the one before.
+      @add(inner, arranged(inside), depth + 1)
+    } else {
+      @branches[branch].entries.push(entry)
+      @branches[branch].inner.push(none)
+    }
+  }
+
+  members.reverse()
+  members.sort_by_int(at => @ranked[at].step.priority)
+  for gone, at in members { @ranked[at].urgency = members.size - gone }
+}
+
+fn Entry.is_labeled(self) -> Bool { self is :group(inner) and not inner.label.is_empty() }

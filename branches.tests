@@ -1,0 +1,47 @@
+fn labeled(label: Str, entries: [Entry]) -> Entry { group(entries, label: label) }
+
+// Names what each step hides.
+fn steps_for(entries: [Entry]) -> Text {
+  tree = Tree(arranged(entries), :all_of)
+  names = tree.steps.map(step => {
+    branch = tree.branches[step.spot.branch]
+    match branch.inner[step.spot.index] {
+      some(inner) => tree.branches[inner].label
+      none => join([branch.entries[step.spot.index]]).text
+    }
+  })
+
+  names.join(", ")
+}
+
+test "members go from the group that has the most left, and in a tie the later goes" {
+  entries = [labeled("A", items(["a1", "a2", "a3", "a4"])), labeled("B", items(["b1", "b2"]))]
+  expect steps_for(entries) == "a4, a3, b2, a2, b1, a1, B, A"
+}
+
+test "a group's more important members count among those that it has left" {
+  important = [item("a2", priority: 1), item("a3", priority: 1)]
+  entries = [labeled("A", [item("a1")] + important), labeled("B", items(["b1", "b2"]))]
+  expect steps_for(entries) == "a1, b2, b1, B, a3, a2, A"
+}
+
+test "labels go after members, the deepest first, and aren't members themselves" {
+  inner = [labeled("B", items(["b1", "b2"])), labeled("C", [item("c")]), item("a")]
+  expect steps_for([labeled("A", inner), item("z")]) == "b2, a, b1, C (c), B, z, A"
+}
+
+test "the lowest priority goes first, wherever it is" {
+  low = item("a1", priority: Int.min_value())
+  high = item("a2", priority: Int.max_value())
+  expect steps_for([item("y", priority: -1), labeled("A", [low, high]), item("z")])
+    == "a1, y, z, a2, A"
+}
+
+test "an unlabeled group is one member, even with a label inside it" {
+  whole = group([labeled("B", [item("b1", priority: 1), item("b2", priority: -1)])])
+  expect steps_for([labeled("A", [whole, item("a")])]) == "a, B (b1 and b2), A"
+}
+
+test "the later member is the one that's later in the phrase" {
+  expect steps_for([labeled("A", [item("2", 2), item("x"), item("1", 1)])]) == "x, 2, 1, A"
+}
