@@ -88,12 +88,14 @@ fn Estimate.continues_run(self, index: Size) -> Bool {
 }
 
 fn Estimate.run_tally(self, first: Size, last: Size) -> Tally {
-  if last + 1 - first < @style.shortest_range {
-    return @named_before[last + 1].minus(@named_before[first])
-  }
-
-  piece = write_range(@entries[first].as_item().text, @entries[last].as_item().text, @style.locale)
+  piece = @range(first, last) else return @named_before[last + 1].minus(@named_before[first])
   Tally.of(piece, @room, @style.locale)
+}
+
+// Returns none if the run is too short to be a range.
+fn Estimate.range(self, first: Size, last: Size) -> Piece? {
+  if last + 1 - first < @style.shortest_range { return none }
+  write_range(@entries[first].as_item().text, @entries[last].as_item().text, @style.locale)
 }
 
 // What's expected of the phrase for the cutoff at index `step`. The width is exact if a text's

@@ -137,3 +137,51 @@ test "a measure that rounds down doesn't make a long list slow" {
   crowd = List.filled(20_000, item("Annabel"))
   expect fit(crowd, Room { width: 20_000, measure: tokens_in }).hidden_count == 11_113
 }
+
+// Every pattern here changes its width before some words, and the label's may not close.
+fn uneven_style(conjunction: Conjunction, shortest: Small, is_closed: Bool) -> Style {
+  locale = Locale {
+    ..uneven_locale(),
+    labeled: Pattern { between: " o ", after: if is_closed { "]" } else { "" } },
+    forms: [
+      Form { usual: " o ", instead: " uuu ", applies_before: starts_with_spanish_o },
+      Form { usual: " y ", instead: " yyyy ", applies_before: starts_with_spanish_o },
+      Form { usual: " o ", instead: "/", applies_before: starts_with_bracket },
+    ],
+  }
+
+  Style { locale, conjunction, shortest_range: 2 + shortest / 2 }
+}
+
+fn starts_with_bracket(text: Str) -> Bool { text.starts_with("(") or text.starts_with("<") }
+
+test "a row has the width and the break of its group, whichever entries are shown" (
+  sketches: Sketches,
+  shortest: Small,
+  conjunction: Conjunction,
+  is_closed: Bool,
+) {
+  style = uneven_style(conjunction, shortest, is_closed)
+  members = sketches.map(((shape, position, priority)) => entry_for(shape, position, priority))
+  entries = arranged(members)
+  branch = Branch {
+    entries,
+    inner: List.filled(entries.size, none),
+    conjunction,
+    label: "Staff",
+    item_count: count_items(entries),
+  }
+
+  room = Room {}
+  var row = Row(branch, room, style), roles = List.filled(entries.size, Role.hidden)
+  for cutoff in reverse hiding_order(entries) {
+    row.show(cutoff.index, entries[cutoff.index].item_count())
+    roles[cutoff.index] = :shown
+    if row.count == 1 { continue }
+
+    (shown, _) = split_group(group(entries, conjunction, "Staff"), roles, style.shortest_range)
+    piece = write_part(shown, style.locale)
+    expect row.extent().width == unicode.display_width(piece.text)
+    expect row.extent().opening.strongest == piece.strongest
+  }
+}

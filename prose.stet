@@ -3,7 +3,7 @@
 pub module
 
 part entries, patterns, locales, outline, writing, hiding, estimating, rules, spelling
-part branches
+part branches, rows
 part proofs/ranking, proofs/telling
 
 import unicode
