@@ -185,3 +185,54 @@ test "a row has the width and the break of its group, whichever entries are show
     expect row.extent().opening.strongest == piece.strongest
   }
 }
+
+type Label = unlabeled | plain | with_form | with_comma
+
+// Each either adds an entry, or makes a group of the last few.
+type Growth = add(Shape, Small, Small) | enclose(Small, Conjunction, Label)
+type Growths = List<Growth> where it.size <= 14
+
+fn grown(growths: [Growth]) -> List<Entry> {
+  var entries: List<Entry> = [item("Ann"), item("ocho", priority: 1)]
+  for growth in growths {
+    match growth {
+      :add(shape, position, priority) => entries.push(entry_for(shape, position, priority / 2))
+      :enclose(count, conjunction, label) => {
+        members = entries.split_off(max(entries.size - count, 0))
+        entries.push(group(members, conjunction, ["", "A", "Oslo", "B, C"][Int(label)]))
+      }
+    }
+  }
+
+  entries
+}
+
+fn bytes_of(text: Str) -> Int { text.size }
+
+test "a survey has the width of every step, in columns or in a measure that adds up" (
+  growths: Growths,
+  shortest: Small,
+  conjunction: Conjunction,
+  is_closed: Bool,
+  parts: Small?,
+) {
+  style = uneven_style(conjunction, shortest, is_closed)
+  entries = arranged(grown(growths))
+  tree = Tree(entries, conjunction)
+  (columns, bytes) = (Room { parts }, Room { parts, measure: bytes_of })
+  in_columns = Survey(tree, 0, columns, style)
+  in_bytes = Survey(tree, 0, bytes, style, in_columns.verdicts)
+  for step in 0..tree.steps.size - 1 {
+    roles = tree.roles_at(step, in_columns.verdicts)
+    var phrases: List<Phrase> = [compose(entries, roles, style)]
+    if phrases[0].outer_count() == 1 {
+      phrases += [Role.shown, :apart].map(role => compose(entries, recast(roles, role), style))
+    }
+
+    phrases.retain(phrase => columns.holds(phrase))
+    expect in_columns.forecasts.first_where(one => one.step == step)?.width
+      == phrases.map(phrase => i128(unicode.display_width(phrase.text))).min()
+    expect in_bytes.forecasts.first_where(one => one.step == step)?.width
+      == phrases.map(phrase => i128(phrase.text.size)).min()
+  }
+}

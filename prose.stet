@@ -3,7 +3,7 @@
 pub module
 
 part entries, patterns, locales, outline, writing, hiding, estimating, rules, spelling
-part branches, rows
+part branches, rows, surveying
 part proofs/ranking, proofs/telling
 
 import unicode

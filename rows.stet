@@ -95,6 +95,23 @@ fn Row.set_inner(edit self, index: Size, take extent: Extent) {
   if @is_shown[index] { @add_to_total(index, times: 1) }
 }
 
+// The same, for a branch that's shown and has only changed its width.
+fn Row.widen_inner(edit self, index: Size, growth: i128) {
+  @entry_extents[index].width += growth
+  @estimate.revealed.width += growth
+}
+
+// The entry that's hidden, if the count is one.
+fn Row.lone_entry(self) -> Size? {
+  if @count == 1 { @is_shown.find(false) } else { none }
+}
+
+// Returns none if there are too many parts.
+fn Row.width_within(self, most_parts: Size?) -> i128? {
+  if most_parts is some(most) and @part_count() > most { return none }
+  @extent().width
+}
+
 fn Row.part_count(self) -> Int { @estimate.revealed.census.pieces + Int(@count > 0) }
 
 // The extent of what's shown and the count, under the label if there is one.

@@ -1,0 +1,177 @@
+// Finds out what each step shows when groups are shortened, and how wide that is.
+//
+// As in estimating.stet, this starts with everything hidden and undoes the steps one by one. Each
+// changes one row, and then the rows around it.
+
+part of prose
+
+// For each branch, the steps at which it changes between shortened and whole, from the last step.
+data Verdicts { changes: List<List<Size>> }
+
+fn Verdicts.is_whole(self, branch: Size, step: Size) -> Bool {
+  @changes[branch].partition_point(change => change >= step) % 2 == 1
+}
+
+// There's a forecast for each step that leaves few enough parts, in order. The last step has none.
+data Survey { forecasts: List<Forecast>, verdicts: Verdicts }
+
+// Surveys the steps from `first` on. Columns decide which groups are whole, so a room with another
+// measure needs the verdicts of a survey in columns.
+fn Survey.new(
+  tree: Tree,
+  first: Size,
+  room: Room,
+  style: Style,
+  take given: Verdicts? = none,
+) -> Survey {
+  var surveyor = Surveyor(tree, room, style, given), forecasts = List<Forecast>()
+  for step in reverse first..tree.steps.size - 1 {
+    surveyor.undo(tree.steps[step + 1], step)
+    if surveyor.narrowest() is some(width) {
+      forecasts.push(Forecast { step, hidden_count: surveyor.rows[outer].count, width })
+    }
+  }
+
+  forecasts.reverse()
+  Survey { forecasts, verdicts: take surveyor.verdicts }
+}
+
+type Surveyor {
+  room: read Room,
+  rows: List<Row>,
+
+  // While the outer count is one, the outer row with that item shown as usual, and by name alone.
+  lone_rows: List<Row> = [],
+
+  // Each branch's extent with nothing hidden, and as its row has it now.
+  whole: List<Extent>,
+  shortened: List<Extent>,
+  verdicts: Verdicts,
+  is_judging: Bool,
+}
+
+fn Surveyor.new(tree: Tree, room: Room, style: Style, take given: Verdicts?) -> Surveyor {
+  rows = tree.branches.map(branch => Row(branch, room, style))
+  hidden = rows.map(row => row.extent())
+  is_judging = given is none
+  var surveyor = Surveyor {
+    room,
+    rows,
+    whole: hidden,
+    shortened: hidden,
+    verdicts: given else Verdicts { changes: List.filled(tree.branches.size, []) },
+    is_judging,
+  }
+
+  for branch in reverse 1..tree.branches.size {
+    var full = copy surveyor.rows[branch]
+    for index, entry in tree.branches[branch].entries {
+      if tree.branches[branch].inner[index] is some(inner) {
+        full.set_inner(index, surveyor.whole[inner])
+        full.show(index, tree.branches[inner].item_count)
+      } else {
+        full.show(index, entry.item_count())
+      }
+    }
+
+    surveyor.whole[branch] = full.extent()
+    spot = tree.branches[branch].parent else panic("only the outer list has no parent")
+    extent = surveyor.settled(branch, tree.steps.size - 1)
+    surveyor.rows[spot.branch].set_inner(spot.index, extent)
+  }
+
+  surveyor
+}
+
+// Goes back to the phrase at `step`, by undoing the step after it.
+fn Surveyor.undo(edit self, undone: Step, step: Size) {
+  Spot { branch, index } = undone.spot
+  edit row = @rows[branch]
+  if row.is_shown[index] { return }
+  row.show(index, undone.item_count)
+
+  if branch == outer {
+    @lone_rows.clear()
+    if row.lone_entry() is some(lone) {
+      var usual = copy row, named = copy row
+      usual.show(lone, item_count: 1)
+      named.show_apart(lone)
+      @lone_rows = [usual, named]
+    }
+  } else {
+    if row.lone_entry() is some(lone) { row.show(lone, item_count: 1) }
+    @shortened[branch] = row.extent()
+    @settle_outward(branch, step)
+  }
+}
+
+// Takes a change in a branch to each list that it's in.
+fn Surveyor.settle_outward(edit self, changed: Size, step: Size) {
+  var branch = changed
+  while @rows[branch].branch.parent is some(spot) {
+    extent = @settled(branch, step)
+    edit row = @rows[spot.branch]
+    before = row.entry_extents[spot.index]
+
+    // If only the width has changed, so has only the list's. That makes deep groups much cheaper.
+    growth = if extent.opening == before.opening { some(extent.width - before.width) } else { none }
+    for edit lone_row in @lone_rows {
+      if spot.branch == outer { lone_row.set_inner(spot.index, extent) }
+    }
+
+    if growth is some(width) {
+      row.widen_inner(spot.index, width)
+      @shortened[spot.branch].width += width
+    } else {
+      row.set_inner(spot.index, extent)
+      @shortened[spot.branch] = row.extent()
+    }
+
+    branch = spot.branch
+  }
+}
+
+// Returns the extent that a branch has in the phrase. It's whole unless shortening it saves
+// columns.
+fn Surveyor.settled(edit self, branch: Size, step: Size) -> Extent {
+  saves_nothing = @shortened[branch].width >= @whole[branch].width
+  if @is_judging and saves_nothing != @verdicts.is_whole(branch, step) {
+    @verdicts.changes[branch].push(step)
+  }
+
+  if @verdicts.is_whole(branch, step) { @whole[branch] } else { @shortened[branch] }
+}
+
+// The width of the narrowest phrase that this step may give, of those with few enough parts.
+fn Surveyor.narrowest(self) -> i128? {
+  var widths = @lone_rows.filter_map(row => row.width_within(@room.parts))
+  if @rows[outer].width_within(@room.parts) is some(width) { widths.push(width) }
+  widths.min()
+}
+
+// The roles of the outer entries once the steps up to `step` are taken. A lone outer item is
+// hidden.
+fn Tree.roles_at(self, step: Size, verdicts: Verdicts) -> List<Role> {
+  var roles = @branches.map(branch => all_shown(branch.entries))
+  var counts = List.filled(@branches.size, 0)
+  for taken in @steps[..=step] { counts[taken.spot.branch] += taken.item_count }
+  for taken in @steps[..=step] {
+    Spot { branch, index } = taken.spot
+    if branch == outer or counts[branch] > 1 { roles[branch][index] = :hidden }
+  }
+
+  for branch in reverse 1..@branches.size {
+    spot = @branches[branch].parent else panic("only the outer list has no parent")
+    inner_roles = roles.pop() else panic("each branch has its roles")
+    if roles[spot.branch][spot.index] is :shown and not verdicts.is_whole(branch, step) {
+      roles[spot.branch][spot.index] = :shortened(inner_roles)
+    }
+  }
+
+  roles.pop() else panic("the outer list has its roles")
+}
+
+// Gives the outer entries that are hidden another role.
+fn recast(roles: [Role], instead: Role) -> List<Role> {
+  roles.map(role => if role is :hidden { instead } else { role })
+}
