@@ -138,11 +138,18 @@ fn promising_steps(entries: [Entry], cutoffs: [Cutoff], room: Room, style: Style
 // they can be bisected even though the measure doesn't add up.
 fn narrowing_steps(entries: [Entry], cutoffs: [Cutoff], room: Room, style: Style) -> List<Size> {
   // With no width, or one in columns, the promising steps are exact already.
-  in_columns = Room { width: room.width, parts: room.parts }
-  if room.width is none or room == in_columns { return [] }
+  if not room.needs_measuring() { return [] }
+  narrowing_among(forecasts(entries, cutoffs, room.in_columns(), style))
+}
 
+fn Room.in_columns(self) -> Room { Room { ..self, measure: unicode.display_width } }
+
+// Whether it takes more than a phrase's columns and parts to know if it fits.
+fn Room.needs_measuring(self) -> Bool { @width is not none and self != @in_columns() }
+
+fn narrowing_among(in_columns: [Forecast]) -> List<Size> {
   var steps = List<Size>(), narrowest: i128? = none
-  for one in forecasts(entries, cutoffs, in_columns, style) {
+  for one in in_columns {
     if narrowest is some(width) and one.width >= width { continue }
     steps.push(one.step)
     narrowest = one.width

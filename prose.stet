@@ -3,7 +3,7 @@
 pub module
 
 part entries, patterns, locales, outline, writing, hiding, estimating, rules, spelling
-part branches, rows, surveying
+part branches, rows, surveying, shortening
 part proofs/ranking, proofs/telling
 
 import unicode
@@ -32,6 +32,10 @@ pub data Room {
   // any other measure, a phrase still fits, and wouldn't with one more entry, but one that shows
   // several more may be missed.
   measure: fn(Str) -> Int = unicode.display_width,
+
+  // Lets a labeled group hide members behind a count of its own, as in "Design (Ann and six
+  // others)". Otherwise a group is shown or hidden whole.
+  shortens_groups: Bool = false,
 }
 
 // A list in words.
@@ -133,6 +137,9 @@ pub fn fit(entries: [Entry], room: Room, style: Style = Style {}) -> Phrase
   ordered = arranged(entries)
   whole = compose(ordered, all_shown(ordered), style)
   if room.holds(whole) { return whole }
+  if room.shortens_groups {
+    return with_groups_shortened(ordered, room, style) else fail NoRoom {}
+  }
 
   prove all_shown(ordered) == roles_hiding(ordered, 0, :hidden)
   least_shortened(ordered, room, style) else fail NoRoom {}

@@ -1,0 +1,64 @@
+// Chooses what to hide when a phrase doesn't fit, and labeled groups may be shortened.
+
+part of prose
+
+// Returns the first phrase that fits, when the whole one is too long.
+fn with_groups_shortened(entries: [Entry], room: Room, style: Style) -> Phrase? {
+  if entries.is_empty() { return none }
+  tree = Tree(entries, style.conjunction)
+  (_, phrase) = try first_that_fits(entries, tree, 0, tree.steps.size - 1, room, style)
+  phrase
+}
+
+// Returns the earliest step in `first..=last` whose phrase fits, and that phrase. This searches as
+// `least_shortened` does, and so it only trusts a phrase that it has written and measured.
+fn first_that_fits(
+  entries: [Entry],
+  tree: Tree,
+  first: Size,
+  last: Size,
+  room: Room,
+  style: Style,
+) -> (Size, Phrase)? {
+  in_columns = Survey(tree, first, room.in_columns(), style)
+  verdicts = in_columns.verdicts
+  narrowing = narrowing_among(in_columns.forecasts).filter(step => step < last)
+  measured = if room.needs_measuring() {
+    Survey(tree, first, room, style, verdicts).forecasts
+  } else {
+    in_columns.forecasts
+  }
+
+  promising = measured.filter(one => one.step < last and one.fits(room)).map(one => one.step)
+
+  for start in promising.first_items(most_promising) + narrowing.last_items(1) + [last] {
+    var best = fitting(entries, tree.roles_at(start, verdicts), room, style) else continue
+    var low = first, high = start
+    while low < high {
+      step = step_to_try(low, high, narrowing, trusts_estimate: high == start)
+      if fitting(entries, tree.roles_at(step, verdicts), room, style) is some(fuller) {
+        best = fuller
+        high = step
+      } else {
+        low = step + 1
+      }
+    }
+
+    return (high, best)
+  }
+
+  none
+}
+
+// Returns the phrase for these roles, if it fits. A lone outer item is shown wherever it can be.
+fn fitting(entries: [Entry], roles: [Role], room: Room, style: Style) -> Phrase? {
+  phrase = compose(entries, roles, style)
+  if phrase.outer_count() == 1 {
+    usual = compose(entries, recast(roles, :shown), style)
+    if room.holds(usual) { return usual }
+    named = compose(entries, recast(roles, :apart), style)
+    if room.holds(named) { return named }
+  }
+
+  if room.holds(phrase) { phrase } else { none }
+}
