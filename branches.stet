@@ -84,3 +84,24 @@ fn TreeBuilder.add(edit self, take empty: Branch, take entries: List<Entry>, dep
 }
 
 fn Entry.is_labeled(self) -> Bool { self is :group(inner) and not inner.label.is_empty() }
+
+// Of the steps up to `stop`, moves those whose members may come back to the end, and returns how
+// many there are. Stopping earlier then brings them back in reverse order.
+fn Tree.put_returning_last(edit self, stop: Size) -> Size {
+  // After a member, that would only give the earlier phrases again.
+  if @steps[stop].is_member { return 0 }
+
+  var is_shown = List.filled(@branches.size, true)
+  for step in @steps[..=stop] {
+    if @branches[step.spot.branch].inner[step.spot.index] is some(inner) { is_shown[inner] = false }
+  }
+
+  priority = @steps[stop].priority
+  @steps[..=stop].sort_by(step => step.may_return(priority, is_shown))
+  @steps[..=stop].count(step => step.may_return(priority, is_shown))
+}
+
+// `is_shown` has a value for each branch.
+fn Step.may_return(self, last_priority: Int, is_shown: [Bool]) -> Bool {
+  @is_member and @priority == last_priority and is_shown[@spot.branch]
+}

@@ -2,12 +2,18 @@
 
 part of prose
 
-// Returns the first phrase that fits, when the whole one is too long.
+// Returns the fullest phrase that fits, when the whole one is too long.
 fn with_groups_shortened(entries: [Entry], room: Room, style: Style) -> Phrase? {
   if entries.is_empty() { return none }
-  tree = Tree(entries, style.conjunction)
-  (_, phrase) = try first_that_fits(entries, tree, 0, tree.steps.size - 1, room, style)
-  phrase
+  var tree = Tree(entries, style.conjunction)
+  (stop, phrase) = try first_that_fits(entries, tree, 0, tree.steps.size - 1, room, style)
+
+  // Hiding a label or an outer entry may have made room for members that went before it.
+  returning = tree.put_returning_last(stop)
+  if returning == 0 { return phrase }
+  (_, fuller) = first_that_fits(entries, tree, stop - returning, stop, room, style)
+    else panic("the phrase at `stop` has fitted already")
+  fuller
 }
 
 // Returns the earliest step in `first..=last` whose phrase fits, and that phrase. This searches as

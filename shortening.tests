@@ -130,3 +130,26 @@ test "shortening groups copes with no items, one item and a blank one" {
     entry_index: 1,
   }
 }
+
+test "members come back to the groups that are still shown" {
+  expect shortened_to([legal(), design()], 43).text == "Legal (Al, Bo, and Cy) and eight others"
+  expect shortened_to(crew_and_guests(), 58).text
+    == "Crew (Annabel, Dominic, and two others) and three others"
+  expect shortened_to(continents(), 60).text
+    == "Europe (six items) and Asia (Tokyo, Singapore, and Bangkok)"
+}
+
+test "members of a lower priority than the one hidden last don't come back" {
+  minor = ["Annabel", "Bernard", "Cynthia"].map(name => item(name, priority: -1))
+  crew = group([item("Dominic")] + minor, label: "Crew")
+  others = items(["Bartholomew Featherstonehaugh", "Maximilian Featherstonehaugh"])
+  expect shortened_to([crew, group(others)], 70).text
+    == "Crew (Dominic and three others) and two others"
+}
+
+test "a limit on parts counts only the outer list" {
+  expect fit([design(), sales(), legal()], Room { parts: 2, shortens_groups: true }).text
+    == "Design (Annabel, Bernard, Cynthia, Dominic, Eleanor, Francis, Gabriel, and Harriet) and seven others"
+  expect fit([design(), sales()], Room { width: 50, parts: 2, shortens_groups: true }).text
+    == "Design (eight items) and Sales (four items)"
+}
