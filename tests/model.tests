@@ -3,18 +3,18 @@
 
 import prose { Conjunction, Entry, Item, Locale, Pattern, Room, Style }
 
-table Language | and_word: Str | or_word: Str | range_word: Str | has_serial_comma: Bool {
-  american     | "and"         | "or"         | "through"       | true
-  british      | "and"         | "or"         | "to"            | false
-  spanish      | "y"           | "o"          | "a"             | false
+pub table Language | and_word: Str | or_word: Str | range_word: Str | has_serial_comma: Bool {
+  american         | "and"         | "or"         | "through"       | true
+  british          | "and"         | "or"         | "to"            | false
+  spanish          | "y"           | "o"          | "a"             | false
 }
 
-type Shortest = Int where 2 <= it <= 4
+pub type Shortest = Int where 2 <= it <= 4
 
 // The model's version of a style.
-data Wording { language: Language, conjunction: Conjunction, shortest: Shortest }
+pub data Wording { language: Language, conjunction: Conjunction, shortest: Shortest }
 
-fn Wording.style(self) -> Style {
+pub fn Wording.style(self) -> Style {
   locale = match @language {
     :american => prose.english()
     :british => prose.british_english()
@@ -24,7 +24,7 @@ fn Wording.style(self) -> Style {
   Style { locale, conjunction: @conjunction, shortest_range: @shortest }
 }
 
-fn items_in(entry: Entry) -> List<Item> {
+pub fn items_in(entry: Entry) -> List<Item> {
   match entry {
     :item(one) => [one]
     :group(inner) => inner.entries.flat_map(member => items_in(member))
@@ -38,7 +38,7 @@ fn place_of(entry: Entry) -> (Text, Int)? {
 
 fn sequence_of(entry: Entry) -> Text? { place_of(entry).map(place => place.0) }
 
-fn in_order(entries: [Entry]) -> List<Entry> {
+pub fn in_order(entries: [Entry]) -> List<Entry> {
   var ordered = List<Entry>()
   for entry in entries.filter(entry => not items_in(entry).is_empty()) {
     if sequence_of(entry) is none {
@@ -53,10 +53,10 @@ fn in_order(entries: [Entry]) -> List<Entry> {
 }
 
 // The words for one part of a list, and the strongest mark in them that isn't enclosed.
-type Mark = no_mark | joining_word | comma | semicolon
-data Words { text: Text, mark: Mark }
+pub type Mark = no_mark | joining_word | comma | semicolon
+pub data Words { text: Text, mark: Mark }
 
-fn plain_words(text: Str) -> Words {
+pub fn plain_words(text: Str) -> Words {
   Words { text, mark: if text.contains(",") { :comma } else { :no_mark } }
 }
 
@@ -65,13 +65,14 @@ fn model_conjunction(conjunction: Conjunction, next: Str, language: Language) ->
   start = next.trim_chars("(")
   match (language, conjunction) {
     (:spanish, :all_of) if start.starts_with("Isla") => "e"
-    (:spanish, :one_of) if ["8", "ocho", "11 "].any(sound => start.starts_with(sound)) => "u"
+    (:spanish, :one_of) if ["8", "ocho", "11 ", "Open"].any(sound => start.starts_with(sound)) =>
+      "u"
     (_, :all_of) => language.and_word
     (_, :one_of) => language.or_word
   }
 }
 
-fn model_join(parts: [Words], conjunction: Conjunction, language: Language) -> Words {
+pub fn model_join(parts: [Words], conjunction: Conjunction, language: Language) -> Words {
   if parts.size < 2 { return parts.first() else plain_words("") }
 
   texts = parts.map(one => if one.mark is :semicolon { "({one.text})" } else { one.text })
@@ -88,7 +89,7 @@ fn model_join(parts: [Words], conjunction: Conjunction, language: Language) -> W
   }
 }
 
-fn model_entry(entry: Entry, wording: Wording) -> Words {
+pub fn model_entry(entry: Entry, wording: Wording) -> Words {
   match entry {
     :item(one) => plain_words(one.text)
     :group(inner) => {
@@ -101,7 +102,7 @@ fn model_entry(entry: Entry, wording: Wording) -> Words {
 }
 
 // `hidden` and `apart` hold indexes. Those that are apart are named outside any range.
-fn model_parts(ordered: [Entry], hidden: [Int], apart: [Int], wording: Wording) -> List<Words> {
+pub fn model_parts(ordered: [Entry], hidden: [Int], apart: [Int], wording: Wording) -> List<Words> {
   var runs = List<List<Entry>>()
   for i, entry in ordered {
     if hidden.has(i) { continue }
@@ -139,7 +140,7 @@ const spanish_number_words: List<Text> = [
   "", "uno", "dos", "tres", "cuatro", "cinco", "seis", "siete", "ocho", "nueve",
 ]
 
-fn model_count(count: Int, is_alone: Bool, language: Language) -> Text {
+pub fn model_count(count: Int, is_alone: Bool, language: Language) -> Text {
   if language is :spanish {
     number = spanish_number_words.get(count) else "{count}"
     if not is_alone { return "{number} más" }
@@ -150,7 +151,7 @@ fn model_count(count: Int, is_alone: Bool, language: Language) -> Text {
   "{number_words.get(count) else "{count}"} {noun}{if count > 1 { "s" } else { "" }}"
 }
 
-data Outcome { text: Text, part_count: Int, hidden: List<Entry> }
+pub data Outcome { text: Text, part_count: Int, hidden: List<Entry> }
 
 fn model_phrase(ordered: [Entry], hidden: [Int], apart: [Int], wording: Wording) -> Outcome {
   var parts = model_parts(ordered, hidden, apart, wording)
@@ -186,14 +187,16 @@ fn model_choices(entries: [Entry], wording: Wording) -> List<Outcome> {
   choices
 }
 
-type Padding = Int where 0 <= it <= 30
-type Unit = Int where 1 <= it <= 30
+pub type Padding = Int where 0 <= it <= 30
+pub type Unit = Int where 1 <= it <= 30
 
 // A measure that never falls as a text gains columns. It can add padding, count lines or round
 // down.
-data Scale { padding: Padding = 0, unit: Unit = 1 }
+pub data Scale { padding: Padding = 0, unit: Unit = 1 }
 
-fn scaled_width(text: Str, scale: Scale) -> Int { (text.char_count() + scale.padding) / scale.unit }
+pub fn scaled_width(text: Str, scale: Scale) -> Int {
+  (text.char_count() + scale.padding) / scale.unit
+}
 
 fn expect_as_model(entries: [Entry], wording: Wording, parts: Size?, scale: Scale? = none) {
   style = wording.style()
@@ -217,13 +220,13 @@ fn expect_as_model(entries: [Entry], wording: Wording, parts: Size?, scale: Scal
   }
 }
 
-type Position = Int where 0 <= it <= 8
-type Priority = Int where -1 <= it <= 2
-type Spelling = short | long | with_comma
-type Kind = loose | day | month | pair
+pub type Position = Int where 0 <= it <= 8
+pub type Priority = Int where -1 <= it <= 2
+pub type Spelling = short | long | with_comma
+pub type Kind = loose | day | month | pair
 
 // An entry, drawn from few enough values that runs, repeats and ties are common.
-data Sketch { kind: Kind, position: Position, priority: Priority, spelling: Spelling }
+pub data Sketch { kind: Kind, position: Position, priority: Priority, spelling: Spelling }
 
 fn Sketch.word(self) -> Text {
   match @spelling {
@@ -233,7 +236,7 @@ fn Sketch.word(self) -> Text {
   }
 }
 
-fn Sketch.entry(self) -> Entry {
+pub fn Sketch.entry(self) -> Entry {
   match @kind {
     :loose => prose.item(@word(), priority: @priority)
     :day | :month => prose.item(@word(), @position, @kind.name, @priority)
@@ -242,7 +245,7 @@ fn Sketch.entry(self) -> Entry {
 }
 
 type Sketches = List<Sketch> where it.size <= 12
-type PartLimit = Int where 0 <= it <= 6
+pub type PartLimit = Int where 0 <= it <= 6
 
 test "any list agrees with the model" (sketches: Sketches, wording: Wording, parts: PartLimit?) {
   expect_as_model(sketches.map(sketch => sketch.entry()), wording, parts)
@@ -263,10 +266,10 @@ test "a whole run agrees with the model" (
   expect_as_model(run_of(days), wording, parts)
 }
 
-table Label  | text: Str {
-  unlabeled  | ""
-  team       | "Team"
-  with_comma | "Sales, West"
+pub table Label | text: Str {
+  unlabeled     | ""
+  team          | "Team"
+  with_comma    | "Sales, West"
 }
 
 type Few = Int where 0 <= it <= 4
@@ -308,10 +311,10 @@ test "a measure that grows with the columns agrees with the model" (
   expect_as_model(run_of(days) + entries_from(steps.first_items(3)), wording, parts, scale)
 }
 
-type Measure = lines | padded | squared | erratic
+pub type Measure = lines | padded | squared | erratic
 
 // None of these gives a text the sum of its pieces' widths.
-fn odd_width(text: Str, measure: Measure) -> Int {
+pub fn odd_width(text: Str, measure: Measure) -> Int {
   match measure {
     :lines => text.size.ceil_div(25)
     :padded => text.size + 4

@@ -1,0 +1,271 @@
+// Extends the model to groups that are shortened. It writes out every phrase that the rules give.
+
+import prose { Conjunction, Entry, Room }
+import ./model { Label, Measure, Outcome, PartLimit, Priority, Scale, Sketch, Wording, Words }
+import ./model { in_order, items_in, model_count, model_entry, model_join, model_parts }
+
+// The indexes that lead to an entry, so that a later path is later in the phrase.
+type Path = List<Int>
+
+data Thing { path: Path, rank: Int, is_member: Bool }
+
+fn Thing.list(self) -> Path { @path[..@path.size - 1] }
+
+fn things_in(entries: [Entry], list: [Int]) -> List<Thing> {
+  var things = List<Thing>()
+  for i, entry in in_order(entries) {
+    path = list + [Int(i)]
+    rank = items_in(entry).map(one => one.priority).max() else panic("empty")
+    if entry is :group(inner) and inner.label != "" {
+      things.push(Thing { path, rank, is_member: false })
+      things.append(things_in(inner.entries, path))
+    } else {
+      things.push(Thing { path, rank, is_member: not list.is_empty() })
+    }
+  }
+
+  things
+}
+
+fn next_to_go(left: [Thing]) -> Thing? {
+  lowest = try left.map(thing => thing.rank).min()
+  due = left.filter(thing => thing.rank == lowest)
+  if not due.any(thing => thing.is_member) {
+    return due.max_by(thing => (thing.path.size, thing.path))
+  }
+
+  due.filter(thing => thing.is_member).max_by(member => {
+    (left.count(other => other.is_member and other.list() == member.list()), member.path)
+  })
+}
+
+fn in_hiding_order(entries: [Entry]) -> List<Thing> {
+  var left = things_in(entries, []), order = List<Thing>()
+  while next_to_go(left) is some(next) {
+    left.retain(thing => thing != next)
+    order.push(next)
+  }
+
+  order
+}
+
+data Told { words: Words, part_count: Int, hidden: List<Entry> }
+
+// The entries at `counted` are behind the list's count, and those at `apart` are just named.
+fn tell_list(
+  ordered: [Entry],
+  list: [Int],
+  counted: [Int],
+  apart: [Int],
+  conjunction: Conjunction,
+  gone: [Thing],
+  wording: Wording,
+) -> Told {
+  // A labeled group is stood in for by an item, whose words are then replaced with the group's.
+  var stand_ins = copy ordered, groups = Map<Text, Words>(), hidden = List<Entry>()
+  for i, entry in ordered {
+    if counted.has(i) {
+      hidden.push(entry)
+    } else if apart.has(i) {
+      stand_ins[i] = :item(items_in(entry)[0])
+    } else if entry is :group(inner) and inner.label != "" {
+      told = tell_group(inner, list + [Int(i)], gone, wording)
+      stand_ins[i] = prose.item("#{i}")
+      groups["#{i}"] = told.words
+      hidden.extend(told.hidden)
+    }
+  }
+
+  var parts =
+    model_parts(stand_ins, counted, apart, wording).map(words => groups.get(words.text) else words)
+  count = counted.sum(i => items_in(ordered[i]).size)
+  if count > 0 {
+    parts.push(Words {
+      text: model_count(count, parts.is_empty(), wording.language),
+      mark: :no_mark,
+    })
+  }
+
+  Told { words: model_join(parts, conjunction, wording.language), part_count: parts.size, hidden }
+}
+
+fn gone_from(list: [Int], gone: [Thing]) -> List<Int> {
+  gone.filter(thing => thing.list() == list).map(thing => thing.path[list.size])
+}
+
+fn is_one_item(ordered: [Entry], indexes: [Int]) -> Bool {
+  indexes.sum(i => items_in(ordered[i]).size) == 1
+}
+
+fn tell_group(group: prose.Group, path: [Int], gone: [Thing], wording: Wording) -> Told {
+  ordered = in_order(group.entries)
+  var counted = gone_from(path, gone)
+  if is_one_item(ordered, counted) { counted.clear() }
+
+  told = tell_list(ordered, path, counted, [], group.conjunction, gone, wording)
+  full = model_entry(:group(group), wording)
+  text = "{group.label} ({told.words.text})"
+  if text.char_count() >= full.text.char_count() {
+    return Told { words: full, part_count: 1, hidden: [] }
+  }
+
+  hidden = prose.group(told.hidden, group.conjunction, group.label)
+  Told { words: Words { text, mark: full.mark }, part_count: 1, hidden: [hidden] }
+}
+
+// The phrases that may be shown once these things are gone, from the one that's preferred.
+fn outcomes(entries: [Entry], gone: [Thing], wording: Wording) -> List<Outcome> {
+  ordered = in_order(entries)
+  counted = gone_from([], gone)
+  var ways = List<(List<Int>, List<Int>)>()
+  if is_one_item(ordered, counted) { ways = [([], []), ([], counted)] }
+  ways.push((counted, []))
+  ways.map(((behind_count, apart)) => {
+    told = tell_list(ordered, [], behind_count, apart, wording.conjunction, gone, wording)
+    Outcome { text: told.words.text, part_count: told.part_count, hidden: told.hidden }
+  })
+}
+
+// For each place to stop, the phrases with the most members back come first, and its own come last.
+data Stop { own: List<Outcome>, with_members_back: List<Outcome> }
+
+fn stops(entries: [Entry], wording: Wording) -> List<Stop> {
+  order = in_hiding_order(entries)
+  List.filled_by(order.size + 1, taken => {
+    var gone = copy order[..taken]
+    own = outcomes(entries, gone, wording)
+    var with_members_back = List<Outcome>()
+    for thing in reverse order[..taken] {
+      is_group_shown = not gone.any(label => label.path == thing.list())
+      if thing.is_member and thing.rank == order[taken - 1].rank and is_group_shown {
+        gone.retain(other => other != thing)
+        with_members_back = outcomes(entries, gone, wording) + with_members_back
+      }
+    }
+
+    Stop { own, with_members_back }
+  })
+}
+
+fn fits(outcome: Outcome, room: Room) -> Bool {
+  room.measure(outcome.text) <= (room.width else 9_999)
+    and outcome.part_count <= (room.parts else 999)
+}
+
+fn model_fit(all_stops: [Stop], room: Room) -> Outcome? {
+  stop = try all_stops.first_where(one => one.own.any(outcome => fits(outcome, room)))
+  (stop.with_members_back + stop.own).first_where(outcome => fits(outcome, room))
+}
+
+fn every_outcome(all_stops: [Stop]) -> List<Outcome> {
+  all_stops.flat_map(stop => stop.own + stop.with_members_back)
+}
+
+fn expect_as_model(entries: [Entry], wording: Wording, take room: Room) {
+  all_stops = stops(entries, wording)
+
+  // The answer can only change at the width of one of the phrases.
+  widths = every_outcome(all_stops).map(outcome => room.measure(outcome.text))
+  for width in Set.of(widths.flat_map(exact => [exact, max(exact - 1, 0)])) {
+    room.width = width
+    if model_fit(all_stops, room) is some(best) {
+      phrase = prose.fit(entries, room, wording.style())
+      expect phrase.text == best.text and phrase.hidden == best.hidden
+    } else {
+      expect prose.fit(entries, room, wording.style()) fails prose.NoRoom {}
+    }
+  }
+}
+
+type Few = Int where 0 <= it <= 4
+
+// A step adds an entry, a labeled group of names or of days, or makes a group of the last few.
+type Step =
+  | add(Sketch)
+  | add_names(Few, Priority)
+  | add_days(Few, Priority)
+  | enclose(Few, Conjunction, Label)
+
+type Steps = List<Step> where it.size <= 7
+
+fn entries_from(steps: [Step]) -> List<Entry> {
+  var entries = List<Entry>()
+  for step in steps {
+    match step {
+      :add(sketch) => entries.push(sketch.entry())
+      :add_names(count, priority) => {
+        names = ["Annabel", "Bo", "Isla Grande", "Paris, Texas"].first_items(count)
+        entries.push(
+          prose.group(
+            [prose.item("Maximilian", priority: priority)] + prose.items(names),
+            label: "Crew",
+          )
+        )
+      }
+      :add_days(odd_one, priority) => {
+        days = List.filled_by(
+          5,
+          day => prose.item(
+            "day {4 - day}",
+            4 - day,
+            priority: if day == odd_one { priority } else { 0 },
+          ),
+        )
+        entries.push(prose.group(days, :one_of, "Open"))
+      }
+      :enclose(count, conjunction, label) => {
+        members = entries.split_off(max(entries.size - count, 0))
+        entries.push(prose.group(members, conjunction, label.text))
+      }
+    }
+  }
+
+  entries
+}
+
+test "shortened groups agree with the model" (steps: Steps, wording: Wording, parts: PartLimit?) {
+  set_time_limit(120s)
+  expect_as_model(entries_from(steps), wording, Room { parts, shortens_groups: true })
+}
+
+test "they agree under a measure that grows with the columns" (
+  steps: Steps,
+  wording: Wording,
+  parts: PartLimit?,
+  scale: Scale,
+) {
+  set_time_limit(120s)
+  room = Room { parts, measure: model.scaled_width(_, scale), shortens_groups: true }
+  expect_as_model(entries_from(steps), wording, room)
+}
+
+// As in a proportional font, this adds up, but a text with more columns can be narrower.
+fn font_width(text: Str) -> Int { text.size + 9 * text.count("n") + 4 * text.count(",") }
+
+test "they agree under a measure that adds up" (steps: Steps, wording: Wording, parts: PartLimit?) {
+  set_time_limit(120s)
+  room = Room { parts, measure: font_width, shortens_groups: true }
+  expect_as_model(entries_from(steps), wording, room)
+}
+
+test "under any measure, the phrase is one that the rules give, and the step before doesn't fit" (
+  steps: Steps,
+  wording: Wording,
+  measure: Measure,
+) {
+  set_time_limit(120s)
+  entries = entries_from(steps)
+  all_stops = stops(entries, wording)
+  var room = Room { measure: model.odd_width(_, measure), shortens_groups: true }
+  bare = room.measure(all_stops[all_stops.size - 1].own.last()?.text else panic("no phrase"))
+  for width in Set.of(all_stops.map(stop => max(room.measure(stop.own[0].text), bare))) {
+    room.width = width
+    phrase = prose.fit(entries, room, wording.style())
+    expect room.holds(phrase)
+    expect List.filled_by(all_stops.size, i => i).any(i => {
+      (i == 0 or not all_stops[i - 1].own.any(outcome => fits(outcome, room)))
+        and every_outcome(all_stops[i..=i])
+          .any(one => one.text == phrase.text and one.hidden == phrase.hidden)
+    })
+  }
+}
