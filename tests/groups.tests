@@ -269,3 +269,16 @@ test "under any measure, the phrase is one that the rules give, and the step bef
     })
   }
 }
+
+test "the option changes nothing in a list that has no labels" (
+  sketches: model.Sketches,
+  wording: Wording,
+  parts: PartLimit?,
+) {
+  entries = sketches.map(sketch => sketch.entry())
+  for width in "cuatro elementos".size..90 by 3 {
+    room = Room { width, parts: parts.map(most => most + 1) }
+    expect prose.fit(entries, Room { ..room, shortens_groups: true }, wording.style())
+      == prose.fit(entries, room, wording.style())
+  }
+}

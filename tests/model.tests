@@ -244,7 +244,7 @@ pub fn Sketch.entry(self) -> Entry {
   }
 }
 
-type Sketches = List<Sketch> where it.size <= 12
+pub type Sketches = List<Sketch> where it.size <= 12
 pub type PartLimit = Int where 0 <= it <= 6
 
 test "any list agrees with the model" (sketches: Sketches, wording: Wording, parts: PartLimit?) {
