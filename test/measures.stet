@@ -23,7 +23,7 @@ fn width_of(text: Str, measure: Measure) -> Int {
 
 data TooSlow { list: Text, measure: Measure, took: Duration, one_join: Duration }
 
-fn expect_quick(list: Str, entries: [Entry]) {
+fn expect_quick(list: Str, entries: [Entry], shortens_groups: Bool = false) {
   before_join = Clock.monotonic()
   whole = prose.join(entries).text
   one_join = Clock.monotonic() - before_join
@@ -31,7 +31,7 @@ fn expect_quick(list: Str, entries: [Entry]) {
     for bytes in [40, whole.size / 2] {
       width = width_of(whole.first_bytes(bytes), measure)
       before_fit = Clock.monotonic()
-      _ = prose.fit(entries, Room { width, measure: width_of(_, measure) })
+      _ = prose.fit(entries, Room { width, measure: width_of(_, measure), shortens_groups })
       took = Clock.monotonic() - before_fit
       if took > one_join * most_joins { fail TooSlow { list, measure, took, one_join } }
     }
@@ -45,4 +45,10 @@ fn main() {
     "runs that hiding breaks",
     List.filled_by(size, n => prose.item("page {n}", n + n / 50, priority: n % 3)),
   )
+
+  teams = List
+    .filled_by(size, n => prose.item("member number {n}"))
+    .chunks(20)
+    .map(members => prose.group(members, label: "Team"))
+  expect_quick("shortened groups", teams, shortens_groups: true)
 }
