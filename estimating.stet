@@ -139,7 +139,7 @@ fn promising_steps(entries: [Entry], cutoffs: [Cutoff], room: Room, style: Style
 fn narrowing_steps(entries: [Entry], cutoffs: [Cutoff], room: Room, style: Style) -> List<Size> {
   // With no width, or one in columns, the promising steps are exact already.
   if not room.needs_measuring() { return [] }
-  narrowing_among(forecasts(entries, cutoffs, room.in_columns(), style))
+  narrowing_among(forecasts(entries, cutoffs, room.in_columns(), style)).map(one => one.step)
 }
 
 fn Room.in_columns(self) -> Room { Room { ..self, measure: unicode.display_width } }
@@ -147,13 +147,13 @@ fn Room.in_columns(self) -> Room { Room { ..self, measure: unicode.display_width
 // Whether it takes more than a phrase's columns and parts to know if it fits.
 fn Room.needs_measuring(self) -> Bool { @width is not none and self != @in_columns() }
 
-fn narrowing_among(in_columns: [Forecast]) -> List<Size> {
-  var steps = List<Size>(), narrowest: i128? = none
+fn narrowing_among(in_columns: [Forecast]) -> List<Forecast> {
+  var found = List<Forecast>(), narrowest: i128? = none
   for one in in_columns {
     if narrowest is some(width) and one.width >= width { continue }
-    steps.push(one.step)
+    found.push(one)
     narrowest = one.width
   }
 
-  steps
+  found
 }

@@ -28,16 +28,17 @@ fn first_that_fits(
 ) -> (Size, Phrase)? {
   in_columns = Survey(tree, first, room.in_columns(), style)
   verdicts = in_columns.verdicts
-  narrowing = narrowing_among(in_columns.forecasts).filter(step => step < last)
-  measured = if room.needs_measuring() {
-    Survey(tree, first, room, style, verdicts).forecasts
-  } else {
-    in_columns.forecasts
+  narrower = narrowing_among(in_columns.forecasts).filter(one => one.step < last)
+  narrowing = narrower.map(one => one.step)
+
+  var likely = first_promising(in_columns.forecasts, last, room)
+  if room.needs_measuring() {
+    likely = first_promising(Survey(tree, first, room, style, verdicts).forecasts, last, room)
+    if first_to_fit_as_filler(narrower, room) is some(step) { likely.push_unique(step) }
+    likely.sort()
   }
 
-  promising = measured.filter(one => one.step < last and one.fits(room)).map(one => one.step)
-
-  for start in promising.first_items(most_promising) + narrowing.last_items(1) + [last] {
+  for start in likely + narrowing.last_items(1) + [last] {
     var best = fitting(entries, tree.roles_at(start, verdicts), room, style) else continue
     var low = first, high = start
     while low < high {
@@ -54,6 +55,21 @@ fn first_that_fits(
   }
 
   none
+}
+
+fn first_promising(forecasts: [Forecast], last: Size, room: Room) -> List<Size> {
+  forecasts
+    .filter(one => one.step < last and one.fits(room))
+    .first_items(most_promising)
+    .map(one => one.step)
+}
+
+// If the measure grows with the columns, filler as wide as a phrase shows whether it fits. That's
+// much cheaper than writing the phrase, and so saves most of the bisecting.
+fn first_to_fit_as_filler(narrower: [Forecast], room: Room) -> Size? {
+  most = try room.width
+  too_wide = narrower.partition_point(one => room.measure("x".repeat(Int(one.width))) > most)
+  narrower.get(too_wide)?.step
 }
 
 // Returns the phrase for these roles, if it fits. A lone outer item is shown wherever it can be.
