@@ -179,7 +179,8 @@ test "a row has the width and the break of its group, whichever entries are show
     roles[cutoff.index] = :shown
     if row.count == 1 { continue }
 
-    (shown, _) = split_group(group(entries, conjunction, "Staff"), roles, style.shortest_range)
+    (shown, _) =
+      split_group(group(entries, conjunction, "Staff"), Plan { roles }, style.shortest_range)
     piece = write_part(shown, style.locale)
     expect row.extent().width == unicode.display_width(piece.text)
     expect row.extent().opening.strongest == piece.strongest
@@ -223,10 +224,12 @@ test "a survey has the width of every step, in columns or in a measure that adds
   in_columns = Survey(tree, 0, columns, style)
   in_bytes = Survey(tree, 0, bytes, style, in_columns.verdicts)
   for step in 0..tree.steps.size - 1 {
-    roles = tree.roles_at(step, in_columns.verdicts)
-    var phrases: List<Phrase> = [compose(entries, roles, style)]
+    Plan { roles, inner } = tree.plan_at(step, in_columns.verdicts)
+    var phrases: List<Phrase> = [compose(entries, roles, style, inner)]
     if phrases[0].outer_count() == 1 {
-      phrases += [Role.shown, :apart].map(role => compose(entries, recast(roles, role), style))
+      phrases += [Role.shown, :apart].map(
+        role => compose(entries, recast(roles, role), style, inner)
+      )
     }
 
     phrases.retain(phrase => columns.holds(phrase))

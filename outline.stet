@@ -20,15 +20,20 @@ pub data Sublist {
 // A group names a lone item, and doesn't count it.
 pub type GroupCount = Int where it >= 0 and it != 1
 
-// The total of the counts in a part's groups, at any depth.
+// The total of the groups' counts, at any depth.
+fn counted_in_groups(parts: [Part]) -> Int { parts.sum(one_part => one_part.counted_items()) }
+
 fn Part.counted_items(self) -> Int {
   :group(sublist) = self else return 0
   sublist.hidden_count + sublist.parts.sum(member => member.counted_items())
 }
 
-// What becomes of an entry. One that's kept apart is just named, outside any range or group. A
-// group that's shortened has a role for each of its arranged entries.
-type Role = shown | apart | hidden | shortened(List<Role>)
+// What becomes of an entry. One that's kept apart is just named, outside any range or group.
+type Role = shown | apart | hidden | shortened
+
+// The roles of a list's arranged entries, and in order, a plan for each group that's shortened. A
+// role doesn't hold its plan, because that makes every long list slower.
+data Plan { roles: List<Role>, inner: List<Plan> = [] }
 
 fn all_shown(entries: [Entry]) -> List<Role> { List.filled(entries.size, Role.shown) }
 
@@ -72,7 +77,12 @@ fn is_successor(previous: Entry, next: Entry) -> Bool {
 data Outline { parts: List<Part>, hidden: List<Entry>, own_count: Int }
 
 // Divides entries that have been arranged into what's mentioned and what's hidden.
-fn outline(entries: [Entry], roles: [Role], shortest_range: RangeSize) -> Outline {
+fn outline(
+  entries: [Entry],
+  roles: [Role],
+  shortest_range: RangeSize,
+  inner: [Plan] = [],
+) -> Outline {
   require roles.size == entries.size
   claim every wanted: Item? {
     mentions(result.parts, wanted) + copies(result.hidden, wanted) == copies(entries, wanted)
@@ -88,7 +98,7 @@ fn outline(entries: [Entry], roles: [Role], shortest_range: RangeSize) -> Outlin
   claim if roles.all(role => role is :hidden) { result.parts.is_empty() }
   claim if not roles.has(:hidden) { result.hidden.is_empty() }
 
-  var parts = List<Part>(), hidden = List<Entry>(), own_count = 0, start = 0
+  var parts = List<Part>(), hidden = List<Entry>(), own_count = 0, plans_used = 0, start = 0
   hidden.reserve(roles.count(role => role is :hidden))
   while start < entries.size {
     // Each pass moves the next entries into one of the two lists, so no item is lost or repeated.
@@ -100,10 +110,11 @@ fn outline(entries: [Entry], roles: [Role], shortest_range: RangeSize) -> Outlin
       hidden.push(entries[start])
       own_count += entries[start].item_count()
       start += 1
-    } else if roles[start] is :shortened(inner_roles) {
-      (shown, rest) = split_group(entries[start], inner_roles, shortest_range)
+    } else if roles[start] is :shortened {
+      (shown, rest) = split_group(entries[start], inner[plans_used], shortest_range)
       parts.push(shown)
       hidden.push(rest)
+      plans_used += 1
       start += 1
     } else if roles[start] is :apart {
       parts.append(bare_names(entries[start]))
@@ -119,9 +130,10 @@ fn outline(entries: [Entry], roles: [Role], shortest_range: RangeSize) -> Outlin
 }
 
 // Divides a group into the part that's shown, and a group of what it hides.
-fn split_group(entry: Entry, roles: [Role], shortest_range: RangeSize) -> (Part, Entry) {
+fn split_group(entry: Entry, plan: Plan, shortest_range: RangeSize) -> (Part, Entry) {
   :group(Group { entries, conjunction, label }) = entry else panic("only groups are shortened")
-  Outline { parts, hidden, own_count } = outline(arranged(entries), roles, shortest_range)
+  Outline { parts, hidden, own_count } =
+    outline(arranged(entries), plan.roles, shortest_range, plan.inner)
   (
     :group(Sublist { parts, conjunction, label, hidden_count: own_count }),
     :group(Group { entries: hidden, conjunction, label }),

@@ -73,8 +73,8 @@ test "each locale has its own range" {
 fn team() -> Entry { group(items(["Ann", "Bob", "Cy", "Di"]), :one_of, "Team") }
 
 test "a shortened group ends with its own count, and gives back what it hid" {
-  roles: List<Role> = [:shortened([:hidden, :shown, :hidden, :hidden]), :hidden]
-  phrase = compose([team(), item("Ed")], roles, Style {})
+  plan = Plan { roles: [:hidden, :shown, :hidden, :hidden] }
+  phrase = compose([team(), item("Ed")], [:shortened, :hidden], Style {}, [plan])
   expect phrase.text == "Team (Bob or three others) and one other"
   expect phrase.hidden == [group(items(["Ann", "Cy", "Di"]), :one_of, "Team"), item("Ed")]
   expect phrase.hidden_count == 4 and phrase.outer_count() == 1
@@ -83,7 +83,8 @@ test "a shortened group ends with its own count, and gives back what it hid" {
 
 test "a group that shows nothing has the bare count, which isn't a part of the outer list" {
   staff = group([team()], label: "Staff")
-  phrase = compose([staff], [:shortened([:shortened(List.filled(4, Role.hidden))])], Style {})
+  plan = Plan { roles: [:shortened], inner: [Plan { roles: List.filled(4, Role.hidden) }] }
+  phrase = compose([staff], [:shortened], Style {}, [plan])
   expect phrase.text == "Staff (Team (four items))"
   expect phrase.hidden == [staff] and phrase.outer_count() == 0
   expect Room { parts: 1 }.holds(phrase)

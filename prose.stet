@@ -52,9 +52,7 @@ pub data Phrase {
 }
 
 // The number in the count at the end of the outer list, which leaves out the groups' own counts.
-pub fn Phrase.outer_count(self) -> Int {
-  @hidden_count - @parts.sum(one_part => one_part.counted_items())
-}
+pub fn Phrase.outer_count(self) -> Int { @hidden_count - counted_in_groups(@parts) }
 
 // A blank item can't be seen in a phrase, which would then seem to have lost one. The index is that
 // of the entry that is or holds the item.
@@ -164,7 +162,7 @@ fn refuse_blank_items(entries: [Entry]) fails BlankItem {
 }
 
 // Makes the phrase in which each of the arranged entries has the given role.
-fn compose(entries: [Entry], roles: [Role], style: Style) -> Phrase {
+fn compose(entries: [Entry], roles: [Role], style: Style, inner: [Plan] = []) -> Phrase {
   require roles.size == entries.size
   claim accounts_for(result, entries) and has_no_gaps(result.parts)
   claim result.text == spelled(result.parts, result.hidden_count, style)
@@ -176,7 +174,7 @@ fn compose(entries: [Entry], roles: [Role], style: Style) -> Phrase {
     if divides_at(entries, roles, priority) { is_divided_at(result.parts, result.hidden, priority) }
   }
 
-  Outline { parts, hidden, own_count } = outline(entries, roles, style.shortest_range)
-  hidden_count = count_items(hidden)
+  Outline { parts, hidden, own_count } = outline(entries, roles, style.shortest_range, inner)
+  hidden_count = own_count + counted_in_groups(parts)
   Phrase { text: write_phrase(parts, own_count, style), parts, hidden, hidden_count }
 }

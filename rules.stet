@@ -155,7 +155,7 @@ spec fn divides_at(entries: [Entry], roles: [Role], priority: Int) -> Bool {
     match roles[i] {
       :hidden => stays_under(entry, priority)
       :shown => entry_reaches(entry, priority)
-      :apart | :shortened(_) => false
+      :apart | :shortened => false
     }
   }
 }

@@ -39,11 +39,11 @@ fn first_that_fits(
   }
 
   for start in likely + narrowing.last_items(1) + [last] {
-    var best = fitting(entries, tree.roles_at(start, verdicts), room, style) else continue
+    var best = fitting(entries, tree.plan_at(start, verdicts), room, style) else continue
     var low = first, high = start
     while low < high {
       step = step_to_try(low, high, narrowing, trusts_estimate: high == start)
-      if fitting(entries, tree.roles_at(step, verdicts), room, style) is some(fuller) {
+      if fitting(entries, tree.plan_at(step, verdicts), room, style) is some(fuller) {
         best = fuller
         high = step
       } else {
@@ -72,13 +72,13 @@ fn first_to_fit_as_filler(narrower: [Forecast], room: Room) -> Size? {
   narrower.get(too_wide)?.step
 }
 
-// Returns the phrase for these roles, if it fits. A lone outer item is shown wherever it can be.
-fn fitting(entries: [Entry], roles: [Role], room: Room, style: Style) -> Phrase? {
-  phrase = compose(entries, roles, style)
+// Returns the phrase for a plan, if it fits. A lone outer item is shown wherever it can be.
+fn fitting(entries: [Entry], plan: Plan, room: Room, style: Style) -> Phrase? {
+  phrase = compose(entries, plan.roles, style, plan.inner)
   if phrase.outer_count() == 1 {
-    usual = compose(entries, recast(roles, :shown), style)
+    usual = compose(entries, recast(plan.roles, :shown), style, plan.inner)
     if room.holds(usual) { return usual }
-    named = compose(entries, recast(roles, :apart), style)
+    named = compose(entries, recast(plan.roles, :apart), style, plan.inner)
     if room.holds(named) { return named }
   }
 

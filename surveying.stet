@@ -149,26 +149,28 @@ fn Surveyor.narrowest(self) -> i128? {
   widths.min()
 }
 
-// The roles of the outer entries once the steps up to `step` are taken. A lone outer item is
-// hidden.
-fn Tree.roles_at(self, step: Size, verdicts: Verdicts) -> List<Role> {
-  var roles = @branches.map(branch => all_shown(branch.entries))
+// What's shown once the steps up to `step` are taken. A lone outer item is still hidden.
+fn Tree.plan_at(self, step: Size, verdicts: Verdicts) -> Plan {
+  var plans = @branches.map(branch => Plan { roles: all_shown(branch.entries) })
   var counts = List.filled(@branches.size, 0)
   for taken in @steps[..=step] { counts[taken.spot.branch] += taken.item_count }
   for taken in @steps[..=step] {
     Spot { branch, index } = taken.spot
-    if branch == outer or counts[branch] > 1 { roles[branch][index] = :hidden }
+    if branch == outer or counts[branch] > 1 { plans[branch].roles[index] = :hidden }
   }
 
-  for branch in reverse 1..@branches.size {
-    spot = @branches[branch].parent else panic("only the outer list has no parent")
-    inner_roles = roles.pop() else panic("each branch has its roles")
-    if roles[spot.branch][spot.index] is :shown and not verdicts.is_whole(branch, step) {
-      roles[spot.branch][spot.index] = :shortened(inner_roles)
+  // Each plan is finished before the one that it goes in, which collects them from the last.
+  loop {
+    var plan = plans.pop() else panic("the outer list is the last to be finished")
+    plan.inner.reverse()
+    branch = plans.size
+    spot = @branches[branch].parent else return plan
+    edit around = plans[spot.branch]
+    if around.roles[spot.index] is :shown and not verdicts.is_whole(branch, step) {
+      around.roles[spot.index] = :shortened
+      around.inner.push(plan)
     }
   }
-
-  roles.pop() else panic("the outer list has its roles")
 }
 
 // Gives the outer entries that are hidden another role.
