@@ -28,6 +28,8 @@ data Tree { branches: List<Branch>, steps: List<Step> }
 
 // Takes entries that have been arranged, and returns the steps in the order that they're taken in.
 fn Tree.new(entries: [Entry], conjunction: Conjunction) -> Tree {
+  claim hides_each(result.steps, outer, entries.size)
+
   var builder = TreeBuilder {}
   builder.add(Branch { conjunction, item_count: count_items(entries) }, entries, depth: 0)
   TreeBuilder { branches, ranked } = take builder
@@ -47,11 +49,25 @@ data RankedStep { step: Step, urgency: Int }
 data TreeBuilder { branches: List<Branch> = [], ranked: List<RankedStep> = [] }
 
 fn TreeBuilder.add(edit self, take empty: Branch, take entries: List<Entry>, depth: Int) {
+  claim every spot: Spot {
+    if has_step_at(old @ranked, spot) { has_step_at(@ranked, spot) }
+  }
+
+  claim every index in 0..(old entries).size {
+    has_step_at(@ranked, Spot { branch: old @branches.size, index })
+  }
+
   branch = @branches.size
   @branches.push(empty)
 
   var members = List<Size>()
   for index, entry in take entries {
+    invariant every spot: Spot {
+      if has_step_at(old @ranked, spot) { has_step_at(@ranked, spot) }
+    }
+
+    invariant every done in 0..index { has_step_at(@ranked, Spot { branch, index: done }) }
+
     step = Step {
       spot: Spot { branch, index },
       priority: entry.importance(),
@@ -80,7 +96,13 @@ fn TreeBuilder.add(edit self, take empty: Branch, take entries: List<Entry>, dep
 
   members.reverse()
   members.sort_by_int(at => @ranked[at].step.priority)
-  for gone, at in members { @ranked[at].urgency = members.size - gone }
+  spec unranked = @ranked
+  for gone, at in members {
+    invariant @ranked.size == unranked.size
+      and every i, one in unranked { @ranked[i].step == one.step }
+
+    @ranked[at].urgency = members.size - gone
+  }
 }
 
 fn Entry.is_labeled(self) -> Bool { self is :group(inner) and not inner.label.is_empty() }

@@ -21,9 +21,15 @@ pub data Sublist {
 pub type GroupCount = Int where it >= 0 and it != 1
 
 // The total of the groups' counts, at any depth.
-fn counted_in_groups(parts: [Part]) -> Int { parts.sum(one_part => one_part.counted_items()) }
+fn counted_in_groups(parts: [Part]) -> Int {
+  claim result == counted(parts)
+
+  parts.sum(one_part => one_part.counted_items())
+}
 
 fn Part.counted_items(self) -> Int {
+  claim result == counted_in(self)
+
   :group(sublist) = self else return 0
   sublist.hidden_count + sublist.parts.sum(member => member.counted_items())
 }
@@ -93,10 +99,16 @@ fn outline(
     if divides_at(entries, roles, priority) { is_divided_at(result.parts, result.hidden, priority) }
   }
 
-  claim follows_roles(result.parts, result.hidden, entries, roles)
-  claim result.hidden.size == roles.count(role => role is :hidden)
+  claim result.own_count >= 0
+    and result.own_count + counted(result.parts) == copies(result.hidden, none)
   claim if roles.all(role => role is :hidden) { result.parts.is_empty() }
-  claim if not roles.has(:hidden) { result.hidden.is_empty() }
+  claim if not roles.has(:shortened) {
+    counted(result.parts) == 0
+      and follows_roles(result.parts, result.hidden, entries, roles)
+      and result.hidden.size == roles.count(role => role is :hidden)
+  }
+
+  claim if not roles.has(:shortened) and not roles.has(:hidden) { result.hidden.is_empty() }
 
   var parts = List<Part>(), hidden = List<Entry>(), own_count = 0, plans_used = 0, start = 0
   hidden.reserve(roles.count(role => role is :hidden))
@@ -104,6 +116,18 @@ fn outline(
     // Each pass moves the next entries into one of the two lists, so no item is lost or repeated.
     invariant every wanted: Item? {
       mentions(parts, wanted) + copies(hidden, wanted) == copies(entries[..start], wanted)
+    }
+
+    invariant own_count >= 0 and own_count + counted(parts) == copies(hidden, none)
+    invariant if not roles.has(:shortened) { counted(parts) == 0 }
+    invariant if not roles.has(:shortened) {
+      hidden.size == roles[..start].count(role => role is :hidden)
+    }
+
+    invariant if not roles.has(:shortened) {
+      every entry in hidden {
+        any i in 0..entries.size { roles[i] is :hidden and entries[i] == entry }
+      }
     }
 
     if roles[start] is :hidden {
@@ -131,6 +155,12 @@ fn outline(
 
 // Divides a group into the part that's shown, and a group of what it hides.
 fn split_group(entry: Entry, plan: Plan, shortest_range: RangeSize) -> (Part, Entry) {
+  claim every wanted: Item? {
+    mentions_in(result.0, wanted) + copies_in(result.1, wanted) == copies_in(entry, wanted)
+  }
+
+  claim is_gapless(result.0) and counted_in(result.0) == copies_in(result.1, none)
+
   :group(Group { entries, conjunction, label }) = entry else panic("only groups are shortened")
   Outline { parts, hidden, own_count } =
     outline(arranged(entries), plan.roles, shortest_range, plan.inner)
@@ -144,7 +174,7 @@ fn split_group(entry: Entry, plan: Plan, shortest_range: RangeSize) -> (Part, En
 fn bare_names(entry: Entry) -> List<Part> {
   claim every wanted: Item? { mentions(result, wanted) == copies_in(entry, wanted) }
   claim every one_part in result { one_part is :name(_) }
-  claim is_named(entry, result)
+  claim is_named(entry, result) and counted(result) == 0
 
   match entry {
     :item(one) => [:name(one)]
@@ -155,7 +185,7 @@ fn bare_names(entry: Entry) -> List<Part> {
 fn parts_for_run(run: [Entry], shortest_range: RangeSize) -> List<Part> {
   proved require is_run(run)
   claim every wanted: Item? { mentions(result, wanted) == copies(run, wanted) }
-  claim has_no_gaps(result)
+  claim has_no_gaps(result) and counted(result) == 0
   claim every priority: Int {
     if (every entry in run { entry_reaches(entry, priority) }) { parts_reach(result, priority) }
   }
@@ -190,7 +220,7 @@ fn Entry.as_item(self) -> Item {
 
 fn part_for(entry: Entry, shortest_range: RangeSize) -> Part {
   claim every wanted: Item? { mentions_in(result, wanted) == copies_in(entry, wanted) }
-  claim is_gapless(result)
+  claim is_gapless(result) and counted_in(result) == 0
   claim every priority: Int {
     part_reaches(result, priority) == entry_reaches(entry, priority)
   }

@@ -52,7 +52,11 @@ pub data Phrase {
 }
 
 // The number in the count at the end of the outer list, which leaves out the groups' own counts.
-pub fn Phrase.outer_count(self) -> Int { @hidden_count - counted_in_groups(@parts) }
+pub fn Phrase.outer_count(self) -> Int {
+  claim result == counted_outside(self)
+
+  @hidden_count - counted_in_groups(@parts)
+}
 
 // A blank item can't be seen in a phrase, which would then seem to have lost one. The index is that
 // of the entry that is or holds the item.
@@ -95,7 +99,7 @@ pub fn join_texts(texts: [Str], style: Style = Style {}) -> Text fails BlankItem
   prove every i, text in texts { phrase.text.contains(text) } by {
     prove items(texts)[i] == :item(Item { text })
     prove copies(items(texts), Item { text }) > 0
-    loose_item_is_told(phrase.text, phrase.parts, Item { text })
+    loose_item_is_told(phrase.text, phrase.parts, Item { text }, style.locale)
   }
 
   phrase.text
@@ -105,19 +109,24 @@ pub fn join_texts(texts: [Str], style: Style = Style {}) -> Text fails BlankItem
 pub fn fit(entries: [Entry], room: Room, style: Style = Style {}) -> Phrase
     fails BlankItem | NoRoom {
   claim if succeeds { accounts_for(result, entries) and has_no_gaps(result.parts) }
-  claim if succeeds { is_within(result, room) and hides_least_important(result) }
+  claim if succeeds { is_within(result, room) }
   claim if succeeds {
-    result.text == spelled(result.parts, result.hidden_count, style)
+    result.text == spelled(result.parts, counted_outside(result), style)
   }
 
   claim if succeeds { tells_all(result, style.locale) }
 
+  // Unless it's asked for, no group has a count of its own.
+  claim if succeeds and not room.shortens_groups {
+    counted(result.parts) == 0 and hides_least_important(result)
+  }
+
   // One more entry wouldn't fit, whatever the measure.
-  claim if succeeds {
+  claim if succeeds and not room.shortens_groups {
     hides_no_more_than_needed(result, arranged(entries), room, style)
   }
 
-  claim if succeeds {
+  claim if succeeds and not room.shortens_groups {
     names_a_lone_item_if_it_fits(result, arranged(entries), room, style)
   }
 
@@ -145,6 +154,8 @@ pub fn fit(entries: [Entry], room: Room, style: Style = Style {}) -> Phrase
 
 // Whether a phrase is within both of the room's limits.
 pub fn Room.holds(self, phrase: Phrase) -> Bool {
+  claim result == is_within(phrase, self)
+
   if @parts is some(most) and phrase.parts.size + Int(phrase.outer_count() > 0) > most {
     return false
   }
@@ -165,9 +176,13 @@ fn refuse_blank_items(entries: [Entry]) fails BlankItem {
 fn compose(entries: [Entry], roles: [Role], style: Style, inner: [Plan] = []) -> Phrase {
   require roles.size == entries.size
   claim accounts_for(result, entries) and has_no_gaps(result.parts)
-  claim result.text == spelled(result.parts, result.hidden_count, style)
-  claim follows_roles(result.parts, result.hidden, entries, roles)
-  claim result.hidden.size == roles.count(role => role is :hidden)
+  claim result.text == spelled(result.parts, counted_outside(result), style)
+  claim if not roles.has(:shortened) {
+    counted(result.parts) == 0
+      and follows_roles(result.parts, result.hidden, entries, roles)
+      and result.hidden.size == roles.count(role => role is :hidden)
+  }
+
   claim if roles.all(role => role is :hidden) { result.parts.is_empty() }
   claim tells_all(result, style.locale) by { spelling_tells_all(result, style) }
   claim every priority: Int {

@@ -29,11 +29,28 @@ pub spec fn mentions(parts: [Part], wanted: Item?) -> Int {
   parts.sum(one_part => mentions_in(one_part, wanted))
 }
 
-// Each item is named, covered or hidden as often as it was given, and the count is of the hidden.
-pub spec fn accounts_for(phrase: Phrase, entries: [Entry]) -> Bool {
-  phrase.hidden_count == copies(phrase.hidden, none) and every wanted: Item? {
-    mentions(phrase.parts, wanted) + copies(phrase.hidden, wanted) == copies(entries, wanted)
+// The total of the counts that a part's groups have, at any depth.
+pub spec fn counted_in(one_part: Part) -> Int {
+  claim 0 <= result
+
+  match one_part {
+    :name(_) | :range(_) => 0
+    :group(sublist) => sublist.hidden_count + sublist.parts.sum(member => counted_in(member))
   }
+}
+
+pub spec fn counted(parts: [Part]) -> Int { parts.sum(one_part => counted_in(one_part)) }
+
+// What's left of the hidden count for the end of the outer list.
+pub spec fn counted_outside(phrase: Phrase) -> Int { phrase.hidden_count - counted(phrase.parts) }
+
+// Each item is named, covered or hidden as often as it was given, and the counts are of the hidden.
+pub spec fn accounts_for(phrase: Phrase, entries: [Entry]) -> Bool {
+  phrase.hidden_count == copies(phrase.hidden, none)
+    and counted_outside(phrase) >= 0
+    and every wanted: Item? {
+      mentions(phrase.parts, wanted) + copies(phrase.hidden, wanted) == copies(entries, wanted)
+    }
 }
 
 // An item, at any depth, has nothing but white space.
@@ -79,31 +96,40 @@ spec fn is_run(entries: [Entry]) -> Bool {
 }
 
 // Whatever its punctuation, the text has each name, each label, both ends of each range, and the
-// locale's words for the number that's hidden.
+// locale's words for each count.
 pub spec fn tells_all(phrase: Phrase, locale: Locale) -> Bool {
-  count = phrase.hidden_count
-  (every one_part in phrase.parts { tells_part(phrase.text, one_part) })
-    and if count > 0 {
-      if phrase.parts.is_empty() {
-        phrase.text == locale.count_alone(count)
-      } else {
-        phrase.text.bytes.contains(locale.count_of_others(count))
-      }
+  count = counted_outside(phrase)
+  (every one_part in phrase.parts { tells_part(phrase.text, one_part, locale) })
+    and tells_count(phrase.text, count, phrase.parts.is_empty(), locale)
+    and if phrase.parts.is_empty() and phrase.hidden_count > 0 {
+      phrase.text == locale.count_alone(phrase.hidden_count)
     }
 }
 
-spec fn tells_part(text: [u8], one_part: Part) -> Bool {
+spec fn tells_part(text: [u8], one_part: Part, locale: Locale) -> Bool {
   match one_part {
     :name(one) => text.contains(one.text)
     :range(run) => text.contains(run[0].text) and text.contains(run[run.size - 1].text)
     :group(sublist) => text.contains(sublist.label)
-      and every member in sublist.parts { tells_part(text, member) }
+      and tells_count(text, sublist.hidden_count, sublist.parts.is_empty(), locale)
+      and every member in sublist.parts { tells_part(text, member, locale) }
+  }
+}
+
+spec fn tells_count(text: [u8], count: Int, is_alone: Bool, locale: Locale) -> Bool {
+  if not 1 <= count <= Int.max_value() { return true }
+  if is_alone {
+    text.contains(locale.count_alone(count))
+  } else {
+    text.contains(locale.count_of_others(count))
   }
 }
 
 pub spec fn is_within(phrase: Phrase, room: Room) -> Bool {
   (if room.width is some(width) { room.measure(phrase.text) <= width })
-    and (if room.parts is some(most) { phrase.parts.size + min(phrase.hidden_count, 1) <= most })
+    and (if room.parts is some(most) {
+      phrase.parts.size + Int(counted_outside(phrase) > 0) <= most
+    })
 }
 
 pub spec fn has_room_for_count(room: Room, count: Int, locale: Locale) -> Bool {
@@ -195,6 +221,8 @@ spec fn turn(entries: [Entry], index: Int) -> Int {
 
 // Gives `role` to the first `count` entries to be hidden, and shows the rest.
 spec fn roles_hiding(entries: [Entry], count: Int, role: Role) -> [Role] {
+  claim role is :shortened or not result.has(:shortened)
+
   range_list(0, entries.size).map(i => if turn(entries, i) < count { role } else { Role.shown })
 }
 

@@ -4,6 +4,14 @@ part of prose
 
 // Returns the fullest phrase that fits, when the whole one is too long.
 fn with_groups_shortened(entries: [Entry], room: Room, style: Style) -> Phrase? {
+  claim if result is some(phrase) {
+    is_faithful(phrase, entries, style) and is_within(phrase, room)
+  }
+
+  claim if result is none and copies(entries, none) > 0 {
+    not has_room_for_count(room, copies(entries, none), style.locale)
+  }
+
   if entries.is_empty() { return none }
   var tree = Tree(entries, style.conjunction)
   (stop, phrase) = try first_that_fits(entries, tree, 0, tree.steps.size - 1, room, style)
@@ -26,6 +34,17 @@ fn first_that_fits(
   room: Room,
   style: Style,
 ) -> (Size, Phrase)? {
+  claim if result is some((_, phrase)) {
+    is_faithful(phrase, entries, style) and is_within(phrase, room)
+  }
+
+  claim if result is none
+      and last == tree.steps.size - 1
+      and hides_each(tree.steps, outer, entries.size)
+      and copies(entries, none) > 0 {
+    not has_room_for_count(room, copies(entries, none), style.locale)
+  }
+
   in_columns = Survey(tree, first, room.in_columns(), style)
   verdicts = in_columns.verdicts
   narrower = narrowing_among(in_columns.forecasts).filter(one => one.step < last)
@@ -38,10 +57,20 @@ fn first_that_fits(
     likely.sort()
   }
 
-  for start in likely + narrowing.last_items(1) + [last] {
+  starts = likely + narrowing.last_items(1) + [last]
+  for tried, start in starts {
+    invariant if tried == starts.size
+        and last == tree.steps.size - 1
+        and hides_each(tree.steps, outer, entries.size)
+        and copies(entries, none) > 0 {
+      not has_room_for_count(room, copies(entries, none), style.locale)
+    }
+
     var best = fitting(entries, tree.plan_at(start, verdicts), room, style) else continue
     var low = first, high = start
     while low < high {
+      invariant is_faithful(best, entries, style) and is_within(best, room)
+
       step = step_to_try(low, high, narrowing, trusts_estimate: high == start)
       if fitting(entries, tree.plan_at(step, verdicts), room, style) is some(fuller) {
         best = fuller
@@ -74,6 +103,17 @@ fn first_to_fit_as_filler(narrower: [Forecast], room: Room) -> Size? {
 
 // Returns the phrase for a plan, if it fits. A lone outer item is shown wherever it can be.
 fn fitting(entries: [Entry], plan: Plan, room: Room, style: Style) -> Phrase? {
+  claim if result is some(phrase) {
+    is_faithful(phrase, entries, style) and is_within(phrase, room)
+  }
+
+  claim plan.roles.size == entries.size
+  claim if result is none
+      and plan.roles.all(role => role is :hidden)
+      and copies(entries, none) > 0 {
+    not has_room_for_count(room, copies(entries, none), style.locale)
+  }
+
   phrase = compose(entries, plan.roles, style, plan.inner)
   if phrase.outer_count() == 1 {
     usual = compose(entries, recast(plan.roles, :shown), style, plan.inner)

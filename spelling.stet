@@ -5,12 +5,23 @@ part of prose
 
 // The parts in order, and then the count if there is one, with only the locale's words between.
 pub spec fn spelled(parts: [Part], count: Int, style: Style) -> [u8] {
-  locale = style.locale
-  named = parts.map(one_part => part_words(one_part, locale))
-  if not 1 <= count <= Int.max_value() { return list_words(named, style.conjunction, locale).text }
-  if parts.is_empty() { return locale.count_alone(count) }
+  named = parts.map(one_part => part_words(one_part, style.locale))
+  counted_words(named, count, style.conjunction, style.locale).text
+}
+
+spec fn counted_words(
+  named: [Words],
+  count: Int,
+  conjunction: Conjunction,
+  locale: Locale,
+) -> Words {
+  if not 1 <= count <= Int.max_value() { return list_words(named, conjunction, locale) }
+  if named.is_empty() {
+    return Words { text: locale.count_alone(count), strongest: :unbroken }
+  }
+
   others = Words { text: locale.count_of_others(count), strongest: :unbroken }
-  list_words(named + [others], style.conjunction, locale).text
+  list_words(named + [others], conjunction, locale)
 }
 
 // A piece whose text has no limit on its size.
@@ -28,7 +39,7 @@ spec fn part_words(one_part: Part, locale: Locale) -> Words {
     }
     :group(sublist) => {
       inner = sublist.parts.map(member => part_words(member, locale))
-      members = list_words(inner, sublist.conjunction, locale)
+      members = counted_words(inner, sublist.hidden_count, sublist.conjunction, locale)
       if sublist.label == "" { members } else { labeled_words(sublist.label, members, locale) }
     }
   }

@@ -151,20 +151,37 @@ fn Surveyor.narrowest(self) -> i128? {
 
 // What's shown once the steps up to `step` are taken. A lone outer item is still hidden.
 fn Tree.plan_at(self, step: Size, verdicts: Verdicts) -> Plan {
+  claim every taken in @steps[..=step] {
+    if taken.spot.branch == outer { result.roles.get(taken.spot.index) is some(:hidden) }
+  }
+
   var plans = @branches.map(branch => Plan { roles: all_shown(branch.entries) })
   var counts = List.filled(@branches.size, 0)
   for taken in @steps[..=step] { counts[taken.spot.branch] += taken.item_count }
-  for taken in @steps[..=step] {
+  for at, taken in @steps[..=step] {
+    invariant every done in @steps[..at] {
+      if done.spot.branch == outer {
+        plans.size > 0 and plans[outer].roles.get(done.spot.index) is some(:hidden)
+      }
+    }
+
     Spot { branch, index } = taken.spot
     if branch == outer or counts[branch] > 1 { plans[branch].roles[index] = :hidden }
   }
 
   // Each plan is finished before the one that it goes in, which collects them from the last.
   loop {
+    invariant every taken in @steps[..=step] {
+      if taken.spot.branch == outer {
+        plans.size > 0 and plans[outer].roles.get(taken.spot.index) is some(:hidden)
+      }
+    }
+
     var plan = plans.pop() else panic("the outer list is the last to be finished")
     plan.inner.reverse()
     branch = plans.size
-    spot = @branches[branch].parent else return plan
+    if branch == outer { return plan }
+    spot = @branches[branch].parent else panic("only the outer list has no parent")
     edit around = plans[spot.branch]
     if around.roles[spot.index] is :shown and not verdicts.is_whole(branch, step) {
       around.roles[spot.index] = :shortened

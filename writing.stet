@@ -50,6 +50,9 @@ fn join_with_count(
   conjunction: Conjunction,
   locale: Locale,
 ) -> Piece {
+  claim words_of(result)
+    == counted_words((old pieces).map(piece => words_of(piece)), hidden_count, conjunction, locale)
+
   if hidden_count > 0 {
     if pieces.is_empty() { return Piece { text: locale.count_alone(hidden_count) } }
     pieces.push(write_count(hidden_count, locale))

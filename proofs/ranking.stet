@@ -27,14 +27,20 @@ spec fn is_shortening(
     }
 }
 
-// The claims on `fit` that hold however much is hidden.
-spec fn is_sound(phrase: Phrase, entries: [Entry], room: Room, style: Style) -> Bool {
+// The claims that hold of every phrase, whatever it hides and whether or not it fits.
+spec fn is_faithful(phrase: Phrase, entries: [Entry], style: Style) -> Bool {
   accounts_for(phrase, entries)
     and has_no_gaps(phrase.parts)
-    and is_within(phrase, room)
-    and hides_least_important(phrase)
-    and phrase.text == spelled(phrase.parts, phrase.hidden_count, style)
+    and phrase.text == spelled(phrase.parts, counted_outside(phrase), style)
     and tells_all(phrase, style.locale)
+}
+
+// The claims on `fit` that hold however much is hidden, if groups stay whole.
+spec fn is_sound(phrase: Phrase, entries: [Entry], room: Room, style: Style) -> Bool {
+  is_faithful(phrase, entries, style)
+    and is_within(phrase, room)
+    and counted(phrase.parts) == 0
+    and hides_least_important(phrase)
     and names_a_lone_item_if_it_fits(phrase, entries, room, style)
 }
 
@@ -125,4 +131,15 @@ proof fn includes_itself(entries: [Entry], last: Int, size: Int) {
 proof fn no_more_entries_than_items(entries: [Entry]) {
   require has_no_empty_group(entries)
   claim entries.size <= copies(entries, none)
+}
+
+// There's a step for each of a branch's entries.
+spec fn hides_each(steps: [Step], branch: Int, size: Int) -> Bool {
+  every index in 0..size {
+    any step in steps { step.spot.branch == branch and step.spot.index == index }
+  }
+}
+
+spec fn has_step_at(ranked: [RankedStep], spot: Spot) -> Bool {
+  any one in ranked { one.step.spot == spot }
 }

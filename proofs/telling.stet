@@ -4,53 +4,66 @@
 part of prose
 
 proof fn spelling_tells_all(phrase: Phrase, style: Style) {
-  claim if phrase.text == spelled(phrase.parts, phrase.hidden_count, style) {
+  claim if phrase.text == spelled(phrase.parts, counted_outside(phrase), style) {
     tells_all(phrase, style.locale)
   }
 
-  if phrase.text != spelled(phrase.parts, phrase.hidden_count, style) { return }
+  if phrase.text != spelled(phrase.parts, counted_outside(phrase), style) { return }
   locale = style.locale
   text = phrase.text
   named = phrase.parts.map(one_part => part_words(one_part, locale))
-  if phrase.hidden_count <= 0 {
-    list_is_told(text, named, style.conjunction, locale)
-  } else if not phrase.parts.is_empty() {
-    others = Words { text: locale.count_of_others(phrase.hidden_count), strongest: :unbroken }
-    list_is_told(text, named + [others], style.conjunction, locale)
-  }
-
-  prove every i, one_part in phrase.parts { tells_part(text, one_part) } by {
+  counted_list_is_told(text, named, counted_outside(phrase), style.conjunction, locale)
+  prove every i, one_part in phrase.parts { tells_part(text, one_part, locale) } by {
     prove text.bytes.contains(named[i].text)
     part_is_told(text, one_part, locale)
   }
 }
 
 // An item with no position can't be inside a range, so if it's mentioned, it's named.
-proof fn loose_item_is_told(text: [u8], parts: [Part], one: Item) {
+proof fn loose_item_is_told(text: [u8], parts: [Part], one: Item, locale: Locale) {
   require one.position is none
-  require every one_part in parts { is_gapless(one_part) and tells_part(text, one_part) }
+  require every one_part in parts { is_gapless(one_part) and tells_part(text, one_part, locale) }
   claim mentions(parts, one) == 0 or text.contains(one.text)
 }
 
 proof fn part_is_told(text: [u8], one_part: Part, locale: Locale) {
   require text.contains(part_words(one_part, locale).text)
-  claim tells_part(text, one_part)
+  claim tells_part(text, one_part, locale)
 
   match one_part {
     :name(_) => {}
     :range(run) => pattern_is_told(text, locale.range, run[0].text, run[run.size - 1].text, locale)
     :group(sublist) => {
       inner = sublist.parts.map(member => part_words(member, locale))
-      members = list_words(inner, sublist.conjunction, locale)
+      members = counted_words(inner, sublist.hidden_count, sublist.conjunction, locale)
       if sublist.label != "" {
         pattern_is_told(text, locale.labeled, sublist.label, members.text, locale)
       }
 
-      list_is_told(text, inner, sublist.conjunction, locale)
-      prove every i, member in sublist.parts { tells_part(text, member) } by {
+      counted_list_is_told(text, inner, sublist.hidden_count, sublist.conjunction, locale)
+      prove every i, member in sublist.parts { tells_part(text, member, locale) } by {
         part_is_told(text, member, locale)
       }
     }
+  }
+}
+
+proof fn counted_list_is_told(
+  text: [u8],
+  named: [Words],
+  count: Int,
+  conjunction: Conjunction,
+  locale: Locale,
+) {
+  require text.contains(counted_words(named, count, conjunction, locale).text)
+  claim every words in named { text.contains(words.text) }
+  claim tells_count(text, count, named.is_empty(), locale)
+
+  if not 1 <= count <= Int.max_value() {
+    list_is_told(text, named, conjunction, locale)
+  } else if not named.is_empty() {
+    others = Words { text: locale.count_of_others(count), strongest: :unbroken }
+    list_is_told(text, named + [others], conjunction, locale)
   }
 }
 
