@@ -47,7 +47,7 @@ fn all_shown(entries: [Entry]) -> List<Role> { List.filled(entries.size, Role.sh
 // item stood, and sorted by position. Groups that have no items are left out.
 fn arranged(entries: [Entry]) -> List<Entry> {
   claim every wanted: Item? { copies(result, wanted) == copies(entries, wanted) }
-  claim has_no_empty_group(result)
+  claim has_no_empty_group(result) and every entry in result { entries.has(entry) }
 
   var first_places = Map<Str, Int>(), keyed = List<((Int, Int), Entry)>()
   keyed.reserve(entries.size)
@@ -94,7 +94,7 @@ fn outline(
     mentions(result.parts, wanted) + copies(result.hidden, wanted) == copies(entries, wanted)
   }
 
-  claim has_no_gaps(result.parts)
+  claim has_no_gaps(result.parts) and groups_add_up(result.parts, entries)
   claim every priority: Int {
     if divides_at(entries, roles, priority) { is_divided_at(result.parts, result.hidden, priority) }
   }
@@ -118,6 +118,7 @@ fn outline(
       mentions(parts, wanted) + copies(hidden, wanted) == copies(entries[..start], wanted)
     }
 
+    invariant groups_add_up(parts, entries)
     invariant own_count >= 0 and own_count + counted(parts) == copies(hidden, none)
     invariant if not roles.has(:shortened) { counted(parts) == 0 }
     invariant if not roles.has(:shortened) {
@@ -160,6 +161,7 @@ fn split_group(entry: Entry, plan: Plan, shortest_range: RangeSize) -> (Part, En
   }
 
   claim is_gapless(result.0) and counted_in(result.0) == copies_in(result.1, none)
+  claim stands_for(result.0, entry)
 
   :group(Group { entries, conjunction, label }) = entry else panic("only groups are shortened")
   Outline { parts, hidden, own_count } =
@@ -185,7 +187,7 @@ fn bare_names(entry: Entry) -> List<Part> {
 fn parts_for_run(run: [Entry], shortest_range: RangeSize) -> List<Part> {
   proved require is_run(run)
   claim every wanted: Item? { mentions(result, wanted) == copies(run, wanted) }
-  claim has_no_gaps(result) and counted(result) == 0
+  claim has_no_gaps(result) and counted(result) == 0 and groups_add_up(result, run)
   claim every priority: Int {
     if (every entry in run { entry_reaches(entry, priority) }) { parts_reach(result, priority) }
   }
@@ -221,6 +223,7 @@ fn Entry.as_item(self) -> Item {
 fn part_for(entry: Entry, shortest_range: RangeSize) -> Part {
   claim every wanted: Item? { mentions_in(result, wanted) == copies_in(entry, wanted) }
   claim is_gapless(result) and counted_in(result) == 0
+  claim result is not :group(_) or stands_for(result, entry)
   claim every priority: Int {
     part_reaches(result, priority) == entry_reaches(entry, priority)
   }

@@ -76,6 +76,7 @@ NoRoom is Shown {
 // Joins all of the entries into one phrase.
 pub fn join(entries: [Entry], style: Style = Style {}) -> Phrase fails BlankItem {
   claim if succeeds { accounts_for(result, entries) and result.hidden.is_empty() }
+  claim if succeeds { groups_add_up(result.parts, entries) }
   claim if succeeds {
     has_no_gaps(result.parts) and result.text == spelled(result.parts, 0, style)
   }
@@ -109,6 +110,7 @@ pub fn join_texts(texts: [Str], style: Style = Style {}) -> Text fails BlankItem
 pub fn fit(entries: [Entry], room: Room, style: Style = Style {}) -> Phrase
     fails BlankItem | NoRoom {
   claim if succeeds { accounts_for(result, entries) and has_no_gaps(result.parts) }
+  claim if succeeds { groups_add_up(result.parts, entries) }
   claim if succeeds { is_within(result, room) }
   claim if succeeds {
     result.text == spelled(result.parts, counted_outside(result), style)
@@ -176,6 +178,7 @@ fn refuse_blank_items(entries: [Entry]) fails BlankItem {
 fn compose(entries: [Entry], roles: [Role], style: Style, inner: [Plan] = []) -> Phrase {
   require roles.size == entries.size
   claim accounts_for(result, entries) and has_no_gaps(result.parts)
+  claim groups_add_up(result.parts, entries)
   claim result.text == spelled(result.parts, counted_outside(result), style)
   claim if not roles.has(:shortened) {
     counted(result.parts) == 0

@@ -53,6 +53,27 @@ pub spec fn accounts_for(phrase: Phrase, entries: [Entry]) -> Bool {
     }
 }
 
+// Every group that's read, at any depth, stands for one that was given in the list that it's in.
+pub spec fn groups_add_up(parts: [Part], entries: [Entry]) -> Bool {
+  every one_part in parts {
+    one_part is not :group(_) or any entry in entries { stands_for(one_part, entry) }
+  }
+}
+
+// The part has the group's label and conjunction. It only mentions that group's items, and its
+// counts make up the rest of them.
+spec fn stands_for(one_part: Part, entry: Entry) -> Bool {
+  :group(sublist) = one_part else return false
+  :group(given) = entry else return false
+  sublist.label == given.label
+    and sublist.conjunction == given.conjunction
+    and (every wanted: Item? { mentions_in(one_part, wanted) <= copies_in(entry, wanted) })
+    and mentions_in(one_part, none) + counted_in(one_part) == copies_in(entry, none)
+    and every member in sublist.parts {
+      member is not :group(_) or any inner in given.entries { stands_for(member, inner) }
+    }
+}
+
 // An item, at any depth, has nothing but white space.
 pub spec fn has_a_blank(entries: [Entry]) -> Bool {
   any entry in entries { holds_a_blank(entry) }

@@ -30,6 +30,7 @@ spec fn is_shortening(
 // The claims that hold of every phrase, whatever it hides and whether or not it fits.
 spec fn is_faithful(phrase: Phrase, entries: [Entry], style: Style) -> Bool {
   accounts_for(phrase, entries)
+    and groups_add_up(phrase.parts, entries)
     and has_no_gaps(phrase.parts)
     and phrase.text == spelled(phrase.parts, counted_outside(phrase), style)
     and tells_all(phrase, style.locale)
