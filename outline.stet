@@ -101,6 +101,7 @@ fn outline(
 
   claim result.own_count >= 0
     and result.own_count + counted(result.parts) == copies(result.hidden, none)
+  claim if not roles.has(:hidden) { result.own_count == 0 }
   claim if roles.all(role => role is :hidden) { result.parts.is_empty() }
   claim if not roles.has(:shortened) {
     counted(result.parts) == 0

@@ -132,6 +132,10 @@ pub fn fit(entries: [Entry], room: Room, style: Style = Style {}) -> Phrase
     names_a_lone_item_if_it_fits(result, arranged(entries), room, style)
   }
 
+  claim if succeeds and room.shortens_groups {
+    shows_a_lone_item_if_it_fits(result, arranged(entries), room, style)
+  }
+
   claim (fails BlankItem) == has_a_blank(entries)
   claim if fails NoRoom and count_items(entries) > 0 {
     not has_room_for_count(room, count_items(entries), style.locale)
@@ -186,6 +190,7 @@ fn compose(entries: [Entry], roles: [Role], style: Style, inner: [Plan] = []) ->
       and result.hidden.size == roles.count(role => role is :hidden)
   }
 
+  claim if not roles.has(:hidden) { counted_outside(result) == 0 }
   claim if roles.all(role => role is :hidden) { result.parts.is_empty() }
   claim tells_all(result, style.locale) by { spelling_tells_all(result, style) }
   claim every priority: Int {

@@ -280,6 +280,32 @@ spec fn names_a_lone_item_if_it_fits(
   not is_within(whole, room) and not is_within(named, room) and names_instead(named, phrase.hidden)
 }
 
+// If the outer count is one, that item wouldn't fit as usual or by its name alone, with the same
+// plans for the groups.
+spec fn shows_a_lone_item_if_it_fits(
+  phrase: Phrase,
+  entries: [Entry],
+  room: Room,
+  style: Style,
+) -> Bool {
+  counted_outside(phrase) != 1 or any plan: Plan {
+    plan.roles.size == entries.size
+      and phrase == compose(entries, plan.roles, style, plan.inner)
+      and not is_within(phrase_unhiding(entries, plan, :shown, style), room)
+      and not is_within(phrase_unhiding(entries, plan, :apart, style), room)
+  }
+}
+
+// The phrase for a plan, once the outer entries that it hides have another role.
+spec fn phrase_unhiding(entries: [Entry], plan: Plan, instead: Role, style: Style) -> Phrase {
+  compose(
+    entries,
+    plan.roles.map(role => if role is :hidden { instead } else { role }),
+    style,
+    plan.inner,
+  )
+}
+
 // The phrase hides nothing, and has each of these entries' items by name.
 spec fn names_instead(named: Phrase, hidden: [Entry]) -> Bool {
   named.hidden.is_empty() and every entry in hidden { is_named(entry, named.parts) }

@@ -4,10 +4,7 @@ part of prose
 
 // Returns the fullest phrase that fits, when the whole one is too long.
 fn with_groups_shortened(entries: [Entry], room: Room, style: Style) -> Phrase? {
-  claim if result is some(phrase) {
-    is_faithful(phrase, entries, style) and is_within(phrase, room)
-  }
-
+  claim if result is some(phrase) { is_sound_inside_groups(phrase, entries, room, style) }
   claim if result is none and copies(entries, none) > 0 {
     not has_room_for_count(room, copies(entries, none), style.locale)
   }
@@ -34,10 +31,7 @@ fn first_that_fits(
   room: Room,
   style: Style,
 ) -> (Size, Phrase)? {
-  claim if result is some((_, phrase)) {
-    is_faithful(phrase, entries, style) and is_within(phrase, room)
-  }
-
+  claim if result is some((_, phrase)) { is_sound_inside_groups(phrase, entries, room, style) }
   claim if result is none
       and last == tree.steps.size - 1
       and hides_each(tree.steps, outer, entries.size)
@@ -69,7 +63,7 @@ fn first_that_fits(
     var best = fitting(entries, tree.plan_at(start, verdicts), room, style) else continue
     var low = first, high = start
     while low < high {
-      invariant is_faithful(best, entries, style) and is_within(best, room)
+      invariant is_sound_inside_groups(best, entries, room, style)
 
       step = step_to_try(low, high, narrowing, trusts_estimate: high == start)
       if fitting(entries, tree.plan_at(step, verdicts), room, style) is some(fuller) {
@@ -103,10 +97,7 @@ fn first_to_fit_as_filler(narrower: [Forecast], room: Room) -> Size? {
 
 // Returns the phrase for a plan, if it fits. A lone outer item is shown wherever it can be.
 fn fitting(entries: [Entry], plan: Plan, room: Room, style: Style) -> Phrase? {
-  claim if result is some(phrase) {
-    is_faithful(phrase, entries, style) and is_within(phrase, room)
-  }
-
+  claim if result is some(phrase) { is_sound_inside_groups(phrase, entries, room, style) }
   claim plan.roles.size == entries.size
   claim if result is none
       and plan.roles.all(role => role is :hidden)

@@ -45,6 +45,13 @@ spec fn is_sound(phrase: Phrase, entries: [Entry], room: Room, style: Style) -> 
     and names_a_lone_item_if_it_fits(phrase, entries, room, style)
 }
 
+// The same, if groups may be shortened.
+spec fn is_sound_inside_groups(phrase: Phrase, entries: [Entry], room: Room, style: Style) -> Bool {
+  is_faithful(phrase, entries, style)
+    and is_within(phrase, room)
+    and shows_a_lone_item_if_it_fits(phrase, entries, room, style)
+}
+
 // The entries that were hidden had that role, and those that were kept apart have their own names.
 spec fn follows_roles(parts: [Part], hidden: [Entry], entries: [Entry], roles: [Role]) -> Bool {
   roles.size == entries.size
