@@ -36,9 +36,43 @@ demo/main.stet is a longer example.
 
 - A `Phrase` has its `text`, the `parts` that it mentions, the `hidden` entries and their `hidden_count`.
 - A `Room` limits the `width`, the number of `parts`, or both. Width is in terminal columns, unless you
-  give a `measure` of your own, such as bytes.
+  give a `measure` of your own, such as bytes. `shortens_groups` is described below.
 - A `Style` has the `locale`, the `conjunction` (`:all_of` or `:one_of`) and the `shortest_range` (3).
 - An item whose text is empty or only white space fails the call with `BlankItem`.
+
+## Shortening inside groups
+`fit` shows or hides a group whole, unless the room has `shortens_groups`. Then a labeled group, at any
+depth, can hide members behind a count of its own.
+
+```stet
+import words/prose { Room, group, items }
+
+fn main() {
+  designers = ["Annabel", "Bernard", "Cynthia", "Dominic", "Eleanor", "Francis", "Gabriel", "Harriet"]
+  teams = [
+    group(items(designers), label: "Design"),
+    group(items(["Isadora", "Jocelyn", "Kenneth", "Lucinda"]), label: "Sales"),
+  ]
+
+  // 12 items
+  Console.print(prose.fit(teams, Room { width: 90 }).text)
+
+  // Design (Annabel, Bernard, and six others) and Sales (Isadora, Jocelyn, and two others)
+  phrase = prose.fit(teams, Room { width: 90, shortens_groups: true })
+  Console.print(phrase.text)
+
+  // Design (Cynthia, Dominic, Eleanor, Francis, Gabriel, and Harriet) and Sales (Kenneth and Lucinda)
+  Console.print(prose.join(phrase.hidden).text)
+}
+```
+
+- The lowest priority is hidden first, wherever it is. Within one priority, members go first, from the
+  group that has the most left, and then labels and outer entries. NOTES.md has the exact order.
+- A group's count is never one, and a group is shown in full if shortening it wouldn't save columns. An
+  unlabeled group stays whole.
+- A phrase's `hidden_count` is the total of all its counts. Each group in `parts` has a `hidden_count` of
+  its own, and `phrase.outer_count()` is the count at the end of the outer list.
+- In `hidden`, a shortened group has its label, its conjunction and only what it hid.
 
 ## Locales
 `english()` is the default, and `british_english()` and `spanish()` come with it. Any other is a
@@ -71,12 +105,20 @@ These hold for any entries, locale and room, in calls that return. rules.stet an
 define their terms.
 - Each item is in the phrase's `parts` or in `hidden` exactly as often as you gave it, and
   `hidden_count` is the number of hidden items.
+- Each group in `parts`, at any depth, adds up by itself. It has the label and the conjunction of a group
+  that you gave in that list, it only names or covers that group's items, and the counts inside it come
+  to the number that's left.
 - Each range in `parts`, at any depth, has an item of yours for every position from its first to its last.
-- The `text` is exactly the `parts` in order and then the count, joined by the locale's patterns. So
-  it has every name and label in `parts`, both ends of each range, and the locale's words for
-  `hidden_count`.
+- The `text` is exactly the `parts` in order and then the outer count, joined by the locale's patterns. So
+  it has every name and label in `parts`, both ends of each range, and the locale's words for each count.
   What `join_texts` returns has every text that you gave it.
 - What `fit` returns is within the room. If the phrase that `join` gives would fit, it returns that.
+- A call fails with `BlankItem` exactly when an item is blank. `fit` only fails with `NoRoom` on a
+  list of items when the count alone doesn't fit.
+- A pattern that `Pattern.parse` accepts keeps all of its words, in order.
+
+Without `shortens_groups`:
+- No group has a count of its own.
 - No hidden item has a higher priority than an item that's named or covered outside a group, or than
   the most important item of a group that's shown. In a tie, the entry that would come later in the
   phrase is hidden first.
@@ -84,19 +126,21 @@ define their terms.
   count if the phrase with just the most important entry shown is too long.
 - If `fit` hides just one item, the whole phrase wouldn't fit, and nor would the one that names that
   item in its place, outside any range and without any group's label.
-- A call fails with `BlankItem` exactly when an item is blank. `fit` only fails with `NoRoom` on a
-  list of items when the count alone doesn't fit.
-- A pattern that `Pattern.parse` accepts keeps all of its words, in order.
+
+With it:
+- If the outer count is one, the same phrase wouldn't fit with that item shown as usual, or by name alone.
 
 ### Where the proofs stop
 - They take a locale and a measure as given. They don't say that its words are good English or
   Spanish, or that its words for 12 mean twelve.
 - They'd allow a run to be named in full, and entries to be put in any order. The fuller phrases that
   `fit` is proved to have ruled out are ordered and collapsed by the package's own code.
-- They follow items, and not groups. They'd allow a group in `parts` to lose its label, change its
-  conjunction, or have other members than you gave it.
+- They follow the items in `hidden`, but not the groups around them. They'd also allow the items of a
+  group to be named without its label.
 - They rule out showing one more entry, but not several more. Hiding less can complete a range, which
   shortens the phrase. They'd also allow `NoRoom` when a phrase is shorter than the count alone, and fits.
+- With `shortens_groups`, they don't say what's hidden first, or that no more is hidden than has to be.
+  That a group's count isn't one is checked on every call.
 - `fit` keeps to the room, and to the rules about the entry hidden last and a lone item, because it
   writes those phrases out and measures them on every call. Nothing is proved about the estimate
   that tells it which to try.
@@ -104,15 +148,19 @@ define their terms.
   are only checked at run time.
 
 ## What's only tested
-- The order of the entries, that every run is collapsed, and that a group keeps its members, its label
-  and its conjunction. These are compared with a plain model in all three locales, with either
-  conjunction and with nested groups.
+- The order of the entries, that every run is collapsed, and that a group that's shown keeps its label.
+  These are compared with a plain model in all three locales, with either conjunction and with nested
+  groups.
+- With `shortens_groups`: priority and the order of hiding, which members come back, when a group is
+  shown in full, and the groups in `hidden`. These are compared with a model that writes out every step.
 - That no fuller phrase at all would fit, and that none fits when `fit` fails with `NoRoom`, against
-  the same model. These only hold if a text's width is the sum of its pieces', or never falls as the
+  the same models. These only hold if a text's width is the sum of its pieces', or never falls as the
   text gains columns.
 - That the punctuation shows where each part of the outer list ends.
 - The words of the three locales, including their counts and Spanish "e" and "u".
 - Which patterns `Pattern.parse` refuses, and which entry a `BlankItem` points to.
-- Speed. Shortening 200,000 items takes about 0.2 s, or 0.5 s with a measure that adds padding. Time
-  and memory grow with the square of how deeply groups are nested: 1,000 levels take about 0.2 s and
-  90 MB, and 4,000 take 1.4 GB. So limit the depth of groups that you build from outside input.
+- Speed. Shortening 200,000 items takes about 0.2 s, or 0.5 s with a measure that adds padding. With
+  `shortens_groups` it takes 0.3 to 1 s, in one group or in 50,000, and up to about 3 s with a measure
+  that doesn't add up. Time and memory grow with the square of how deeply groups are nested: 1,000
+  levels take about 0.2 s and 90 MB, and 4,000 take 1.4 GB. So limit the depth of groups that you build
+  from outside input.
