@@ -62,10 +62,6 @@ fn TreeBuilder.add(edit self, take empty: Branch, take entries: List<Entry>, dep
 
   var members = List<Size>()
   for index, entry in take entries {
-    invariant every spot: Spot {
-      if has_step_at(old @ranked, spot) { has_step_at(@ranked, spot) }
-    }
-
     invariant every done in 0..index { has_step_at(@ranked, Spot { branch, index: done }) }
 
     step = Step {
@@ -96,13 +92,7 @@ fn TreeBuilder.add(edit self, take empty: Branch, take entries: List<Entry>, dep
 
   members.reverse()
   members.sort_by_int(at => @ranked[at].step.priority)
-  spec unranked = @ranked
-  for gone, at in members {
-    invariant @ranked.size == unranked.size
-      and every i, one in unranked { @ranked[i].step == one.step }
-
-    @ranked[at].urgency = members.size - gone
-  }
+  for gone, at in members { @ranked[at].urgency = members.size - gone }
 }
 
 fn Entry.is_labeled(self) -> Bool { self is :group(inner) and not inner.label.is_empty() }

@@ -51,11 +51,7 @@ fn least_shortened(entries: [Entry], room: Room, style: Style) -> Phrase? {
   // last cutoff, which gives the bare count.
   promising = promising_steps(entries, cutoffs, room, style)
   steps = promising.first_items(most_promising) + narrowing.last_items(1) + [cutoffs.size - 1]
-  for tried, step in steps {
-    invariant if tried == steps.size {
-      not is_within(phrase_hiding(entries, entries.size, :hidden, style), room)
-    }
-
+  for step in steps {
     if shortened(entries, cutoffs[step], room, style) is some(phrase) {
       return with_more_shown(phrase, entries, cutoffs[..step], narrowing, room, style)
     }

@@ -99,7 +99,6 @@ pub fn join_texts(texts: [Str], style: Style = Style {}) -> Text fails BlankItem
   phrase = join(items(texts), style)
   prove every i, text in texts { phrase.text.contains(text) } by {
     prove items(texts)[i] == :item(Item { text })
-    prove copies(items(texts), Item { text }) > 0
     loose_item_is_told(phrase.text, phrase.parts, Item { text }, style.locale)
   }
 
@@ -192,12 +191,17 @@ fn compose(entries: [Entry], roles: [Role], style: Style, inner: [Plan] = []) ->
 
   claim if not roles.has(:hidden) { counted_outside(result) == 0 }
   claim if roles.all(role => role is :hidden) { result.parts.is_empty() }
-  claim tells_all(result, style.locale) by { spelling_tells_all(result, style) }
+  claim tells_all(result, style.locale)
   claim every priority: Int {
     if divides_at(entries, roles, priority) { is_divided_at(result.parts, result.hidden, priority) }
   }
 
   Outline { parts, hidden, own_count } = outline(entries, roles, style.shortest_range, inner)
   hidden_count = own_count + counted_in_groups(parts)
-  Phrase { text: write_phrase(parts, own_count, style), parts, hidden, hidden_count }
+  phrase = Phrase { text: write_phrase(parts, own_count, style), parts, hidden, hidden_count }
+
+  // The count that's written at the end is what the groups' counts leave of the total.
+  prove phrase.text == spelled(phrase.parts, counted_outside(phrase), style)
+  proof spelling_tells_all(phrase, style)
+  phrase
 }

@@ -53,6 +53,7 @@ fn first_that_fits(
 
   starts = likely + narrowing.last_items(1) + [last]
   for tried, start in starts {
+    // The phrase that's tried last is the bare count, if every step has been taken by then.
     invariant if tried == starts.size
         and last == tree.steps.size - 1
         and hides_each(tree.steps, outer, entries.size)
@@ -63,8 +64,6 @@ fn first_that_fits(
     var best = fitting(entries, tree.plan_at(start, verdicts), room, style) else continue
     var low = first, high = start
     while low < high {
-      invariant is_sound_inside_groups(best, entries, room, style)
-
       step = step_to_try(low, high, narrowing, trusts_estimate: high == start)
       if fitting(entries, tree.plan_at(step, verdicts), room, style) is some(fuller) {
         best = fuller
