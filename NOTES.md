@@ -1,16 +1,15 @@
 # Notes
 
 ## Open questions about the spec
-All three are about shortening inside groups.
-- **Should groups hide more to make room for a lone outer item?** Here they don't. Each step tries the
-  item as usual, by name and as a count, so "Design (Ann and six others) and one other" can win over
-  "Design (seven items) and Bartholomew". The alternative is to go on hiding members until the name fits.
-- **What does a group save, if it holds other groups?** Here it's compared with its whole text, with
-  nothing hidden at any depth. So once an inner group saves enough, "Al and Bo" beside it can become
-  "two others". The alternative is to judge each count by itself.
-- **May a form look past the next word?** Here the widths of shortened groups are worked out from how
-  each text begins. If a form's test reads further and changes the width, the phrase still fits and
-  adds up, but may not be the fullest. The alternative takes quadratic time.
+Both are about passing over an item that's too long. The ticket asks for it of any such item, but it
+doesn't name rules 6 and 7 below, so they win where they clash with it.
+- **May an important item be passed over for less important ones?** Here it isn't, by rule 6. It goes first
+  among those of its own priority, and all that's less important is hidden with it. So a long name of
+  priority 1, with notes.txt and logo.svg of priority 0, still gives "three items". The alternative is
+  "notes.txt, logo.svg, and one other", which needs a fourth exception to rule 6.
+- **Is an item passed over even if the phrase fits before its turn comes?** Here it isn't, by rule 7. That
+  takes a locale or a measure in which a smaller count saves more than another name costs. The
+  alternative is to hide every item that's too long in one step, and show less than there's room for.
 
 ## Rules that must always hold
 1. Nothing is lost or told twice: the items named, covered by a range or counted add up to the
@@ -24,6 +23,19 @@ All three are about shortening inside groups.
    three exceptions below. A label or an unlabeled group ranks as its most important item.
 7. I never get less than there was room for: undoing the last step of hiding wouldn't have fitted.
 8. Unless I ask for groups to be shortened, each is shown or hidden whole, and the option costs me no time.
+9. If none of my items is too long, passing over changes nothing in my answer.
+10. An item that's passed over is counted once, and I get it back with the hidden entries.
+
+## Passing over an item that's too long
+- An item is too long if the phrase with just its name and a count of all the other items, at any depth,
+  is wider than the room, in the call's own locale, conjunction and measure. A limit on parts makes
+  nothing too long.
+- Only an item of the outer list that has no position is passed over.
+- Such items are hidden before anything else of their priority, the later first, whether or not groups
+  are shortened. They keep their usual places among the hidden entries.
+- Nothing is passed over if the whole phrase fits, or would with the entry that usually goes first named
+  as a lone item: "Bartholomew and Al" for "Bartholomew and QA (Al)".
+- Fitting 200,000 items takes a few seconds at most, however many are too long.
 
 ## Shortening inside groups
 - A labeled group, at any depth, can hide members behind a count of its own. A member is an item or an
@@ -31,7 +43,8 @@ All three are about shortening inside groups.
 - A group's count comes last, joined by the group's conjunction, under the usual rules for ranges,
   semicolons and forms. With nothing else shown, it's the bare count: "Sales (four items)".
 - Hiding a label hides its whole group, whose items join the count of the list around it.
-- Each step hides one thing, lowest priority first, wherever it is. Within one priority:
+- Each step hides one thing, lowest priority first, wherever it is. Within one priority, after any items
+  that are passed over:
   1. Members go first, each from the group that has the most members left, counting its more important
      ones too. In a tie, the member that's later in the phrase goes.
   2. Then labels and the outer list's other entries go, the deepest first, and then the later.
@@ -41,19 +54,21 @@ All three are about shortening inside groups.
   1. A group's count is never one. That item stays shown as usual until another joins it.
   2. A group is shown in full if shortening it wouldn't save columns, whatever the room's measure.
      Inner groups are settled first. Only the group's own text is compared, and not the marks around it.
+     A group that holds groups is compared with its whole text, with nothing hidden at any depth.
   3. If the outer count would be one, that item is shown wherever that fits, whatever the groups hide:
-     as usual if possible, or else by name alone.
+     as usual if possible, or else by name alone. Groups don't hide more to make room for it.
 - A limit on parts counts only the outer list.
 - The hidden count is the total of all the counts. Among the hidden entries, a shortened group stands in
   its place, with its label, its conjunction and only what it hid.
 - Fitting 200,000 items takes a few seconds at most, in one group or in 50,000.
 
 ## Other rules that a user would notice
-- Among equally important outer entries, the later ones are hidden first. Those that remain keep their order.
+- Among equally important outer entries, those that are passed over are hidden first, and then the later
+  ones. Those that remain keep their order.
 - A group that's kept whole shows its minor members, even while a more important item is hidden.
 - A lone item loses its label rather than be counted: "Bob and Ann" for "Bob and Engineering (Ann)".
-- Priority is strict. If the most important item is too long, the phrase is a bare count, even though
-  a lesser item would fit.
+- Priority is strict. If every entry of the highest priority is too long, the phrase is a bare count,
+  even though a lesser item would fit.
 - Hiding more can lengthen a phrase. The fullest one that fits is still found, if the measure adds up
   over a text's pieces or grows with its columns. With any other, such as lines that wrap at spaces, a
   phrase that shows several more entries may be missed.
