@@ -73,6 +73,8 @@ fn main() {
 - A phrase's `hidden_count` is the total of all its counts. Each group in `parts` has a `hidden_count` of
   its own, and `phrase.outer_count()` is the count at the end of the outer list.
 - In `hidden`, a shortened group has its label, its conjunction and only what it hid.
+- A locale's `Form` should only test the next word. If one looks further and changes the width, the phrase
+  still fits and adds up, but may not be the fullest.
 
 ## Locales
 `english()` is the default, and `british_english()` and `spanish()` come with it. Any other is a
