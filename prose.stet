@@ -3,7 +3,7 @@
 pub module
 
 part entries, patterns, locales, outline, writing, hiding, estimating, rules, spelling
-part branches, rows, surveying, shortening
+part branches, rows, surveying, shortening, passing
 part proofs/ranking, proofs/telling
 
 import unicode
