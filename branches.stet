@@ -27,7 +27,7 @@ const outer = 0
 data Tree { branches: List<Branch>, steps: List<Step> }
 
 // Takes entries that have been arranged, and returns the steps in the order that they're taken in.
-fn Tree.new(entries: [Entry], conjunction: Conjunction) -> Tree {
+fn Tree.new(entries: [Entry], too_long: [Bool], conjunction: Conjunction) -> Tree {
   claim hides_each(result.steps, outer, entries.size)
 
   var builder = TreeBuilder {}
@@ -37,7 +37,11 @@ fn Tree.new(entries: [Entry], conjunction: Conjunction) -> Tree {
   // The sort is stable, so a tie goes to the step that's later in the phrase.
   var order = ranked
   order.reverse()
-  order.sort_by(one => (one.step.priority, not one.step.is_member, -one.urgency))
+  order.sort_by(one => {
+    is_too_long = one.step.spot.branch == outer and too_long[one.step.spot.index]
+    (one.step.priority, not is_too_long, not one.step.is_member, -one.urgency)
+  })
+
   Tree { branches, steps: order.map(one => one.step) }
 }
 

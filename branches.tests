@@ -1,8 +1,9 @@
 fn labeled(label: Str, entries: [Entry]) -> Entry { group(entries, label: label) }
 
 // Names what each step hides.
-fn steps_for(entries: [Entry]) -> Text {
-  tree = Tree(arranged(entries), :all_of)
+fn steps_for(entries: [Entry], room: Room = Room {}) -> Text {
+  ordered = arranged(entries)
+  tree = Tree(ordered, too_long_among(ordered, room, Style {}), :all_of)
   names = tree.steps.map(step => {
     branch = tree.branches[step.spot.branch]
     match branch.inner[step.spot.index] {
@@ -44,4 +45,10 @@ test "an unlabeled group is one member, even with a label inside it" {
 
 test "the later member is the one that's later in the phrase" {
   expect steps_for([labeled("A", [item("2", 2), item("x"), item("1", 1)])]) == "x, 2, 1, A"
+}
+
+test "an item that's too long goes before members, but not before what's less important" {
+  team = labeled("A", [item("a1", priority: -1), item("a2")])
+  entries = [item("long 1"), team, item("long 2"), item("z")]
+  expect steps_for(entries, Room { width: 20 }) == "a1, long 2, long 1, a2, z, A"
 }

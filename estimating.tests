@@ -4,8 +4,10 @@ fn plain_fit(entries: [Entry], room: Room, style: Style) -> Phrase? {
   if room.holds(whole) { return whole }
 
   ordered = arranged(entries)
-  for cutoff in hiding_order(ordered) {
-    if shortened(ordered, cutoff, room, style) is some(phrase) { return phrase }
+  too_long = too_long_among(ordered, room, style)
+  if without_hiding(ordered, room, style) is some(named) { return named }
+  for cutoff in hiding_order(ordered, too_long) {
+    if shortened(ordered, too_long, cutoff, room, style) is some(phrase) { return phrase }
   }
 
   none
@@ -57,13 +59,15 @@ test "the estimate misses no phrase, and proposes none in vain" (
   sketches: Sketches,
   shortest: Small,
   conjunction: Conjunction,
+  marks: [Bool; 10],
 ) {
   entries = sketches.map(((shape, position, priority)) => entry_for(shape, position, priority))
   style = Style { locale: uneven_locale(), conjunction, shortest_range: 2 + shortest / 2 }
   ordered = arranged(entries)
-  cutoffs = hiding_order(ordered)
+  too_long = marks[..ordered.size]
+  cutoffs = hiding_order(ordered, too_long)
   for step, cutoff in cutoffs {
-    phrase = compose(ordered, roles_at(ordered, cutoff, :hidden), style)
+    phrase = compose(ordered, roles_at(ordered, too_long, cutoff, :hidden), style)
     width = unicode.display_width(phrase.text)
     parts = phrase.parts.size
     for room in [
@@ -128,7 +132,7 @@ fn endless_if_multiline(text: Str) -> Int {
 
 test "a measure may rule a text out by giving it the largest width" {
   room = Room { width: 80, measure: endless_if_multiline }
-  expect fit(items(["Ann", "B\nob", "C\ny", "Di"]), room).text == "Ann and three others"
+  expect fit(items(["Ann", "B\nob", "C\ny", "Di"]), room).text == "Ann, Di, and two others"
 }
 
 fn tokens_in(text: Str) -> Int { text.size / 4 }
@@ -174,7 +178,7 @@ test "a row has the width and the break of its group, whichever entries are show
 
   room = Room {}
   var row = Row(branch, room, style), roles = List.filled(entries.size, Role.hidden)
-  for cutoff in reverse hiding_order(entries) {
+  for cutoff in reverse hiding_order(entries, List.filled(entries.size, false)) {
     row.show(cutoff.index, entries[cutoff.index].item_count())
     roles[cutoff.index] = :shown
     if row.count == 1 { continue }
@@ -216,10 +220,12 @@ test "a survey has the width of every step, in columns or in a measure that adds
   conjunction: Conjunction,
   is_closed: Bool,
   parts: Small?,
+  marks: [Bool; 16],
 ) {
   style = uneven_style(conjunction, shortest, is_closed)
   entries = arranged(grown(growths))
-  tree = Tree(entries, conjunction)
+  too_long = List.filled_by(entries.size, i => marks[i] and entries[i] is :item(_))
+  tree = Tree(entries, too_long, conjunction)
   (columns, bytes) = (Room { parts }, Room { parts, measure: bytes_of })
   in_columns = Survey(tree, 0, columns, style)
   in_bytes = Survey(tree, 0, bytes, style, in_columns.verdicts)

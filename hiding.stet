@@ -2,26 +2,27 @@
 
 part of prose
 
-// Names the last entry to be hidden. So are all that are less important, and all that are as
-// important and come after it.
-data Cutoff { importance: Int, index: Size }
+// Names the last entry to be hidden. So are all that are less important. Among those that are as
+// important, the ones that are too long go first, and otherwise the later.
+data Cutoff { importance: Int, is_too_long: Bool, index: Size }
 
-fn Cutoff.hides(self, entry: Entry, index: Int) -> Bool {
+fn Cutoff.hides(self, entry: Entry, is_too_long: Bool, index: Int) -> Bool {
   importance = entry.importance()
-  importance < @importance or (importance == @importance and index >= @index)
+  if importance != @importance { return importance < @importance }
+  if is_too_long != @is_too_long { is_too_long } else { index >= @index }
 }
 
 // Returns a cutoff for each entry, so that each hides one entry more than the one before it.
-fn hiding_order(entries: [Entry]) -> List<Cutoff> {
+fn hiding_order(entries: [Entry], too_long: [Bool]) -> List<Cutoff> {
   claim result.size == entries.size and begins_hiding_order(result, entries)
 
   var cutoffs = List<Cutoff>()
   for index, entry in reverse entries {
-    cutoffs.push(Cutoff { importance: entry.importance(), index })
+    cutoffs.push(Cutoff { importance: entry.importance(), is_too_long: too_long[index], index })
   }
 
   spec unsorted = cutoffs
-  cutoffs.sort_by_int(cutoff => cutoff.importance)
+  cutoffs.sort_by(cutoff => (cutoff.importance, not cutoff.is_too_long))
   proof sorted_cutoffs_take_turns(cutoffs, unsorted, entries)
   cutoffs
 }
@@ -31,7 +32,7 @@ fn hiding_order(entries: [Entry]) -> List<Cutoff> {
 const most_promising = 8
 
 // Returns the phrase that fits and hides least, when the whole one is too long.
-fn least_shortened(entries: [Entry], room: Room, style: Style) -> Phrase? {
+fn least_shortened(entries: [Entry], too_long: [Bool], room: Room, style: Style) -> Phrase? {
   proved require has_no_empty_group(entries)
   proved require not is_within(phrase_hiding(entries, 0, :hidden, style), room)
   claim if result is some(phrase) {
@@ -44,7 +45,7 @@ fn least_shortened(entries: [Entry], room: Room, style: Style) -> Phrase? {
   }
 
   if entries.is_empty() { return none }
-  cutoffs = hiding_order(entries)
+  cutoffs = hiding_order(entries, too_long)
   narrowing = narrowing_steps(entries, cutoffs, room, style)
 
   // If the estimate finds nothing, that leaves the narrowest phrase that shows something, and the
@@ -52,8 +53,8 @@ fn least_shortened(entries: [Entry], room: Room, style: Style) -> Phrase? {
   promising = promising_steps(entries, cutoffs, room, style)
   steps = promising.first_items(most_promising) + narrowing.last_items(1) + [cutoffs.size - 1]
   for step in steps {
-    if shortened(entries, cutoffs[step], room, style) is some(phrase) {
-      return with_more_shown(phrase, entries, cutoffs[..step], narrowing, room, style)
+    if shortened(entries, too_long, cutoffs[step], room, style) is some(phrase) {
+      return with_more_shown(phrase, entries, too_long, cutoffs[..step], narrowing, room, style)
     }
   }
 
@@ -69,6 +70,7 @@ fn least_shortened(entries: [Entry], room: Room, style: Style) -> Phrase? {
 fn with_more_shown(
   take phrase: Phrase,
   entries: [Entry],
+  too_long: [Bool],
   earlier: [Cutoff],
   narrowing: [Size],
   room: Room,
@@ -88,7 +90,7 @@ fn with_more_shown(
     invariant not is_within(phrase_hiding(entries, low, :hidden, style), room)
 
     step = step_to_try(low, high, narrowing, trusts_estimate: high == earlier.size)
-    if shortened(entries, earlier[step], room, style) is some(fuller) {
+    if shortened(entries, too_long, earlier[step], room, style) is some(fuller) {
       best = fuller
       high = step
     } else {
@@ -114,7 +116,13 @@ fn step_to_try(low: Size, high: Size, narrowing: [Size], trusts_estimate: Bool) 
 }
 
 // Returns the phrase for a cutoff, if it fits.
-fn shortened(entries: [Entry], cutoff: Cutoff, room: Room, style: Style) -> Phrase? {
+fn shortened(
+  entries: [Entry],
+  too_long: [Bool],
+  cutoff: Cutoff,
+  room: Room,
+  style: Style,
+) -> Phrase? {
   proved require has_no_empty_group(entries) and is_cutoff_of(cutoff, entries)
   proved require not is_within(phrase_hiding(entries, 0, :hidden, style), room)
   spec count = turn(entries, cutoff.index) + 1
@@ -125,16 +133,16 @@ fn shortened(entries: [Entry], cutoff: Cutoff, room: Room, style: Style) -> Phra
 
   // One item is never hidden if the same phrase would fit with its name.
   claim if result is some(shorter) and shorter.hidden_count == 1 {
-    not is_within(compose(entries, roles_at(entries, cutoff, :apart), style), room)
+    not is_within(compose(entries, roles_at(entries, too_long, cutoff, :apart), style), room)
   }
 
   proof turns_are_in_order(entries, cutoff.index)
-  phrase = compose(entries, roles_at(entries, cutoff, :hidden), style)
+  phrase = compose(entries, roles_at(entries, too_long, cutoff, :hidden), style)
 
   // The whole phrase was too long, but it may have had this item at the end of a range or under a
   // label, and either can be longer than naming it.
   if phrase.hidden_count == 1 {
-    named = compose(entries, roles_at(entries, cutoff, :apart), style)
+    named = compose(entries, roles_at(entries, too_long, cutoff, :apart), style)
     if room.holds(named) { return named }
     prove has_no_empty_group(phrase.hidden)
     proof no_more_entries_than_items(phrase.hidden)
@@ -146,7 +154,7 @@ fn shortened(entries: [Entry], cutoff: Cutoff, room: Room, style: Style) -> Phra
 }
 
 // Gives `role` to the entries that a cutoff hides, and shows the rest.
-fn roles_at(entries: [Entry], cutoff: Cutoff, role: Role) -> List<Role> {
+fn roles_at(entries: [Entry], too_long: [Bool], cutoff: Cutoff, role: Role) -> List<Role> {
   claim if role is :hidden and has_no_empty_group(entries) {
     divides_at(entries, result, cutoff.importance)
   }
@@ -157,5 +165,7 @@ fn roles_at(entries: [Entry], cutoff: Cutoff, role: Role) -> List<Role> {
     turns_are_in_order(entries, cutoff.index)
   }
 
-  List.filled_by(entries.size, i => if cutoff.hides(entries[i], i) { role } else { Role.shown })
+  List.filled_by(entries.size, i => {
+    if cutoff.hides(entries[i], too_long[i], i) { role } else { Role.shown }
+  })
 }

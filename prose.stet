@@ -105,7 +105,8 @@ pub fn join_texts(texts: [Str], style: Style = Style {}) -> Text fails BlankItem
   phrase.text
 }
 
-// Joins the entries, and hides as few of the least important as it takes to fit the room.
+// Joins the entries, and hides as few of the least important as it takes to fit the room. An item
+// that's too long to show beside a count goes before others of its priority.
 pub fn fit(entries: [Entry], room: Room, style: Style = Style {}) -> Phrase
     fails BlankItem | NoRoom {
   claim if succeeds { accounts_for(result, entries) and has_no_gaps(result.parts) }
@@ -149,12 +150,17 @@ pub fn fit(entries: [Entry], room: Room, style: Style = Style {}) -> Phrase
   ordered = arranged(entries)
   whole = compose(ordered, all_shown(ordered), style)
   if room.holds(whole) { return whole }
+
+  // Passing over an item mustn't cost a phrase that hides nothing.
+  too_long = too_long_among(ordered, room, style)
+  if too_long.has(true) and without_hiding(ordered, room, style) is some(named) { return named }
+
   if room.shortens_groups {
-    return with_groups_shortened(ordered, room, style) else fail NoRoom {}
+    return with_groups_shortened(ordered, too_long, room, style) else fail NoRoom {}
   }
 
   prove all_shown(ordered) == roles_hiding(ordered, 0, :hidden)
-  least_shortened(ordered, room, style) else fail NoRoom {}
+  least_shortened(ordered, too_long, room, style) else fail NoRoom {}
 }
 
 // Whether a phrase is within both of the room's limits.

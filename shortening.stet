@@ -3,14 +3,14 @@
 part of prose
 
 // Returns the fullest phrase that fits, when the whole one is too long.
-fn with_groups_shortened(entries: [Entry], room: Room, style: Style) -> Phrase? {
+fn with_groups_shortened(entries: [Entry], too_long: [Bool], room: Room, style: Style) -> Phrase? {
   claim if result is some(phrase) { is_sound_inside_groups(phrase, entries, room, style) }
   claim if result is none and copies(entries, none) > 0 {
     not has_room_for_count(room, copies(entries, none), style.locale)
   }
 
   if entries.is_empty() { return none }
-  var tree = Tree(entries, style.conjunction)
+  var tree = Tree(entries, too_long, style.conjunction)
   (stop, phrase) = try first_that_fits(entries, tree, 0, tree.steps.size - 1, room, style)
 
   // Hiding a label or an outer entry may have made room for members that went before it.

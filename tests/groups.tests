@@ -27,9 +27,11 @@ fn things_in(entries: [Entry], list: [Int]) -> List<Thing> {
   things
 }
 
-fn next_to_go(left: [Thing]) -> Thing? {
+fn next_to_go(left: [Thing], too_long: [Int]) -> Thing? {
   lowest = try left.map(thing => thing.rank).min()
   due = left.filter(thing => thing.rank == lowest)
+  passed = due.filter(thing => thing.path is [index] and too_long.has(index))
+  if not passed.is_empty() { return passed.max_by(thing => thing.path) }
   if not due.any(thing => thing.is_member) {
     return due.max_by(thing => (thing.path.size, thing.path))
   }
@@ -39,9 +41,9 @@ fn next_to_go(left: [Thing]) -> Thing? {
   })
 }
 
-fn in_hiding_order(entries: [Entry]) -> List<Thing> {
+fn in_hiding_order(entries: [Entry], too_long: [Int]) -> List<Thing> {
   var left = things_in(entries, []), order = List<Thing>()
-  while next_to_go(left) is some(next) {
+  while next_to_go(left, too_long) is some(next) {
     left.retain(thing => thing != next)
     order.push(next)
   }
@@ -129,11 +131,19 @@ fn outcomes(entries: [Entry], gone: [Thing], wording: Wording) -> List<Outcome> 
 // For each place to stop, the phrases with the most members back come first, and its own come last.
 data Stop { own: List<Outcome>, with_members_back: List<Outcome> }
 
-fn stops(entries: [Entry], wording: Wording) -> List<Stop> {
-  order = in_hiding_order(entries)
+// The phrases that hide nothing, though the outer entry that usually goes first is gone.
+fn hiding_nothing(entries: [Entry], wording: Wording) -> List<Outcome> {
+  first = in_hiding_order(entries, []).filter(thing => thing.list().is_empty()).first_items(1)
+  outcomes(entries, first, wording).filter(outcome => outcome.hidden.is_empty())
+}
+
+fn stops(entries: [Entry], too_long: [Int], wording: Wording) -> List<Stop> {
+  order = in_hiding_order(entries, too_long)
   List.filled_by(order.size + 1, taken => {
     var gone = copy order[..taken]
-    own = outcomes(entries, gone, wording)
+    var own = outcomes(entries, gone, wording)
+    if taken == 0 and not too_long.is_empty() { own += hiding_nothing(entries, wording) }
+
     var with_members_back = List<Outcome>()
     for thing in reverse order[..taken] {
       is_group_shown = not gone.any(label => label.path == thing.list())
@@ -162,17 +172,19 @@ fn every_outcome(all_stops: [Stop]) -> List<Outcome> {
 }
 
 fn expect_as_model(entries: [Entry], wording: Wording, take room: Room) {
-  all_stops = stops(entries, wording)
+  for band in model.bands(entries, wording, room) {
+    all_stops = stops(entries, band.too_long, wording)
 
-  // The answer can only change at the width of one of the phrases.
-  widths = every_outcome(all_stops).map(outcome => room.measure(outcome.text))
-  for width in Set.of(widths.flat_map(exact => [exact, max(exact - 1, 0)])) {
-    room.width = width
-    if model_fit(all_stops, room) is some(best) {
-      phrase = prose.fit(entries, room, wording.style())
-      expect phrase.text == best.text and phrase.hidden == best.hidden
-    } else {
-      expect prose.fit(entries, room, wording.style()) fails prose.NoRoom {}
+    // Within a band, the answer can only change at the width of one of the phrases.
+    widths = every_outcome(all_stops).map(outcome => room.measure(outcome.text))
+    for width in band.among(widths.flat_map(exact => [exact, exact - 1])) {
+      room.width = width
+      if model_fit(all_stops, room) is some(best) {
+        phrase = prose.fit(entries, room, wording.style())
+        expect phrase.text == best.text and phrase.hidden == best.hidden
+      } else {
+        expect prose.fit(entries, room, wording.style()) fails prose.NoRoom {}
+      }
     }
   }
 }
@@ -255,18 +267,21 @@ test "under any measure, the phrase is one that the rules give, and the step bef
 ) {
   set_time_limit(120s)
   entries = entries_from(steps)
-  all_stops = stops(entries, wording)
   var room = Room { measure: model.odd_width(_, measure), shortens_groups: true }
-  bare = room.measure(all_stops[all_stops.size - 1].own.last()?.text else panic("no phrase"))
-  for width in Set.of(all_stops.map(stop => max(room.measure(stop.own[0].text), bare))) {
-    room.width = width
-    phrase = prose.fit(entries, room, wording.style())
-    expect room.holds(phrase)
-    expect List.filled_by(all_stops.size, i => i).any(i => {
-      (i == 0 or not all_stops[i - 1].own.any(outcome => fits(outcome, room)))
-        and every_outcome(all_stops[i..=i])
-          .any(one => one.text == phrase.text and one.hidden == phrase.hidden)
-    })
+  for band in model.bands(entries, wording, room) {
+    all_stops = stops(entries, band.too_long, wording)
+    bare = room.measure(all_stops[all_stops.size - 1].own.last()?.text else panic("no phrase"))
+    widths = all_stops.map(stop => room.measure(stop.own[0].text))
+    for width in band.among(widths + [bare]).filter(width => width >= bare) {
+      room.width = width
+      phrase = prose.fit(entries, room, wording.style())
+      expect room.holds(phrase)
+      expect List.filled_by(all_stops.size, i => i).any(i => {
+        (i == 0 or not all_stops[i - 1].own.any(outcome => fits(outcome, room)))
+          and every_outcome(all_stops[i..=i])
+            .any(one => one.text == phrase.text and one.hidden == phrase.hidden)
+      })
+    }
   }
 }
 

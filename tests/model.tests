@@ -168,11 +168,42 @@ fn model_phrase(ordered: [Entry], hidden: [Int], apart: [Int], wording: Wording)
   Outcome { text, part_count: parts.size, hidden: left_out }
 }
 
+// The widths at which the same items are too long, and those items' indexes once they're in order.
+pub data Band { from: Int, until: Int, too_long: List<Int> }
+
+// Divides all widths into bands, by what each item needs beside a count of the others.
+pub fn bands(entries: [Entry], wording: Wording, room: Room) -> List<Band> {
+  ordered = in_order(entries)
+  indexes = List.filled_by(ordered.size, i => Int(i))
+  needs = indexes.filter(i => ordered[i] is :item(one) and one.position is none).map(i => {
+    (i, room.measure(model_phrase(ordered, indexes.filter(j => j != i), [], wording).text))
+  })
+
+  edges = Set.of([0, 999_999_999] + needs.map(((_, need)) => need)).keys().sorted()
+  List.filled_by(edges.size - 1, at => {
+    too_long = needs.filter(((_, need)) => need > edges[at]).map(((i, _)) => i)
+    Band { from: edges[at], until: edges[at + 1], too_long }
+  })
+}
+
+// Of these widths and the band's first and last, those that are in the band.
+pub fn Band.among(self, widths: [Int]) -> Set<Int> {
+  Set.of((widths + [@from, @until - 1]).filter(width => @from <= width < @until))
+}
+
 // Every phrase that the rules allow, from the most complete to the least.
-fn model_choices(entries: [Entry], wording: Wording) -> List<Outcome> {
+fn model_choices(entries: [Entry], too_long: [Int], wording: Wording) -> List<Outcome> {
+  usual = choices_in_turn(entries, [], wording)
+  if too_long.is_empty() { return usual }
+  usual.filter(choice => choice.hidden.is_empty())
+    + choices_in_turn(entries, too_long, wording)[1..]
+}
+
+fn choices_in_turn(entries: [Entry], too_long: [Int], wording: Wording) -> List<Outcome> {
   ordered = in_order(entries)
   ranks = ordered.map(entry => items_in(entry).map(one => one.priority).max() else panic("empty"))
-  victims = List.filled_by(ordered.size, i => Int(i)).sorted_by(i => (ranks[i], -i))
+  victims =
+    List.filled_by(ordered.size, i => Int(i)).sorted_by(i => (ranks[i], not too_long.has(i), -i))
   var choices = List<Outcome>()
   for count in 0..=ordered.size {
     if count == 1 and items_in(ordered[victims[0]]) is [only] {
@@ -200,22 +231,25 @@ pub fn scaled_width(text: Str, scale: Scale) -> Int {
 
 fn expect_as_model(entries: [Entry], wording: Wording, parts: Size?, scale: Scale? = none) {
   style = wording.style()
-  choices = model_choices(entries, wording)
-  expect prose.join(entries, style).text == choices[0].text
+  var room = Room { parts }
+  if scale is some(chosen) { room.measure = scaled_width(_, chosen) }
+  for band in bands(entries, wording, room) {
+    choices = model_choices(entries, band.too_long, wording)
+    expect prose.join(entries, style).text == choices[0].text
 
-  // The answer can only change at the width of one of the choices.
-  widths = choices.map(choice => scaled_width(choice.text, scale else Scale {}))
-  for width in widths.flat_map(exact => [exact, max(exact - 1, 0)]) {
-    var room = Room { width, parts }
-    if scale is some(chosen) { room.measure = scaled_width(_, chosen) }
-    if List
-          .filled_by(choices.size, i => Int(i))
-          .first_where(i => widths[i] <= width and choices[i].part_count <= (parts else 999))
-        is some(best) {
-      phrase = prose.fit(entries, room, style)
-      expect phrase.text == choices[best].text and phrase.hidden == choices[best].hidden
-    } else {
-      expect prose.fit(entries, room, style) fails prose.NoRoom {}
+    // Within a band, the answer can only change at the width of one of the choices.
+    widths = choices.map(choice => scaled_width(choice.text, scale else Scale {}))
+    for width in band.among(widths.flat_map(exact => [exact, exact - 1])) {
+      room.width = width
+      if List
+            .filled_by(choices.size, i => Int(i))
+            .first_where(i => widths[i] <= width and choices[i].part_count <= (parts else 999))
+          is some(best) {
+        phrase = prose.fit(entries, room, style)
+        expect phrase.text == choices[best].text and phrase.hidden == choices[best].hidden
+      } else {
+        expect prose.fit(entries, room, style) fails prose.NoRoom {}
+      }
     }
   }
 }
@@ -329,15 +363,18 @@ test "under any measure, the phrase fits and the model's next fuller one doesn't
   measure: Measure,
 ) {
   entries = entries_from(steps)
-  choices = model_choices(entries, wording)
-  widths = choices.map(choice => odd_width(choice.text, measure))
-  for width in widths.filter(width => width >= widths[widths.size - 1]) {
-    phrase = prose.fit(entries, Room { width, measure: odd_width(_, measure) }, wording.style())
-    at = choices.find_where(c => c.text == phrase.text and c.hidden == phrase.hidden)
-      else panic("the rules don't allow {phrase.text}")
+  room = Room { measure: odd_width(_, measure) }
+  for band in bands(entries, wording, room) {
+    choices = model_choices(entries, band.too_long, wording)
+    widths = choices.map(choice => odd_width(choice.text, measure))
+    for width in band.among(widths).filter(width => width >= widths[widths.size - 1]) {
+      phrase = prose.fit(entries, Room { ..room, width }, wording.style())
+      at = choices.find_where(c => c.text == phrase.text and c.hidden == phrase.hidden)
+        else panic("the rules don't allow {phrase.text}")
 
-    expect widths[at] <= width
-    expect at == 0 or (widths[0] > width and widths[at - 1] > width)
+      expect widths[at] <= width
+      expect at == 0 or (widths[0] > width and widths[at - 1] > width)
+    }
   }
 }
 
