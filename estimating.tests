@@ -87,6 +87,17 @@ test "the estimate misses no phrase, and proposes none in vain" (
   }
 }
 
+test "an item is too long from just below the width of its phrase with a count" (
+  conjunction: Conjunction,
+) {
+  style = uneven_style(conjunction, 2, is_closed: true)
+  entries = [item(each("東京", "Paris, TX"))] + List.filled(each(0, 1, 8), item("Ann"))
+  roles = List.filled_by(entries.size, i => if i == 0 { Role.shown } else { Role.hidden })
+  width = unicode.display_width(compose(entries, roles, style).text)
+  expect not too_long_among(entries, Room { width }, style)[0]
+  expect too_long_among(entries, Room { width: width - 1 }, style)[0]
+}
+
 fn squared_size(text: Str) -> Int { text.size * text.size }
 
 test "a phrase fits even if the measure doesn't add up" {

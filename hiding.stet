@@ -22,7 +22,8 @@ fn hiding_order(entries: [Entry], too_long: [Bool]) -> List<Cutoff> {
   }
 
   spec unsorted = cutoffs
-  cutoffs.sort_by(cutoff => (cutoff.importance, not cutoff.is_too_long))
+  cutoffs.sort_by_int(cutoff => Int(not cutoff.is_too_long))
+  cutoffs.sort_by_int(cutoff => cutoff.importance)
   proof sorted_cutoffs_take_turns(cutoffs, unsorted, entries)
   cutoffs
 }

@@ -6,11 +6,29 @@ part of prose
 fn too_long_among(entries: [Entry], room: Room, style: Style) -> List<Bool> {
   width = room.width else return List.filled(entries.size, false)
   others = count_items(entries) - 1
+  plain = Frame(:unbroken, others, style)
+  with_comma = Frame(:comma, others, style)
   entries.map(entry => {
-    entry is :item(one)
-      and one.position is none
-      and room.measure(write_phrase([:name(one)], others, style)) > width
+    :item(one) = entry else return false
+    if one.position is not none { return false }
+    frame = if break_in(one.text, style.locale) is :comma { with_comma } else { plain }
+    room.measure("{frame.before}{one.text}{frame.after}") > width
   })
+}
+
+// What's written around a name that only has a count beside it. That just depends on whether the
+// name has a comma, and working it out for each item would slow every long list.
+data Frame { before: Text = "", after: Text = "" }
+
+fn Frame.new(strongest: Break, others: Int, style: Style) -> Frame {
+  if others < 1 { return Frame {} }
+  count = write_count(others, style.locale)
+  census = Census { pieces: 2, with_comma: Int(strongest is :comma) }
+  ending = style.locale.punctuation(style.conjunction, census).ending
+  Frame {
+    before: ending.before,
+    after: style.locale.between(ending, count.text) + count.text + ending.after,
+  }
 }
 
 // Returns the phrase that names the entry which usually goes first, if that's a lone item and the
