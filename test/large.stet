@@ -39,6 +39,16 @@ fn main() {
     padding: 1_000_000,
   )
 
+  // The names that are too long come first, so all of them have to be passed over.
+  long = List.filled_by(size, n => prose.item("a name that's too long to show, number {n}"))
+  expect_ending("all too long", long, 40, "200,000 items")
+  for padding in [0, 1_000_000] {
+    half = long[..size / 2] + people[..size / 2]
+    expect_ending("half too long", half, 40, "u0000000, u0000001, and 199,998 others", padding)
+    nearly_all = long[1..] + people[..1]
+    expect_ending("all but one too long", nearly_all, 40, "u0000000 and 199,999 others", padding)
+  }
+
   // Nearly every cutoff here gives a phrase of only three parts, which is still too long.
   pages = List.filled_by(size, n => prose.item("{size - n}", position: size - n))
   with_index = pages + [prose.item("the index at the back", priority: 1)]

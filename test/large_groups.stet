@@ -56,6 +56,14 @@ fn main() {
   with_guest = teams + [prose.item("Bartholomew", priority: -1)]
   expect_ending("a lone item", with_guest, 950_015, "Team (four items), and Bartholomew")
 
+  long = List.filled_by(size / 2, n => prose.item("{"too long ".repeat(6)}{n}"))
+  expect_ending(
+    "long names before groups",
+    long + teams[..size / 8],
+    60,
+    "Team (four items), Team (four items), and 199,992 others",
+  )
+
   // This has nearly 50,000 groups too, 16 deep.
   larger = List.filled_by(size / 8, n => prose.group(people(n * 8, 8), label: "Team"))
   expect_ending(

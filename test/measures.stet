@@ -46,6 +46,12 @@ fn main() {
     List.filled_by(size, n => prose.item("page {n}", n + n / 50, priority: n % 3)),
   )
 
+  // One of these is too long for every room, and half are for the narrow one.
+  with_long = [prose.item("x".repeat(size * 50))]
+    + List.filled_by(size, n => prose.item("user {n}{" and more".repeat(n % 2 * 4)}"))
+  expect_quick("long names", with_long)
+  expect_quick("long names, if groups may be shortened", with_long, shortens_groups: true)
+
   teams = List
     .filled_by(size, n => prose.item("member number {n}"))
     .chunks(20)
