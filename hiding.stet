@@ -14,7 +14,7 @@ fn Cutoff.hides(self, entry: Entry, is_too_long: Bool, index: Int) -> Bool {
 
 // Returns a cutoff for each entry, so that each hides one entry more than the one before it.
 fn hiding_order(entries: [Entry], too_long: [Bool]) -> List<Cutoff> {
-  claim result.size == entries.size and begins_hiding_order(result, entries)
+  claim result.size == entries.size and begins_hiding_order(result, entries, too_long)
 
   var cutoffs = List<Cutoff>()
   for index, entry in reverse entries {
@@ -24,7 +24,7 @@ fn hiding_order(entries: [Entry], too_long: [Bool]) -> List<Cutoff> {
   spec unsorted = cutoffs
   cutoffs.sort_by_int(cutoff => Int(not cutoff.is_too_long))
   cutoffs.sort_by_int(cutoff => cutoff.importance)
-  proof sorted_cutoffs_take_turns(cutoffs, unsorted, entries)
+  proof sorted_cutoffs_take_turns(cutoffs, unsorted, entries, too_long)
   cutoffs
 }
 
@@ -35,10 +35,10 @@ const most_promising = 8
 // Returns the phrase that fits and hides least, when the whole one is too long.
 fn least_shortened(entries: [Entry], too_long: [Bool], room: Room, style: Style) -> Phrase? {
   proved require has_no_empty_group(entries)
-  proved require not is_within(phrase_hiding(entries, 0, :hidden, style), room)
+  proved require not is_within(phrase_hiding(entries, too_long, 0, :hidden, style), room)
   claim if result is some(phrase) {
-    is_sound(phrase, entries, room, style)
-      and hides_no_more_than_needed(phrase, entries, room, style)
+    is_sound(phrase, entries, too_long, room, style)
+      and hides_no_more_than_needed(phrase, entries, too_long, room, style)
   }
 
   claim if result is none and not entries.is_empty() {
@@ -60,8 +60,8 @@ fn least_shortened(entries: [Entry], too_long: [Bool], room: Room, style: Style)
   }
 
   // The phrase that was tried last is the bare count.
-  prove roles_hiding(entries, entries.size, :hidden).all(role => role is :hidden)
-  spec bare = phrase_hiding(entries, entries.size, :hidden, style)
+  prove roles_hiding(entries, too_long, entries.size, :hidden).all(role => role is :hidden)
+  spec bare = phrase_hiding(entries, too_long, entries.size, :hidden, style)
   prove bare.parts.is_empty() and bare.hidden_count == copies(entries, none)
   none
 }
@@ -77,18 +77,18 @@ fn with_more_shown(
   room: Room,
   style: Style,
 ) -> Phrase {
-  proved require has_no_empty_group(entries) and begins_hiding_order(earlier, entries)
-  proved require is_shortening(phrase, entries, earlier.size + 1, room, style)
-  proved require not is_within(phrase_hiding(entries, 0, :hidden, style), room)
-  claim is_sound(result, entries, room, style)
-    and hides_no_more_than_needed(result, entries, room, style)
+  proved require has_no_empty_group(entries) and begins_hiding_order(earlier, entries, too_long)
+  proved require is_shortening(phrase, entries, too_long, earlier.size + 1, room, style)
+  proved require not is_within(phrase_hiding(entries, too_long, 0, :hidden, style), room)
+  claim is_sound(result, entries, too_long, room, style)
+    and hides_no_more_than_needed(result, entries, too_long, room, style)
 
   var best = phrase, low = 0, high = earlier.size
   while low < high {
     // Hiding `high + 1` entries fits, and hiding `low` doesn't.
     invariant 0 <= low <= high <= earlier.size
-      and is_shortening(best, entries, high + 1, room, style)
-    invariant not is_within(phrase_hiding(entries, low, :hidden, style), room)
+      and is_shortening(best, entries, too_long, high + 1, room, style)
+    invariant not is_within(phrase_hiding(entries, too_long, low, :hidden, style), room)
 
     step = step_to_try(low, high, narrowing, trusts_estimate: high == earlier.size)
     if shortened(entries, too_long, earlier[step], room, style) is some(fuller) {
@@ -124,12 +124,15 @@ fn shortened(
   room: Room,
   style: Style,
 ) -> Phrase? {
-  proved require has_no_empty_group(entries) and is_cutoff_of(cutoff, entries)
-  proved require not is_within(phrase_hiding(entries, 0, :hidden, style), room)
-  spec count = turn(entries, cutoff.index) + 1
-  claim if result is some(shorter) { is_shortening(shorter, entries, count, room, style) }
+  proved require has_no_empty_group(entries) and is_cutoff_of(cutoff, entries, too_long)
+  proved require not is_within(phrase_hiding(entries, too_long, 0, :hidden, style), room)
+  spec count = turn(entries, too_long, cutoff.index) + 1
+  claim if result is some(shorter) {
+    is_shortening(shorter, entries, too_long, count, room, style)
+  }
+
   claim if result is none {
-    not is_within(phrase_hiding(entries, count, :hidden, style), room)
+    not is_within(phrase_hiding(entries, too_long, count, :hidden, style), room)
   }
 
   // One item is never hidden if the same phrase would fit with its name.
@@ -137,7 +140,7 @@ fn shortened(
     not is_within(compose(entries, roles_at(entries, too_long, cutoff, :apart), style), room)
   }
 
-  proof turns_are_in_order(entries, cutoff.index)
+  proof turns_are_in_order(entries, too_long, cutoff.index)
   phrase = compose(entries, roles_at(entries, too_long, cutoff, :hidden), style)
 
   // The whole phrase was too long, but it may have had this item at the end of a range or under a
@@ -160,10 +163,10 @@ fn roles_at(entries: [Entry], too_long: [Bool], cutoff: Cutoff, role: Role) -> L
     divides_at(entries, result, cutoff.importance)
   }
 
-  claim if is_cutoff_of(cutoff, entries) {
-    result == roles_hiding(entries, turn(entries, cutoff.index) + 1, role)
+  claim if is_cutoff_of(cutoff, entries, too_long) {
+    result == roles_hiding(entries, too_long, turn(entries, too_long, cutoff.index) + 1, role)
   } by {
-    turns_are_in_order(entries, cutoff.index)
+    turns_are_in_order(entries, too_long, cutoff.index)
   }
 
   List.filled_by(entries.size, i => {

@@ -4,6 +4,11 @@ part of prose
 
 // Marks each item that has no position, and is too wide even with all the others behind a count.
 fn too_long_among(entries: [Entry], room: Room, style: Style) -> List<Bool> {
+  claim result.size == entries.size
+  claim every i, entry in entries {
+    result[i] == is_too_long(entry, copies(entries, none) - 1, room, style)
+  }
+
   width = room.width else return List.filled(entries.size, false)
   others = count_items(entries) - 1
   plain = Frame(:unbroken, others, style)
@@ -21,6 +26,12 @@ fn too_long_among(entries: [Entry], room: Room, style: Style) -> List<Bool> {
 data Frame { before: Text = "", after: Text = "" }
 
 fn Frame.new(strongest: Break, others: Int, style: Style) -> Frame {
+  claim every one: Item {
+    if comma_in([one.text], style.locale) == strongest {
+      spelled([:name(one)], others, style) == result.before + one.text + result.after
+    }
+  }
+
   if others < 1 { return Frame {} }
   count = write_count(others, style.locale)
   census = Census { pieces: 2, with_comma: Int(strongest is :comma) }
@@ -34,6 +45,12 @@ fn Frame.new(strongest: Break, others: Int, style: Style) -> Frame {
 // Returns the phrase that names the entry which usually goes first, if that's a lone item and the
 // phrase fits. It can have an item that's too long, since a short name is narrower than a count.
 fn without_hiding(entries: [Entry], room: Room, style: Style) -> Phrase? {
+  proved require has_no_empty_group(entries)
+  claim (result is not none) == fits_without_hiding(entries, room, style)
+  claim if result is some(phrase) {
+    is_faithful(phrase, entries, style) and is_within(phrase, room) and phrase.hidden.is_empty()
+  }
+
   unmarked = List.filled(entries.size, false)
   cutoff = try hiding_order(entries, unmarked).first()
   if entries[cutoff.index].item_count() > 1 { return none }

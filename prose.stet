@@ -118,6 +118,8 @@ pub fn fit(entries: [Entry], room: Room, style: Style = Style {}) -> Phrase
 
   claim if succeeds { tells_all(result, style.locale) }
 
+  spec marks = too_long_among(arranged(entries), room, style)
+
   // Unless it's asked for, no group has a count of its own.
   claim if succeeds and not room.shortens_groups {
     counted(result.parts) == 0 and hides_least_important(result)
@@ -125,11 +127,11 @@ pub fn fit(entries: [Entry], room: Room, style: Style = Style {}) -> Phrase
 
   // One more entry wouldn't fit, whatever the measure.
   claim if succeeds and not room.shortens_groups {
-    hides_no_more_than_needed(result, arranged(entries), room, style)
+    hides_no_more_than_needed(result, arranged(entries), marks, room, style)
   }
 
   claim if succeeds and not room.shortens_groups {
-    names_a_lone_item_if_it_fits(result, arranged(entries), room, style)
+    names_a_lone_item_if_it_fits(result, arranged(entries), marks, room, style)
   }
 
   claim if succeeds and room.shortens_groups {
@@ -146,6 +148,13 @@ pub fn fit(entries: [Entry], room: Room, style: Style = Style {}) -> Phrase
     succeeds and result == join(entries, style)
   }
 
+  // Nor is an item passed over when naming a lone item is enough.
+  claim if not has_a_blank(entries)
+      and marks.has(true)
+      and fits_without_hiding(arranged(entries), room, style) {
+    succeeds and result.hidden.is_empty()
+  }
+
   refuse_blank_items(entries)
   ordered = arranged(entries)
   whole = compose(ordered, all_shown(ordered), style)
@@ -159,7 +168,7 @@ pub fn fit(entries: [Entry], room: Room, style: Style = Style {}) -> Phrase
     return with_groups_shortened(ordered, too_long, room, style) else fail NoRoom {}
   }
 
-  prove all_shown(ordered) == roles_hiding(ordered, 0, :hidden)
+  prove all_shown(ordered) == roles_hiding(ordered, too_long, 0, :hidden)
   least_shortened(ordered, too_long, room, style) else fail NoRoom {}
 }
 

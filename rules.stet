@@ -227,42 +227,68 @@ spec fn largest(numbers: [Int]) -> Int {
   max(largest(numbers[..numbers.size - 1]), last)
 }
 
-// Of two entries, the less important is hidden first, or else the later.
-spec fn is_hidden_before(entries: [Entry], a: Int, b: Int) -> Bool {
+// An item with no position is wider than the room, with just a count of the others beside it.
+spec fn is_too_long(entry: Entry, others: Int, room: Room, style: Style) -> Bool {
+  :item(one) = entry else return false
+  width = room.width else return false
+  text = spelled([:name(one)], others, style)
+
+  // A measure is ordinary code, so it can only be given a real text.
+  one.position is none and is_utf8(text) and text.size <= 1 << 48 and room.measure(text) > width
+}
+
+spec fn is_marked(too_long: [Bool], index: Int) -> Bool { too_long.get(index) is some(true) }
+
+// Of two entries, the less important is hidden first, or else one that's too long, or else the
+// later.
+spec fn is_hidden_before(entries: [Entry], too_long: [Bool], a: Int, b: Int) -> Bool {
   entries.get(a) is some(first)
     and entries.get(b) is some(second)
     and (top_priority(first) < top_priority(second)
-      or (top_priority(first) == top_priority(second) and a > b))
+      or (top_priority(first) == top_priority(second)
+        and if is_marked(too_long, a) == is_marked(too_long, b) {
+          a > b
+        } else {
+          is_marked(too_long, a)
+        }))
 }
 
 // The number of entries that are hidden before this one.
-spec fn turn(entries: [Entry], index: Int) -> Int {
-  range_list(0, entries.size).count(other => is_hidden_before(entries, other, index))
+spec fn turn(entries: [Entry], too_long: [Bool], index: Int) -> Int {
+  range_list(0, entries.size).count(other => is_hidden_before(entries, too_long, other, index))
 }
 
 // Gives `role` to the first `count` entries to be hidden, and shows the rest.
-spec fn roles_hiding(entries: [Entry], count: Int, role: Role) -> [Role] {
+spec fn roles_hiding(entries: [Entry], too_long: [Bool], count: Int, role: Role) -> [Role] {
   claim role is :shortened or not result.has(:shortened)
 
-  range_list(0, entries.size).map(i => if turn(entries, i) < count { role } else { Role.shown })
+  range_list(0, entries.size)
+    .map(i => if turn(entries, too_long, i) < count { role } else { Role.shown })
 }
 
 // The phrase for arranged entries in which the first `count` to be hidden have a role.
-spec fn phrase_hiding(entries: [Entry], count: Int, role: Role, style: Style) -> Phrase {
-  compose(entries, roles_hiding(entries, count, role), style)
+spec fn phrase_hiding(
+  entries: [Entry],
+  too_long: [Bool],
+  count: Int,
+  role: Role,
+  style: Style,
+) -> Phrase {
+  compose(entries, roles_hiding(entries, too_long, count, role), style)
 }
 
 // What's hidden is the first few entries in turn, and the last of them had to go too.
 spec fn hides_no_more_than_needed(
   phrase: Phrase,
   entries: [Entry],
+  too_long: [Bool],
   room: Room,
   style: Style,
 ) -> Bool {
   count = phrase.hidden.size
   if count > 0 {
-    phrase == phrase_hiding(entries, count, :hidden, style)
-      and not is_within(phrase_hiding(entries, count - 1, :hidden, style), room)
+    phrase == phrase_hiding(entries, too_long, count, :hidden, style)
+      and not is_within(phrase_hiding(entries, too_long, count - 1, :hidden, style), room)
   }
 }
 
@@ -271,13 +297,23 @@ spec fn hides_no_more_than_needed(
 spec fn names_a_lone_item_if_it_fits(
   phrase: Phrase,
   entries: [Entry],
+  too_long: [Bool],
   room: Room,
   style: Style,
 ) -> Bool {
   if phrase.hidden_count != 1 { return true }
-  whole = phrase_hiding(entries, 0, :hidden, style)
-  named = phrase_hiding(entries, 1, :apart, style)
+  whole = phrase_hiding(entries, too_long, 0, :hidden, style)
+  named = phrase_hiding(entries, too_long, 1, :apart, style)
   not is_within(whole, room) and not is_within(named, room) and names_instead(named, phrase.hidden)
+}
+
+// The entry that goes first when none is too long is a lone item, and naming it makes the phrase
+// fit.
+spec fn fits_without_hiding(entries: [Entry], room: Room, style: Style) -> Bool {
+  unmarked = entries.map(_ => false)
+  (any i in 0..entries.size {
+    turn(entries, unmarked, i) == 0 and copies_in(entries[i], none) == 1
+  }) and is_within(phrase_hiding(entries, unmarked, 1, :apart, style), room)
 }
 
 // If the outer count is one, that item wouldn't fit as usual or by its name alone, with the same

@@ -2,14 +2,16 @@
 
 part of prose
 
-spec fn is_cutoff_of(cutoff: Cutoff, entries: [Entry]) -> Bool {
-  cutoff.index < entries.size and cutoff.importance == top_priority(entries[cutoff.index])
+spec fn is_cutoff_of(cutoff: Cutoff, entries: [Entry], too_long: [Bool]) -> Bool {
+  cutoff.index < entries.size
+    and cutoff.importance == top_priority(entries[cutoff.index])
+    and cutoff.is_too_long == is_marked(too_long, cutoff.index)
 }
 
 // Each cutoff is that of the entry whose turn it is.
-spec fn begins_hiding_order(cutoffs: [Cutoff], entries: [Entry]) -> Bool {
+spec fn begins_hiding_order(cutoffs: [Cutoff], entries: [Entry], too_long: [Bool]) -> Bool {
   every step, cutoff in cutoffs {
-    is_cutoff_of(cutoff, entries) and turn(entries, cutoff.index) == step
+    is_cutoff_of(cutoff, entries, too_long) and turn(entries, too_long, cutoff.index) == step
   }
 }
 
@@ -17,13 +19,15 @@ spec fn begins_hiding_order(cutoffs: [Cutoff], entries: [Entry]) -> Bool {
 spec fn is_shortening(
   phrase: Phrase,
   entries: [Entry],
+  too_long: [Bool],
   count: Int,
   room: Room,
   style: Style,
 ) -> Bool {
-  is_sound(phrase, entries, room, style)
+  is_sound(phrase, entries, too_long, room, style)
     and if not phrase.hidden.is_empty() {
-      phrase.hidden.size == count and phrase == phrase_hiding(entries, count, :hidden, style)
+      phrase.hidden.size == count
+        and phrase == phrase_hiding(entries, too_long, count, :hidden, style)
     }
 }
 
@@ -37,12 +41,18 @@ spec fn is_faithful(phrase: Phrase, entries: [Entry], style: Style) -> Bool {
 }
 
 // The claims on `fit` that hold however much is hidden, if groups stay whole.
-spec fn is_sound(phrase: Phrase, entries: [Entry], room: Room, style: Style) -> Bool {
+spec fn is_sound(
+  phrase: Phrase,
+  entries: [Entry],
+  too_long: [Bool],
+  room: Room,
+  style: Style,
+) -> Bool {
   is_faithful(phrase, entries, style)
     and is_within(phrase, room)
     and counted(phrase.parts) == 0
     and hides_least_important(phrase)
-    and names_a_lone_item_if_it_fits(phrase, entries, room, style)
+    and names_a_lone_item_if_it_fits(phrase, entries, too_long, room, style)
 }
 
 // The same, if groups may be shortened.
@@ -64,76 +74,86 @@ spec fn follows_roles(parts: [Part], hidden: [Entry], entries: [Entry], roles: [
 }
 
 spec fn comes_before(a: Cutoff, b: Cutoff) -> Bool {
-  a.importance < b.importance or (a.importance == b.importance and a.index > b.index)
+  if a.importance != b.importance { return a.importance < b.importance }
+  if a.is_too_long != b.is_too_long { a.is_too_long } else { a.index > b.index }
 }
 
-proof fn sorted_cutoffs_take_turns(sorted: [Cutoff], unsorted: [Cutoff], entries: [Entry]) {
+proof fn sorted_cutoffs_take_turns(
+  sorted: [Cutoff],
+  unsorted: [Cutoff],
+  entries: [Entry],
+  too_long: [Bool],
+) {
   require unsorted.size == entries.size, is_permutation(sorted, unsorted)
   require every i, cutoff in unsorted {
-    is_cutoff_of(cutoff, entries) and cutoff.index == entries.size - 1 - i
+    is_cutoff_of(cutoff, entries, too_long) and cutoff.index == entries.size - 1 - i
   }
 
   require every j in 0..sorted.size {
     every i in 0..j { comes_before(sorted[i], sorted[j]) }
   }
 
-  claim sorted.size == entries.size and begins_hiding_order(sorted, entries)
+  claim sorted.size == entries.size and begins_hiding_order(sorted, entries, too_long)
 
   permutation_size(sorted, unsorted)
-  prove every cutoff in sorted { is_cutoff_of(cutoff, entries) }
-  prove every step, cutoff in sorted { turn(entries, cutoff.index) == step } by {
+  prove every cutoff in sorted { is_cutoff_of(cutoff, entries, too_long) }
+  prove every step, cutoff in sorted { turn(entries, too_long, cutoff.index) == step } by {
     prove sorted[..step].count(other => comes_before(other, cutoff)) == step
     prove sorted[step..].count(other => comes_before(other, cutoff)) == 0
     prove sorted.count(other => comes_before(other, cutoff)) == step
     prove unsorted.count(other => comes_before(other, cutoff)) == step
     prove unsorted.reversed().count(other => comes_before(other, cutoff)) == step
     prove unsorted.reversed().count(other => comes_before(other, cutoff))
-      == turn(entries, cutoff.index)
+      == turn(entries, too_long, cutoff.index)
   }
 }
 
 // An entry's turn comes after those of the entries that are hidden before it, and of no others.
-proof fn turns_are_in_order(entries: [Entry], last: Int) {
+proof fn turns_are_in_order(entries: [Entry], too_long: [Bool], last: Int) {
   require 0 <= last < entries.size
   claim every i in 0..entries.size {
-    (turn(entries, i) <= turn(entries, last)) == not is_hidden_before(entries, last, i)
+    (turn(entries, too_long, i) <= turn(entries, too_long, last))
+      == not is_hidden_before(entries, too_long, last, i)
   }
 
-  claim roles_hiding(entries, turn(entries, last) + 1, :hidden).count(role => role is :hidden)
-    == turn(entries, last) + 1
+  claim roles_hiding(entries, too_long, turn(entries, too_long, last) + 1, :hidden)
+      .count(role => role is :hidden)
+    == turn(entries, too_long, last) + 1
 
   prove every i in 0..entries.size {
-    (turn(entries, i) <= turn(entries, last)) == not is_hidden_before(entries, last, i)
+    (turn(entries, too_long, i) <= turn(entries, too_long, last))
+      == not is_hidden_before(entries, too_long, last, i)
   } by {
     // One of any two entries is hidden before the other, and has the earlier turn.
-    turn_grows(entries, i, last, entries.size)
-    turn_grows(entries, last, i, entries.size)
+    turn_grows(entries, too_long, i, last, entries.size)
+    turn_grows(entries, too_long, last, i, entries.size)
   }
 
-  includes_itself(entries, last, entries.size)
+  includes_itself(entries, too_long, last, entries.size)
 }
 
 // Whatever is hidden before `a` is also hidden before `b`, and so is `a` itself.
-proof fn turn_grows(entries: [Entry], a: Int, b: Int, size: Int) {
+proof fn turn_grows(entries: [Entry], too_long: [Bool], a: Int, b: Int, size: Int) {
   require 0 <= size <= entries.size
-  claim if is_hidden_before(entries, a, b) {
-    range_list(0, size).count(i => is_hidden_before(entries, i, a)) + Int(a < size)
-      <= range_list(0, size).count(i => is_hidden_before(entries, i, b))
+  claim if is_hidden_before(entries, too_long, a, b) {
+    range_list(0, size).count(i => is_hidden_before(entries, too_long, i, a)) + Int(a < size)
+      <= range_list(0, size).count(i => is_hidden_before(entries, too_long, i, b))
   }
 
   decreases size
 
-  if size > 0 { turn_grows(entries, a, b, size - 1) }
+  if size > 0 { turn_grows(entries, too_long, a, b, size - 1) }
 }
 
 // A cutoff hides the entries that go before its own, and that one too.
-proof fn includes_itself(entries: [Entry], last: Int, size: Int) {
+proof fn includes_itself(entries: [Entry], too_long: [Bool], last: Int, size: Int) {
   require 0 <= size <= entries.size, 0 <= last < entries.size
-  claim range_list(0, size).count(i => not is_hidden_before(entries, last, i))
-    == range_list(0, size).count(i => is_hidden_before(entries, i, last)) + Int(last < size)
+  claim range_list(0, size).count(i => not is_hidden_before(entries, too_long, last, i))
+    == range_list(0, size).count(i => is_hidden_before(entries, too_long, i, last))
+      + Int(last < size)
   decreases size
 
-  if size > 0 { includes_itself(entries, last, size - 1) }
+  if size > 0 { includes_itself(entries, too_long, last, size - 1) }
 }
 
 proof fn no_more_entries_than_items(entries: [Entry]) {
