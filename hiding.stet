@@ -148,7 +148,6 @@ fn shortened(
   if phrase.hidden_count == 1 {
     named = compose(entries, roles_at(entries, too_long, cutoff, :apart), style)
     if room.holds(named) { return named }
-    prove has_no_empty_group(phrase.hidden)
     proof no_more_entries_than_items(phrase.hidden)
     prove count == 1
     prove names_instead(named, phrase.hidden)

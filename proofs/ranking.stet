@@ -98,6 +98,8 @@ proof fn sorted_cutoffs_take_turns(
   permutation_size(sorted, unsorted)
   prove every cutoff in sorted { is_cutoff_of(cutoff, entries, too_long) }
   prove every step, cutoff in sorted { turn(entries, too_long, cutoff.index) == step } by {
+    // Just `step` cutoffs come before this one, in any order. Reversed, `unsorted` is in the order
+    // of the entries, which is the one that `turn` counts in.
     prove sorted[..step].count(other => comes_before(other, cutoff)) == step
     prove sorted[step..].count(other => comes_before(other, cutoff)) == 0
     prove sorted.count(other => comes_before(other, cutoff)) == step
