@@ -32,13 +32,38 @@ demo/main.stet is a longer example.
 | `item(text, position, sequence, priority)` | Makes an item. Only the text is needed. Consecutive positions of one sequence become a range, and a higher priority is hidden later. |
 | `group(entries, conjunction, label)` | Makes a list inside a list. With a label, it reads "Design (Ann and Bob)". |
 | `join(entries, style)` | Returns a `Phrase` that hides nothing. `join_texts` goes from plain texts to plain text. |
-| `fit(entries, room, style)` | Hides as few of the least important entries as it takes. It fails with `NoRoom` if no phrase fits, not even "six items". |
+| `fit(entries, room, style)` | Hides as few of the least important entries as it takes, and passes over items that are too long. It fails with `NoRoom` if no phrase fits, not even "six items". |
 
 - A `Phrase` has its `text`, the `parts` that it mentions, the `hidden` entries and their `hidden_count`.
 - A `Room` limits the `width`, the number of `parts`, or both. Width is in terminal columns, unless you
   give a `measure` of your own, such as bytes. `shortens_groups` is described below.
 - A `Style` has the `locale`, the `conjunction` (`:all_of` or `:one_of`) and the `shortest_range` (3).
 - An item whose text is empty or only white space fails the call with `BlankItem`.
+
+## Passing over an item that's too long
+When a phrase has to be shortened, one long name doesn't crowd out the rest. It goes behind the count
+first, and the other entries are then hidden as usual. You needn't ask for this.
+
+```stet
+import words/prose { Room, items }
+
+fn main() {
+  files = items(["Quarterly planning review (final draft).docx", "notes.txt", "logo.svg"])
+
+  // notes.txt, logo.svg, and one other
+  Console.print(prose.fit(files, Room { width: 40 }).text)
+}
+```
+
+- An item is too long if its name and a count of all the others, such as "notes.txt and two others", is
+  wider than the room, in your locale, conjunction and measure. A limit on parts makes nothing too long.
+- Only an item of the outer list that has no position is passed over. Groups, their members and the
+  items of a sequence aren't. It works the same way with `shortens_groups`.
+- Priority still comes first. An item is only passed over for entries that are at least as important, so
+  all that's less important is hidden with it. If the long name above had a higher priority, the phrase
+  would be "three items".
+- The item is counted once, and has its usual place in `hidden`.
+- A long name stays in a phrase that fits with nothing hidden, such as "Bartholomew and Al".
 
 ## Shortening inside groups
 `fit` shows or hides a group whole, unless the room has `shortens_groups`. Then a labeled group, at any
@@ -66,8 +91,9 @@ fn main() {
 }
 ```
 
-- The lowest priority is hidden first, wherever it is. Within one priority, members go first, from the
-  group that has the most left, and then labels and outer entries. NOTES.md has the exact order.
+- The lowest priority is hidden first, wherever it is. Within one priority, items that are too long go
+  first, then members, from the group that has the most left, and then labels and outer entries. NOTES.md
+  has the exact order.
 - A group's count is never one, and a group is shown in full if shortening it wouldn't save columns. An
   unlabeled group stays whole.
 - A phrase's `hidden_count` is the total of all its counts. Each group in `parts` has a `hidden_count` of
@@ -115,6 +141,9 @@ define their terms.
   it has every name and label in `parts`, both ends of each range, and the locale's words for each count.
   What `join_texts` returns has every text that you gave it.
 - What `fit` returns is within the room. If the phrase that `join` gives would fit, it returns that.
+- The items that `fit` takes to be too long are exactly those described above. If there are any, it still
+  hides nothing when the entry that would otherwise go first is a lone item, and the phrase fits with that
+  item named.
 - A call fails with `BlankItem` exactly when an item is blank. `fit` only fails with `NoRoom` on a
   list of items when the count alone doesn't fit.
 - A pattern that `Pattern.parse` accepts keeps all of its words, in order.
@@ -122,10 +151,10 @@ define their terms.
 Without `shortens_groups`:
 - No group has a count of its own.
 - No hidden item has a higher priority than an item that's named or covered outside a group, or than
-  the most important item of a group that's shown. In a tie, the entry that would come later in the
-  phrase is hidden first.
+  the most important item of a group that's shown. In a tie, items that are too long are hidden first,
+  and otherwise the entry that would come later in the phrase.
 - If `fit` hides anything, showing the entry that it hid last wouldn't fit. So it only gives a bare
-  count if the phrase with just the most important entry shown is too long.
+  count if the phrase with just the entry that goes last doesn't fit.
 - If `fit` hides just one item, the whole phrase wouldn't fit, and nor would the one that names that
   item in its place, outside any range and without any group's label.
 
@@ -141,6 +170,8 @@ With it:
   group to be named without its label.
 - They rule out showing one more entry, but not several more. Hiding less can complete a range, which
   shortens the phrase. They'd also allow `NoRoom` when a phrase is shorter than the count alone, and fits.
+- They don't say that every item that's too long is hidden. Hiding stops at the first phrase that fits, so
+  one can stay if your locale or measure makes a smaller count save more than another name costs.
 - With `shortens_groups`, they don't say what's hidden first, or that no more is hidden than has to be.
   That a group's count isn't one is checked on every call.
 - `fit` keeps to the room, and to the rules about the entry hidden last and a lone item, because it
@@ -153,16 +184,19 @@ With it:
 - The order of the entries, that every run is collapsed, and that a group that's shown keeps its label.
   These are compared with a plain model in all three locales, with either conjunction and with nested
   groups.
-- With `shortens_groups`: priority and the order of hiding, which members come back, when a group is
-  shown in full, and the groups in `hidden`. These are compared with a model that writes out every step.
+- With `shortens_groups`: priority and the order of hiding, including passing over, which members come
+  back, when a group is shown in full, and the groups in `hidden`. These are compared with a model that
+  writes out every step.
+- That an item that's passed over keeps its place in `hidden`, and that in columns and the three locales,
+  a phrase with a count never names an item that's too long.
 - That no fuller phrase at all would fit, and that none fits when `fit` fails with `NoRoom`, against
   the same models. These only hold if a text's width is the sum of its pieces', or never falls as the
   text gains columns.
 - That the punctuation shows where each part of the outer list ends.
 - The words of the three locales, including their counts and Spanish "e" and "u".
 - Which patterns `Pattern.parse` refuses, and which entry a `BlankItem` points to.
-- Speed. Shortening 200,000 items takes about 0.2 s, or 0.5 s with a measure that adds padding. With
-  `shortens_groups` it takes 0.3 to 1 s, in one group or in 50,000, and up to about 3 s with a measure
-  that doesn't add up. Time and memory grow with the square of how deeply groups are nested: 1,000
-  levels take about 0.2 s and 90 MB, and 4,000 take 1.4 GB. So limit the depth of groups that you build
-  from outside input.
+- Speed. Shortening 200,000 items takes about 0.2 s, however many are too long, or 0.6 s with a measure
+  that adds padding. With `shortens_groups` it takes 0.3 to 1 s, in one group or in 50,000, and up to
+  about 3 s with a measure that doesn't add up. Time and memory grow with the square of how deeply groups
+  are nested: 1,000 levels take about 0.2 s and 90 MB, and 4,000 take 1.4 GB. So limit the depth of groups
+  that you build from outside input.
