@@ -141,20 +141,19 @@ define their terms.
   it has every name and label in `parts`, both ends of each range, and the locale's words for each count.
   What `join_texts` returns has every text that you gave it.
 - What `fit` returns is within the room. If the phrase that `join` gives would fit, it returns that.
-- The items that `fit` takes to be too long are exactly those described above. If there are any, it still
-  hides nothing when the entry that would otherwise go first is a lone item, and the phrase fits with that
-  item named.
-- A call fails with `BlankItem` exactly when an item is blank. `fit` only fails with `NoRoom` on a
-  list of items when the count alone doesn't fit.
+- The items that `fit` takes to be too long are exactly those described above.
+- A long item isn't passed over when it's enough to name the one item that would usually be hidden first,
+  without its label or range. So "Bartholomew and QA (Al)" becomes "Bartholomew and Al" if that fits.
+- A call fails with `BlankItem` exactly when an item is blank. Given at least one item, `fit` only fails
+  with `NoRoom` when the count alone doesn't fit.
 - A pattern that `Pattern.parse` accepts keeps all of its words, in order.
 
 Without `shortens_groups`:
 - No group has a count of its own.
-- No hidden item has a higher priority than an item that's named or covered outside a group, or than
-  the most important item of a group that's shown. In a tie, items that are too long are hidden first,
-  and otherwise the entry that would come later in the phrase.
+- No hidden item has a higher priority than an entry that the outer list shows. A group ranks as its most
+  important item. In a tie, items that are too long are hidden first, and then the later entries.
 - If `fit` hides anything, showing the entry that it hid last wouldn't fit. So it only gives a bare
-  count if the phrase with just the entry that goes last doesn't fit.
+  count if the phrase with just the last entry to be hidden doesn't fit.
 - If `fit` hides just one item, the whole phrase wouldn't fit, and nor would the one that names that
   item in its place, outside any range and without any group's label.
 
@@ -164,16 +163,20 @@ With it:
 ### Where the proofs stop
 - They take a locale and a measure as given. They don't say that its words are good English or
   Spanish, or that its words for 12 mean twelve.
+- They show that the groups in `parts` add up, but not that a reader can tell from the `text` where a group
+  ends. With a `labeled` pattern that doesn't close, such as `{0}: {1}`, a reader sometimes can't: Design
+  with only Ann, followed by Bob, reads "Design: Ann and Bob". REVIEWS.md lists this as a bug.
 - They'd allow a run to be named in full, and entries to be put in any order. The fuller phrases that
   `fit` is proved to have ruled out are ordered and collapsed by the package's own code.
 - They follow the items in `hidden`, but not the groups around them. They'd also allow the items of a
-  group to be named without its label.
+  group to be named without its label, or one group to be shortened and shown twice, in place of another.
 - They rule out showing one more entry, but not several more. Hiding less can complete a range, which
   shortens the phrase. They'd also allow `NoRoom` when a phrase is shorter than the count alone, and fits.
 - They don't say that every item that's too long is hidden. Hiding stops at the first phrase that fits, so
   one can stay if your locale or measure makes a smaller count save more than another name costs.
 - With `shortens_groups`, they don't say what's hidden first, or that no more is hidden than has to be.
-  That a group's count isn't one is checked on every call.
+  Nor do they say that the phrases tried in place of "one other" really name that item. That a group's
+  count isn't one is checked on every call.
 - `fit` keeps to the room, and to the rules about the entry hidden last and a lone item, because it
   writes those phrases out and measures them on every call. Nothing is proved about the estimate
   that tells it which to try.
@@ -189,10 +192,10 @@ With it:
   writes out every step.
 - That an item that's passed over keeps its place in `hidden`, and that in columns and the three locales,
   a phrase with a count never names an item that's too long.
-- That no fuller phrase at all would fit, and that none fits when `fit` fails with `NoRoom`, against
-  the same models. These only hold if a text's width is the sum of its pieces', or never falls as the
-  text gains columns.
-- That the punctuation shows where each part of the outer list ends.
+- That stopping any earlier in the order of hiding wouldn't fit, even when `fit` fails with `NoRoom`,
+  against the same models. This only holds if a text's width is the sum of its pieces', or never falls as
+  the text gains columns.
+- That the outer list's strongest mark is only found between its parts.
 - The words of the three locales, including their counts and Spanish "e" and "u".
 - Which patterns `Pattern.parse` refuses, and which entry a `BlankItem` points to.
 - Speed. Shortening 200,000 items takes about 0.2 s, however many are too long, or 0.6 s with a measure
