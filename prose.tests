@@ -91,12 +91,54 @@ test "a group of one is just its item, and a group of none is left out" {
   expect count_items(entries) == 2
 }
 
+fn with_open_labels() -> Style {
+  Style { locale: Locale { ..english(), labeled: Pattern.parse(`{0}: {1}`) } }
+}
+
 test "a label that doesn't enclose its group leaves its commas in the outer list" {
-  style = Style { locale: Locale { ..english(), labeled: Pattern.parse(`{0}: {1}`) } }
+  style = with_open_labels()
   american = group(items(["Paris, Texas"]), label: "US")
   expect join([american] + items(["Rome", "Oslo"]), style).text
     == "US: Paris, Texas; Rome; and Oslo"
 
   design = group(items(["Ann", "Bob", "Cy"]), label: "Design")
   expect join([design] + items(["Di", "Ed"]), style).text == "Design: Ann, Bob, and Cy; Di; and Ed"
+}
+
+test "a label that doesn't close brings semicolons, whatever its group's size or place" {
+  style = with_open_labels()
+  (ann, bob, cy) = (item("Ann"), item("Bob"), item("Cy"))
+  expect join([group([ann], label: "Design"), bob], style).text == "Design: Ann; and Bob"
+  expect join([group([ann], label: "Design"), bob, cy], style).text == "Design: Ann; Bob; and Cy"
+  expect join([group([ann, bob, cy], label: "Design")], style).text == "Design: Ann, Bob, and Cy"
+  expect join([group([ann, bob], label: "Design"), cy], style).text == "Design: Ann and Bob; and Cy"
+  expect join([bob, group([ann], label: "Design")], style).text == "Bob; and Design: Ann"
+
+  open = group([item("Monday", 1), item("Tuesday", 2), item("Wednesday", 3)], label: "Open")
+  expect join([open, item("holidays")], style).text
+    == "Open: Monday through Wednesday; and holidays"
+}
+
+test "members that have semicolons go in brackets after a label that doesn't close" {
+  style = with_open_labels()
+  cities = items(["Paris, Texas", "Rome", "Oslo"])
+  expect join([group(cities[..2], label: "US"), cities[2]], style).text
+    == "US: (Paris, Texas; and Rome); and Oslo"
+  expect join([group(cities, label: "US")], style).text == "US: (Paris, Texas; Rome; and Oslo)"
+}
+
+test "a count isn't taken in by a label that doesn't close" {
+  names = items("Annabel Bernard Cynthia Dominic Eleanor Francis Gabriel Harriet".words().list())
+  one_designer = [group(names[..1], label: "Design")] + names[1..4]
+  sales = group(items(["Isadora", "Jocelyn", "Kenneth", "Lucinda"]), label: "Sales")
+  teams: List<Entry> = [group(names, label: "Design"), sales]
+  (entries, width, text) = each(
+    (one_designer, 33, "Design: Annabel; and three others"),
+    (one_designer, 32, "four items"),
+    (teams, 42, "Design: eight items; and Sales: four items"),
+    (teams, 41, "Design: eight items; and four others"),
+    (teams, 35, "12 items"),
+  )
+
+  expect fit(entries, Room { width, shortens_groups: true }, with_open_labels()).text == text
 }
