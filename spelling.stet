@@ -46,12 +46,12 @@ spec fn part_words(one_part: Part, locale: Locale) -> Words {
 }
 
 spec fn labeled_words(label: [u8], members: Words, locale: Locale) -> Words {
-  text = filled(locale.labeled, label, members.text, locale)
-  in_label = comma_in([label], locale)
-  if locale.labeled.after == "" and (in_label is :unbroken or members.strongest is :semicolon) {
-    Words { text, strongest: members.strongest }
+  if locale.labeled.after == "" {
+    text = filled(locale.labeled, label, enclosed(members, locale), locale)
+    Words { text, strongest: :comma }
   } else {
-    Words { text, strongest: in_label }
+    text = filled(locale.labeled, label, members.text, locale)
+    Words { text, strongest: comma_in([label], locale) }
   }
 }
 

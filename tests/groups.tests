@@ -106,13 +106,13 @@ fn tell_group(group: prose.Group, path: [Int], gone: [Thing], wording: Wording) 
 
   told = tell_list(ordered, path, counted, [], group.conjunction, gone, wording)
   full = model_entry(:group(group), wording)
-  text = "{group.label} ({told.words.text})"
-  if text.char_count() >= full.text.char_count() {
+  words = model.model_labeled(group.label, told.words, wording)
+  if words.text.char_count() >= full.text.char_count() {
     return Told { words: full, part_count: 1, hidden: [] }
   }
 
   hidden = prose.group(told.hidden, group.conjunction, group.label)
-  Told { words: Words { text, mark: full.mark }, part_count: 1, hidden: [hidden] }
+  Told { words, part_count: 1, hidden: [hidden] }
 }
 
 // The phrases that may be shown once these things are gone, from the one that's preferred.

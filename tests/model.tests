@@ -11,16 +11,22 @@ pub table Language | and_word: Str | or_word: Str | range_word: Str | has_serial
 
 pub type Shortest = Int where 2 <= it <= 4
 
-// The model's version of a style.
-pub data Wording { language: Language, conjunction: Conjunction, shortest: Shortest }
+// The model's version of a style. An open label has a colon, and nothing after its members.
+pub data Wording {
+  language: Language,
+  conjunction: Conjunction,
+  shortest: Shortest,
+  has_open_labels: Bool,
+}
 
 pub fn Wording.style(self) -> Style {
-  locale = match @language {
+  var locale = match @language {
     :american => prose.english()
     :british => prose.british_english()
     :spanish => prose.spanish()
   }
 
+  if @has_open_labels { locale.labeled = Pattern { between: ": " } }
   Style { locale, conjunction: @conjunction, shortest_range: @shortest }
 }
 
@@ -96,9 +102,18 @@ pub fn model_entry(entry: Entry, wording: Wording) -> Words {
       parts = model_parts(in_order(inner.entries), [], [], wording)
       members = model_join(parts, inner.conjunction, wording.language)
       if inner.label == "" { return members }
-      Words { text: "{inner.label} ({members.text})", mark: plain_words(inner.label).mark }
+      model_labeled(inner.label, members, wording)
     }
   }
+}
+
+pub fn model_labeled(label: Str, members: Words, wording: Wording) -> Words {
+  if not wording.has_open_labels {
+    return Words { text: "{label} ({members.text})", mark: plain_words(label).mark }
+  }
+
+  text = if members.mark is :semicolon { "({members.text})" } else { members.text }
+  Words { text: "{label}: {text}", mark: :comma }
 }
 
 // `hidden` and `apart` hold indexes. Those that are apart are named outside any range.
