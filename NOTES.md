@@ -25,6 +25,8 @@ doesn't name rules 6 and 7 below, so they win where they clash with it.
 8. Unless I ask for groups to be shortened, each is shown or hidden whole, and the option costs me no time.
 9. If none of my items is too long, passing over changes nothing in my answer.
 10. An item that's passed over is counted once, and I get it back with the hidden entries.
+11. The text alone tells me which items are under which label, unless my own texts imitate the locale's
+    patterns.
 
 ## Passing over an item that's too long
 - An item is too long if the phrase with just its name and a count of all the other items, at any depth,
@@ -82,7 +84,12 @@ doesn't name rules 6 and 7 below, so they win where they clash with it.
   One in the count, in a hidden item or in the middle of a range doesn't.
 - A semicolon or a conjunction inside an item changes nothing.
 - An unlabeled group is set off by the next stronger mark than its own: a comma, then semicolons, then
-  brackets. So is a labeled one, if the locale's pattern has nothing after the members.
+  brackets.
+- If the label pattern has nothing after the members, as in `{0}: {1}`, a label reaches to the next
+  semicolon outside brackets, or else to the end of its own brackets or of the phrase.
+  - Such a group brings semicolons to the list that it's in, whatever its size or place.
+  - If its members are separated by semicolons, they go in the locale's brackets after the label, even if
+    the group is the whole phrase. Those brackets count as the group's own text.
 - A conjunction's form applies to the words between two texts, and not to those before the first.
 - Spanish "e" and "u" go by spelling, and look past only spaces and opening marks. So it's "y Yvonne",
   "y iOS" and "y @Inés".

@@ -128,6 +128,10 @@ fn main() {
 }
 ```
 
+If your `labeled` pattern has nothing after the members, as in `{0}: {1}`, a label reaches to the next
+semicolon outside brackets, or else to the end of its own brackets or of the phrase. So it's "Design: Ann;
+and Bob", and "US: (Paris, Texas; and Rome); and Oslo".
+
 ## What's proved
 These hold for any entries, locale and room, in calls that return. rules.stet and spelling.stet
 define their terms.
@@ -163,9 +167,8 @@ With it:
 ### Where the proofs stop
 - They take a locale and a measure as given. They don't say that its words are good English or
   Spanish, or that its words for 12 mean twelve.
-- They show that the groups in `parts` add up, but not that a reader can tell from the `text` where a group
-  ends. With a `labeled` pattern that doesn't close, such as `{0}: {1}`, a reader sometimes can't: Design
-  with only Ann, followed by Bob, reads "Design: Ann and Bob". REVIEWS.md lists this as a bug.
+- They show that the groups in `parts` add up, and which marks set them off, but not that a reader can
+  tell from those marks where a group ends.
 - They'd allow a run to be named in full, and entries to be put in any order. The fuller phrases that
   `fit` is proved to have ruled out are ordered and collapsed by the package's own code.
 - They follow the items in `hidden`, but not the groups around them. They'd also allow the items of a
@@ -196,6 +199,7 @@ With it:
   against the same models. This only holds if a text's width is the sum of its pieces', or never falls as
   the text gains columns.
 - That the outer list's strongest mark is only found between its parts.
+- That the text alone says which items are under which label, whether or not the label pattern closes.
 - The words of the three locales, including their counts and Spanish "e" and "u".
 - Which patterns `Pattern.parse` refuses, and which entry a `BlankItem` points to.
 - Speed. Shortening 200,000 items takes about 0.2 s, however many are too long, or 0.6 s with a measure

@@ -67,7 +67,8 @@ pub data Locale {
   semicolon: Text = "; ",
 
   // A group's label and its members. Whatever comes `after` them has to show where they end. If
-  // nothing does, as in `{0}: {1}`, the list around them sets them off with a stronger mark.
+  // nothing does, as in `{0}: {1}`, the list around them has semicolons, and they go in brackets if
+  // they have semicolons of their own.
   labeled: Pattern = Pattern { between: " (", after: ")" },
 
   // What goes around a group that has semicolons of its own.

@@ -81,16 +81,20 @@ fn write_part(one_part: Part, locale: Locale) -> Piece {
   }
 }
 
-fn write_labeled(label: Str, members: Piece, locale: Locale) -> Piece {
-  claim words_of(result) == labeled_words(label, words_of(members), locale)
+fn write_labeled(label: Str, take members: Piece, locale: Locale) -> Piece {
+  claim words_of(result) == labeled_words(label, words_of(old members), locale)
 
-  // The members' breaks only matter outside if the pattern has nothing to close them with.
-  exposed = if locale.labeled.after.is_empty() { members.strongest } else { Break.unbroken }
-  has_comma = break_in(label, locale) is :comma
-  Piece {
-    text: locale.fill(locale.labeled, label, members.text),
-    strongest: if has_comma and exposed is not :semicolon { :comma } else { exposed },
-  }
+  if locale.has_open_labels() { members.enclose_semicolons(locale) }
+  text = locale.fill(locale.labeled, label, members.text)
+  Piece { text, strongest: break_in_labeled(label, locale) }
+}
+
+// An open label reaches to the next semicolon outside brackets. So its members' semicolons go in
+// brackets, and the list around it needs semicolons, as it does for a comma.
+fn Locale.has_open_labels(self) -> Bool { @labeled.after.is_empty() }
+
+fn break_in_labeled(label: Str, locale: Locale) -> Break {
+  if locale.has_open_labels() { :comma } else { break_in(label, locale) }
 }
 
 fn write_name(text: Str, locale: Locale) -> Piece {
