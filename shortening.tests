@@ -153,3 +153,24 @@ test "a limit on parts counts only the outer list" {
   expect fit([design(), sales()], Room { width: 50, parts: 2, shortens_groups: true }).text
     == "Design (eight items) and Sales (four items)"
 }
+
+// Leaves out everything from each < to the next >, or to the end if there's none.
+fn without_tags(text: Str) -> Text {
+  (before, some(rest)) = text.cut('<') else return text
+  (_, some(after)) = rest.cut('>') else return before
+  before + without_tags(after)
+}
+
+fn visible_width(text: Str) -> Int { unicode.display_width(without_tags(text)) }
+
+test "long links hide no more names than short ones" {
+  url = "x".repeat(each(100, 130, 5_000))
+  teams = (["Eleanor Bernard Cynthia Eva Bo"] + List.filled(6, "Bo Ann Cy")).map(names => {
+    group(names.words().map(name => item("<a href=\"{url}\">{name}</a>")), label: "Team")
+  })
+
+  phrase = fit(teams, Room { width: 190, measure: visible_width, shortens_groups: true })
+  in_full = "Team (Bo, Ann, and Cy)"
+  expect without_tags(phrase.text)
+    == "Team (Eleanor, Bernard, and three others), {"{in_full}, ".repeat(5)}and {in_full}"
+}
