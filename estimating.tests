@@ -1,3 +1,5 @@
+import ./tests/markup { visible_width, without_tags }
+
 // The plain version of `fit`, which writes out the phrase for every cutoff.
 fn plain_fit(entries: [Entry], room: Room, style: Style) -> Phrase? {
   whole = join(entries, style)
@@ -223,6 +225,27 @@ fn grown(growths: [Growth]) -> List<Entry> {
   entries
 }
 
+fn expect_exact_survey(entries: [Entry], too_long: [Bool], room: Room, style: Style) {
+  tree = Tree(entries, too_long, style.conjunction)
+  in_columns = Survey(tree, 0, room.in_columns(), style)
+  in_room = Survey(tree, 0, room, style, in_columns.verdicts)
+  for step in 0..tree.steps.size - 1 {
+    Plan { roles, inner } = tree.plan_at(step, in_columns.verdicts)
+    var phrases: List<Phrase> = [compose(entries, roles, style, inner)]
+    if phrases[0].outer_count() == 1 {
+      phrases += [Role.shown, :apart].map(
+        role => compose(entries, recast(roles, role), style, inner)
+      )
+    }
+
+    phrases.retain(phrase => room.holds(phrase))
+    expect in_columns.forecasts.first_where(one => one.step == step)?.width
+      == phrases.map(phrase => i128(unicode.display_width(phrase.text))).min()
+    expect in_room.forecasts.first_where(one => one.step == step)?.width
+      == phrases.map(phrase => i128(room.measure(phrase.text))).min()
+  }
+}
+
 fn bytes_of(text: Str) -> Int { text.size }
 
 test "a survey has the width of every step, in columns or in a measure that adds up" (
@@ -236,23 +259,68 @@ test "a survey has the width of every step, in columns or in a measure that adds
   style = uneven_style(conjunction, shortest, is_closed)
   entries = arranged(grown(growths))
   too_long = List.filled_by(entries.size, i => marks[i] and entries[i] is :item(_))
-  tree = Tree(entries, too_long, conjunction)
-  (columns, bytes) = (Room { parts }, Room { parts, measure: bytes_of })
-  in_columns = Survey(tree, 0, columns, style)
-  in_bytes = Survey(tree, 0, bytes, style, in_columns.verdicts)
-  for step in 0..tree.steps.size - 1 {
-    Plan { roles, inner } = tree.plan_at(step, in_columns.verdicts)
-    var phrases: List<Phrase> = [compose(entries, roles, style, inner)]
-    if phrases[0].outer_count() == 1 {
-      phrases += [Role.shown, :apart].map(
-        role => compose(entries, recast(roles, role), style, inner)
-      )
-    }
+  expect_exact_survey(entries, too_long, Room { parts, measure: bytes_of }, style)
+}
 
-    phrases.retain(phrase => columns.holds(phrase))
-    expect in_columns.forecasts.first_where(one => one.step == step)?.width
-      == phrases.map(phrase => i128(unicode.display_width(phrase.text))).min()
-    expect in_bytes.forecasts.first_where(one => one.step == step)?.width
-      == phrases.map(phrase => i128(phrase.text.size)).min()
+// One medium link is short enough to be written out at each step, but two together aren't.
+table LinkSize | letters: Size {
+  short        | 1
+  medium       | 70
+  long         | 200
+}
+
+fn link(text: Str, size: LinkSize) -> Text {
+  if text.is_empty() { "" } else { "<a href={"x".repeat(size.letters)}>{text}</a>" }
+}
+
+// Each size is used at another depth, so long texts are found both inside and around short ones.
+fn linked(entry: Entry, sizes: [LinkSize; 3]) -> Entry {
+  match entry {
+    :item(one) => :item(Item { ..one, text: link(one.text, sizes[one.text.size % 3]) })
+    :group(inner) => group(
+      inner.entries.map(member => linked(member, [sizes[1], sizes[2], sizes[0]])),
+      inner.conjunction,
+      link(inner.label, sizes[0]),
+    )
+  }
+}
+
+fn shows_spanish_o(text: Str) -> Bool { starts_with_spanish_o(without_tags(text)) }
+
+// Some of the locale's words are links too, and its forms test the first word that's seen.
+fn linked_style(conjunction: Conjunction, is_closed: Bool, size: LinkSize) -> Style {
+  joining = Joining.of_word("o")
+  locale = Locale {
+    ..spanish(),
+    all_of: Joining { ..joining, series: Pattern { before: link("¡", size), between: ", o " } },
+    one_of: joining,
+    range: Pattern { before: link("«", size), between: " o " },
+    labeled: Pattern { between: " o ", after: if is_closed { link("]", size) } else { "" } },
+    count_alone: english_count(_, link("item", size), link("items", size)),
+    open_bracket: link("(", size),
+    forms: [Form { usual: " o ", instead: " uuu ", applies_before: shows_spanish_o }],
+  }
+
+  Style { locale, conjunction, shortest_range: 2 }
+}
+
+test "each estimate is exact, however long the names, the labels and the locale's words are" (
+  growths: Growths,
+  conjunction: Conjunction,
+  is_closed: Bool,
+  sizes: [LinkSize; 3],
+  size_in_locale: LinkSize,
+) {
+  set_time_limit(120s)
+  style = linked_style(conjunction, is_closed, size_in_locale)
+  entries = arranged(grown(growths).map(entry => linked(entry, sizes)))
+  unmarked = List.filled(entries.size, false)
+  room = Room { measure: visible_width }
+  expect_exact_survey(entries, unmarked, room, style)
+
+  cutoffs = hiding_order(entries, unmarked)
+  for one in forecasts(entries, cutoffs, room, style) {
+    phrase = compose(entries, roles_at(entries, unmarked, cutoffs[one.step], :hidden), style)
+    expect one.width == visible_width(phrase.text)
   }
 }

@@ -1,3 +1,5 @@
+import ./tests/markup { visible_width, without_tags }
+
 fn people(label: Str, names: Str) -> Entry { group(items(names.words().list()), label: label) }
 
 fn design() -> Entry {
@@ -153,15 +155,6 @@ test "a limit on parts counts only the outer list" {
   expect fit([design(), sales()], Room { width: 50, parts: 2, shortens_groups: true }).text
     == "Design (eight items) and Sales (four items)"
 }
-
-// Leaves out everything from each < to the next >, or to the end if there's none.
-fn without_tags(text: Str) -> Text {
-  (before, some(rest)) = text.cut('<') else return text
-  (_, some(after)) = rest.cut('>') else return before
-  before + without_tags(after)
-}
-
-fn visible_width(text: Str) -> Int { unicode.display_width(without_tags(text)) }
 
 test "long links hide no more names than short ones" {
   url = "x".repeat(each(100, 130, 5_000))
