@@ -72,8 +72,9 @@ doesn't name rules 6 and 7 below, so they win where they clash with it.
 - Priority is strict. If every entry of the highest priority is too long, the phrase is a bare count,
   even though a lesser item would fit.
 - Hiding more can lengthen a phrase. The fullest one that fits is still found, if the measure adds up
-  over a text's pieces or grows with its columns. With any other, such as lines that wrap at spaces, a
-  phrase that shows several more entries may be missed.
+  over the names, the labels and the locale's words, however long those are, or grows with a text's
+  columns. With any other, such as lines that wrap at spaces, a phrase that shows several more entries may
+  be missed.
 - Items are hidden one by one, so hiding can shorten or split a range.
 - A sequence is gathered where its first item stood, and sorted by position. Everything else keeps its
   order. Positions don't wrap around, so Saturday through Monday needs the positions 6, 7 and 8.

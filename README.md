@@ -196,8 +196,9 @@ With it:
 - That an item that's passed over keeps its place in `hidden`, and that in columns and the three locales,
   a phrase with a count never names an item that's too long.
 - That stopping any earlier in the order of hiding wouldn't fit, even when `fit` fails with `NoRoom`,
-  against the same models. This only holds if a text's width is the sum of its pieces', or never falls as
-  the text gains columns.
+  against the same models. This only holds if a text's width never falls as it gains columns, or is the
+  sum of those of its names, its labels and the locale's words. Those may be of any length, so a measure
+  can skip the tags of links.
 - That the outer list's strongest mark is only found between its parts.
 - That the text alone says which items are under which label, whether or not the label pattern closes.
 - The words of the three locales, including their counts and Spanish "e" and "u".

@@ -88,14 +88,13 @@ fn Estimate.continues_run(self, index: Size) -> Bool {
 }
 
 fn Estimate.run_tally(self, first: Size, last: Size) -> Tally {
-  piece = @range(first, last) else return @named_before[last + 1].minus(@named_before[first])
+  if not @is_range(first, last) { return @named_before[last + 1].minus(@named_before[first]) }
+  piece = write_range(@entries[first].as_item().text, @entries[last].as_item().text, @style.locale)
   Tally.of(piece, @room, @style.locale)
 }
 
-// Returns none if the run is too short to be a range.
-fn Estimate.range(self, first: Size, last: Size) -> Piece? {
-  if last + 1 - first < @style.shortest_range { return none }
-  write_range(@entries[first].as_item().text, @entries[last].as_item().text, @style.locale)
+fn Estimate.is_range(self, first: Size, last: Size) -> Bool {
+  last + 1 - first >= @style.shortest_range
 }
 
 // What's expected of the phrase for the cutoff at index `step`. The width is exact if a text's

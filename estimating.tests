@@ -187,6 +187,7 @@ test "a row has the width and the break of its group, whichever entries are show
     conjunction,
     label: "Staff",
     item_count: count_items(entries),
+    parent: Spot { branch: outer, index: 0 },
   }
 
   room = Room {}

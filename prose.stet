@@ -3,7 +3,7 @@
 pub module
 
 part entries, patterns, locales, outline, writing, hiding, estimating, rules, spelling
-part branches, rows, surveying, shortening, passing
+part extents, branches, rows, surveying, shortening, passing
 part proofs/ranking, proofs/telling
 
 import unicode
@@ -28,9 +28,9 @@ pub data Room {
   parts: Size? = none,
 
   // The width of a text, which is in terminal columns unless this is replaced. The fullest phrase
-  // is found if a text's width is the sum of its pieces', or never falls as it gains columns. With
-  // any other measure, a phrase still fits, and wouldn't with one more entry, but one that shows
-  // several more may be missed.
+  // is found if the measure adds up over the names, the labels and the locale's words, or never
+  // falls as a text gains columns. With any other, a phrase still fits, and wouldn't with one more
+  // entry, but one that shows several more may be missed.
   measure: fn(Str) -> Int = unicode.display_width,
 
   // Lets a labeled group hide members behind a count of its own, as in "Design (Ann and six

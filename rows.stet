@@ -2,40 +2,12 @@
 
 part of prose
 
-// A form depends on the next word, so it's enough to know how a piece begins. Keeping all of the
-// text would take quadratic time.
-const opening_size = 128
-
-// What's known of a piece: its first bytes with its strongest break, and its whole width.
-data Extent { opening: Piece, width: i128 }
-
-fn Extent.of(piece: Piece, room: Room) -> Extent {
-  opening = Piece { text: piece.text.first_bytes(opening_size), strongest: piece.strongest }
-  Extent { opening, width: room.measure(piece.text) }
-}
-
-// The extent once this piece's opening has been written into a longer text.
-fn Extent.inside(self, longer: Piece, room: Room) -> Extent {
-  var extent = Extent.of(longer, room)
-  extent.width += @width - room.measure(@opening.text)
-  extent
-}
-
-fn Extent.tally(self, room: Room, locale: Locale) -> Tally {
-  var tally = Tally.of(@opening, room, locale)
-  tally.width += @width - room.measure(@opening.text)
-  tally
-}
-
-// How the piece begins when it's one of several.
-fn Extent.opening_in_list(self, locale: Locale) -> Text {
-  var piece = @opening
-  piece.enclose_semicolons(locale)
-  piece.text
-}
-
 type Row {
   branch: read Branch,
+  ruler: Ruler,
+
+  // It's none for the outer list.
+  label: Extent?,
 
   // Its total includes the inner branches that are shown, and the entry that's kept apart.
   estimate: Estimate,
@@ -51,12 +23,21 @@ type Row {
 
 // Every entry starts hidden. An inner branch needs its extent set before it's shown.
 fn Row.new(branch: Branch, room: Room, style: Style) -> Row {
-  entry_extents = branch.entries.map(entry => {
-    Extent.of(write_part(part_for(entry, style.shortest_range), style.locale), room)
+  ruler = Ruler { room, locale: style.locale }
+  entry_extents = List.filled_by(branch.entries.size, index => {
+    one_part = part_for(branch.entries[index], style.shortest_range)
+    ruler.extent_of(write_part(one_part, style.locale), index)
+  })
+
+  label = branch.parent.map(spot => {
+    strongest = break_in_labeled(branch.label, style.locale)
+    ruler.extent_of(Piece { text: branch.label, strongest }, spot.index)
   })
 
   Row {
     branch,
+    ruler,
+    label,
     estimate: Estimate(branch.entries, room, style),
     entry_extents,
     is_shown: List.filled(branch.entries.size, false),
@@ -72,7 +53,7 @@ fn Row.show(edit self, index: Size, item_count: Int) {
 // Shows an entry of one item by its name alone.
 fn Row.show_apart(edit self, index: Size) {
   [name] = bare_names(@branch.entries[index]) else panic("only a lone item is kept apart")
-  @entry_extents[index] = Extent.of(write_part(name, @estimate.style.locale), @estimate.room)
+  @entry_extents[index] = @ruler.extent_of(write_part(name, @ruler.locale), index)
   @add_to_total(index, times: 1)
   @mark_shown(index, item_count: 1)
 }
@@ -85,8 +66,7 @@ fn Row.mark_shown(edit self, index: Size, item_count: Int) {
 }
 
 fn Row.add_to_total(edit self, index: Size, times: Int) {
-  tally = @entry_extents[index].tally(@estimate.room, @estimate.style.locale)
-  @estimate.revealed = @estimate.revealed.plus(tally, times)
+  @estimate.revealed = @estimate.revealed.plus(@ruler.tally(@entry_extents[index]), times)
 }
 
 fn Row.set_inner(edit self, index: Size, take extent: Extent) {
@@ -107,7 +87,7 @@ fn Row.lone_entry(self) -> Size? {
 }
 
 // Returns none if there are too many parts.
-fn Row.width_within(self, most_parts: Size?) -> i128? {
+fn Row.width_within(edit self, most_parts: Size?) -> i128? {
   if most_parts is some(most) and @part_count() > most { return none }
   @extent().width
 }
@@ -115,29 +95,35 @@ fn Row.width_within(self, most_parts: Size?) -> i128? {
 fn Row.part_count(self) -> Int { @estimate.revealed.census.pieces + Int(@count > 0) }
 
 // The extent of what's shown and the count, under the label if there is one.
-fn Row.extent(self) -> Extent {
+fn Row.extent(edit self) -> Extent {
   list = @list_extent()
-  if @branch.label.is_empty() { return list }
-  list.inside(write_labeled(@branch.label, list.opening, @estimate.style.locale), @estimate.room)
+  if @label is some(label) { @ruler.labeled(label, list) } else { list }
 }
 
 // This is what `join_with_count` would write.
-fn Row.list_extent(self) -> Extent {
-  room = @estimate.room
-  locale = @estimate.style.locale
-  (first, last) = @ends else return Extent.of(Piece { text: locale.count_alone(@count) }, room)
+fn Row.list_extent(edit self) -> Extent {
+  room = @ruler.room
+  locale = @ruler.locale
+  (first, last) =
+    @ends else return @ruler.extent_of_count(Piece { text: locale.count_alone(@count) })
   if @part_count() == 1 { return @piece_at(first) }
 
   var total = @estimate.revealed
-  final = if @count > 0 { Extent.of(write_count(@count, locale), room) } else { @piece_at(last) }
-  if @count > 0 { total = total.plus(final.tally(room, locale)) }
+  final = if @count > 0 {
+    @ruler.extent_of_count(write_count(@count, locale))
+  } else {
+    @piece_at(last)
+  }
+
+  if @count > 0 { total = total.plus(@ruler.tally(final)) }
 
   marks = locale.punctuation(@branch.conjunction, total.census)
-  between = locale.between(marks.ending, final.opening_in_list(locale))
+  between = @ruler.between(marks.ending, @ruler.enclosed(final))
   separators = i128(total.census.pieces - 2) * room.measure(marks.separator)
-  text = marks.ending.before + @piece_at(first).opening_in_list(locale)
+  start = @ruler.enclosed(@piece_at(first))
   Extent {
-    opening: Piece { text, strongest: marks.strongest },
+    opening: Piece { text: marks.ending.before + start.opening.text, strongest: marks.strongest },
+    long_text: start.long_text,
     width: total.width
       + separators
       + room.measure(marks.ending.before + between + marks.ending.after),
@@ -145,11 +131,9 @@ fn Row.list_extent(self) -> Extent {
 }
 
 // The piece that has the first or the last entry that's shown.
-fn Row.piece_at(self, end: Size) -> Extent {
-  if @estimate.other_end[end] is some(other)
-      and @estimate.range(min(end, other), max(end, other)) is some(piece) {
-    return Extent.of(piece, @estimate.room)
-  }
-
-  @entry_extents[end]
+fn Row.piece_at(edit self, end: Size) -> Extent {
+  other = @estimate.other_end[end] else return @entry_extents[end]
+  (first, last) = (min(end, other), max(end, other))
+  if not @estimate.is_range(first, last) { return @entry_extents[end] }
+  @ruler.range(@entry_extents[first], @entry_extents[last])
 }

@@ -51,8 +51,8 @@ type Surveyor {
 }
 
 fn Surveyor.new(tree: Tree, room: Room, style: Style, take given: Verdicts?) -> Surveyor {
-  rows = tree.branches.map(branch => Row(branch, room, style))
-  hidden = rows.map(row => row.extent())
+  var rows = tree.branches.map(branch => Row(branch, room, style))
+  hidden = List.filled_by(rows.size, branch => rows[branch].extent())
   is_judging = given is none
   var surveyor = Surveyor {
     room,
@@ -143,8 +143,12 @@ fn Surveyor.settled(edit self, branch: Size, step: Size) -> Extent {
 }
 
 // The width of the narrowest phrase that this step may give, of those with few enough parts.
-fn Surveyor.narrowest(self) -> i128? {
-  var widths = @lone_rows.filter_map(row => row.width_within(@room.parts))
+fn Surveyor.narrowest(edit self) -> i128? {
+  var widths = List<i128>()
+  for edit row in @lone_rows {
+    if row.width_within(@room.parts) is some(width) { widths.push(width) }
+  }
+
   if @rows[outer].width_within(@room.parts) is some(width) { widths.push(width) }
   widths.min()
 }
