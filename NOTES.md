@@ -27,6 +27,8 @@ doesn't name rules 6 and 7 below, so they win where they clash with it.
 10. An item that's passed over is counted once, and I get it back with the hidden entries.
 11. The text alone tells me which items are under which label, unless my own texts imitate the locale's
     patterns.
+12. Fitting 200,000 items, with a few megabytes of text in all, takes a few seconds at most, however long
+    one name or label is.
 
 ## Passing over an item that's too long
 - An item is too long if the phrase with just its name and a count of all the other items, at any depth,

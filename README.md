@@ -205,6 +205,6 @@ With it:
 - Which patterns `Pattern.parse` refuses, and which entry a `BlankItem` points to.
 - Speed. Shortening 200,000 items takes about 0.2 s, however many are too long, or 0.6 s with a measure
   that adds padding. With `shortens_groups` it takes 0.3 to 1 s, in one group or in 50,000, and up to
-  about 3 s with a measure that doesn't add up. Time and memory grow with the square of how deeply groups
-  are nested: 1,000 levels take about 0.2 s and 90 MB, and 4,000 take 1.4 GB. So limit the depth of groups
-  that you build from outside input.
+  about 3 s with a measure that doesn't add up. A name or a label of a million letters adds little to
+  that. Time and memory grow with the square of how deeply groups are nested: 1,000 levels take about
+  0.2 s and 90 MB, and 4,000 take 1.4 GB. So limit the depth of groups that you build from outside input.

@@ -10,13 +10,6 @@ part of prose
 // caller's measure, so their sum may not fit in an Int.
 data Tally { census: Census = Census {}, width: i128 = 0 }
 
-fn Tally.of(take piece: Piece, room: Room, locale: Locale) -> Tally {
-  piece.enclose_semicolons(locale)
-  var census = Census {}
-  census.add(piece)
-  Tally { census, width: room.measure(piece.text) }
-}
-
 fn Tally.plus(self, other: Tally, times: Int = 1) -> Tally {
   census = Census {
     pieces: @census.pieces + times * other.census.pieces,
@@ -41,8 +34,11 @@ fn Tally.width_with_count(self, hidden_count: Int, room: Room, style: Style) -> 
 
 type Estimate {
   entries: [Entry],
-  room: read Room,
-  style: read Style,
+  shortest_range: RangeSize,
+  ruler: Ruler,
+
+  // Of each entry by itself. Only these are used from then on, since a text may be very long.
+  extents: List<Extent>,
 
   // At each index, the total of the entries before it, if none were in a range.
   named_before: List<Tally>,
@@ -54,13 +50,24 @@ type Estimate {
 }
 
 fn Estimate.new(entries: [Entry], room: Room, style: Style) -> Estimate {
+  ruler = Ruler { room, locale: style.locale }
+  extents = List.filled_by(entries.size, index => {
+    ruler.extent_of(write_part(part_for(entries[index], style.shortest_range), style.locale), index)
+  })
+
   var named_before: List<Tally> = [Tally {}]
-  for index, entry in entries {
-    piece = write_part(part_for(entry, style.shortest_range), style.locale)
-    named_before.push(named_before[index].plus(Tally.of(piece, room, style.locale)))
+  for index, extent in extents {
+    named_before.push(named_before[index].plus(ruler.tally(extent)))
   }
 
-  Estimate { entries, room, style, named_before, other_end: List.filled(entries.size, none) }
+  Estimate {
+    entries,
+    shortest_range: style.shortest_range,
+    ruler,
+    extents,
+    named_before,
+    other_end: List.filled(entries.size, none),
+  }
 }
 
 // Shows one more entry, which may join the runs on either side of it into one.
@@ -68,17 +75,17 @@ fn Estimate.show(edit self, index: Size) {
   var first = index, last = index
   if index > 0 and @other_end[index - 1] is some(start) and @continues_run(index) {
     first = start
-    @revealed = @revealed.minus(@run_tally(first, index - 1))
+    @add_run(first, index - 1, times: -1)
   }
 
   if index + 1 < @entries.size
       and @other_end[index + 1] is some(end)
       and @continues_run(index + 1) {
     last = end
-    @revealed = @revealed.minus(@run_tally(index + 1, last))
+    @add_run(index + 1, last, times: -1)
   }
 
-  @revealed = @revealed.plus(@run_tally(first, last))
+  @add_run(first, last, times: 1)
   @other_end[first] = last
   @other_end[last] = first
 }
@@ -87,14 +94,19 @@ fn Estimate.continues_run(self, index: Size) -> Bool {
   is_successor(@entries[index - 1], @entries[index])
 }
 
-fn Estimate.run_tally(self, first: Size, last: Size) -> Tally {
-  if not @is_range(first, last) { return @named_before[last + 1].minus(@named_before[first]) }
-  piece = write_range(@entries[first].as_item().text, @entries[last].as_item().text, @style.locale)
-  Tally.of(piece, @room, @style.locale)
+fn Estimate.add_run(edit self, first: Size, last: Size, times: Int) {
+  tally = match @range(first, last) {
+    some(extent) => @ruler.tally(extent)
+    none => @named_before[last + 1].minus(@named_before[first])
+  }
+
+  @revealed = @revealed.plus(tally, times)
 }
 
-fn Estimate.is_range(self, first: Size, last: Size) -> Bool {
-  last + 1 - first >= @style.shortest_range
+// Returns none if the run is too short to be a range.
+fn Estimate.range(edit self, first: Size, last: Size) -> Extent? {
+  if last + 1 - first < @shortest_range { return none }
+  @ruler.range(@extents[first], @extents[last])
 }
 
 // What's expected of the phrase for the cutoff at index `step`. The width is exact if a text's

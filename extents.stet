@@ -16,6 +16,11 @@ data Extent {
   width: i128,
 }
 
+// A count is new at each step, so nothing is saved by leaving it out.
+fn Extent.of_count(take count: Piece, room: Room) -> Extent {
+  Extent { width: room.measure(count.text), opening: count }
+}
+
 // Only forms read this, to find the next word. The index is that of its entry in the list.
 data LongText { text: Frozen<Text>, index: Size }
 
@@ -37,10 +42,6 @@ fn Ruler.extent_of(self, take piece: Piece, index: Size) -> Extent {
     long_text: LongText { text: Frozen.of(take piece.text), index },
     width,
   }
-}
-
-fn Ruler.extent_of_count(self, take count: Piece) -> Extent {
-  Extent { width: @room.measure(count.text), opening: count }
 }
 
 fn Ruler.width_left_out(self, extent: Extent) -> i128 {

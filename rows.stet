@@ -4,16 +4,13 @@ part of prose
 
 type Row {
   branch: read Branch,
-  ruler: Ruler,
 
   // It's none for the outer list.
   label: Extent?,
 
-  // Its total includes the inner branches that are shown, and the entry that's kept apart.
+  // Its total includes the inner branches that are shown, and the entry that's kept apart. An inner
+  // branch's extent changes as more of it is revealed.
   estimate: Estimate,
-
-  // Of each entry by itself. An inner branch's changes as more of it is revealed.
-  entry_extents: List<Extent>,
   is_shown: List<Bool>,
 
   // The indexes of the first and last entries that are shown.
@@ -23,23 +20,16 @@ type Row {
 
 // Every entry starts hidden. An inner branch needs its extent set before it's shown.
 fn Row.new(branch: Branch, room: Room, style: Style) -> Row {
-  ruler = Ruler { room, locale: style.locale }
-  entry_extents = List.filled_by(branch.entries.size, index => {
-    one_part = part_for(branch.entries[index], style.shortest_range)
-    ruler.extent_of(write_part(one_part, style.locale), index)
-  })
-
+  estimate = Estimate(branch.entries, room, style)
   label = branch.parent.map(spot => {
     strongest = break_in_labeled(branch.label, style.locale)
-    ruler.extent_of(Piece { text: branch.label, strongest }, spot.index)
+    estimate.ruler.extent_of(Piece { text: branch.label, strongest }, spot.index)
   })
 
   Row {
     branch,
-    ruler,
     label,
-    estimate: Estimate(branch.entries, room, style),
-    entry_extents,
+    estimate,
     is_shown: List.filled(branch.entries.size, false),
     count: branch.item_count,
   }
@@ -53,7 +43,8 @@ fn Row.show(edit self, index: Size, item_count: Int) {
 // Shows an entry of one item by its name alone.
 fn Row.show_apart(edit self, index: Size) {
   [name] = bare_names(@branch.entries[index]) else panic("only a lone item is kept apart")
-  @entry_extents[index] = @ruler.extent_of(write_part(name, @ruler.locale), index)
+  ruler = @estimate.ruler
+  @estimate.extents[index] = ruler.extent_of(write_part(name, ruler.locale), index)
   @add_to_total(index, times: 1)
   @mark_shown(index, item_count: 1)
 }
@@ -66,18 +57,19 @@ fn Row.mark_shown(edit self, index: Size, item_count: Int) {
 }
 
 fn Row.add_to_total(edit self, index: Size, times: Int) {
-  @estimate.revealed = @estimate.revealed.plus(@ruler.tally(@entry_extents[index]), times)
+  tally = @estimate.ruler.tally(@estimate.extents[index])
+  @estimate.revealed = @estimate.revealed.plus(tally, times)
 }
 
 fn Row.set_inner(edit self, index: Size, take extent: Extent) {
   if @is_shown[index] { @add_to_total(index, times: -1) }
-  @entry_extents[index] = extent
+  @estimate.extents[index] = extent
   if @is_shown[index] { @add_to_total(index, times: 1) }
 }
 
 // The same, for a branch that's shown and has only changed its width.
 fn Row.widen_inner(edit self, index: Size, growth: i128) {
-  @entry_extents[index].width += growth
+  @estimate.extents[index].width += growth
   @estimate.revealed.width += growth
 }
 
@@ -97,30 +89,32 @@ fn Row.part_count(self) -> Int { @estimate.revealed.census.pieces + Int(@count >
 // The extent of what's shown and the count, under the label if there is one.
 fn Row.extent(edit self) -> Extent {
   list = @list_extent()
-  if @label is some(label) { @ruler.labeled(label, list) } else { list }
+  if @label is some(label) { @estimate.ruler.labeled(label, list) } else { list }
 }
 
 // This is what `join_with_count` would write.
 fn Row.list_extent(edit self) -> Extent {
-  room = @ruler.room
-  locale = @ruler.locale
+  room = @estimate.ruler.room
+  locale = @estimate.ruler.locale
   (first, last) =
-    @ends else return @ruler.extent_of_count(Piece { text: locale.count_alone(@count) })
+    @ends else return Extent.of_count(Piece { text: locale.count_alone(@count) }, room)
   if @part_count() == 1 { return @piece_at(first) }
 
-  var total = @estimate.revealed
+  initial = @piece_at(first)
   final = if @count > 0 {
-    @ruler.extent_of_count(write_count(@count, locale))
+    Extent.of_count(write_count(@count, locale), room)
   } else {
     @piece_at(last)
   }
 
-  if @count > 0 { total = total.plus(@ruler.tally(final)) }
+  var total = @estimate.revealed
+  edit ruler = @estimate.ruler
+  if @count > 0 { total = total.plus(ruler.tally(final)) }
 
   marks = locale.punctuation(@branch.conjunction, total.census)
-  between = @ruler.between(marks.ending, @ruler.enclosed(final))
+  between = ruler.between(marks.ending, ruler.enclosed(final))
   separators = i128(total.census.pieces - 2) * room.measure(marks.separator)
-  start = @ruler.enclosed(@piece_at(first))
+  start = ruler.enclosed(initial)
   Extent {
     opening: Piece { text: marks.ending.before + start.opening.text, strongest: marks.strongest },
     long_text: start.long_text,
@@ -132,8 +126,10 @@ fn Row.list_extent(edit self) -> Extent {
 
 // The piece that has the first or the last entry that's shown.
 fn Row.piece_at(edit self, end: Size) -> Extent {
-  other = @estimate.other_end[end] else return @entry_extents[end]
-  (first, last) = (min(end, other), max(end, other))
-  if not @estimate.is_range(first, last) { return @entry_extents[end] }
-  @ruler.range(@entry_extents[first], @entry_extents[last])
+  if @estimate.other_end[end] is some(other)
+      and @estimate.range(min(end, other), max(end, other)) is some(extent) {
+    return extent
+  }
+
+  @estimate.extents[end]
 }

@@ -111,7 +111,7 @@ fn Surveyor.settle_outward(edit self, changed: Size, step: Size) {
   while @rows[branch].branch.parent is some(spot) {
     extent = @settled(branch, step)
     edit row = @rows[spot.branch]
-    before = row.entry_extents[spot.index]
+    before = row.estimate.extents[spot.index]
 
     // If only the width has changed, so has only the list's. That makes deep groups much cheaper.
     growth = if extent.opening == before.opening { some(extent.width - before.width) } else { none }
