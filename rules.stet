@@ -292,8 +292,29 @@ spec fn hides_no_more_than_needed(
   }
 }
 
-// If just one item is hidden, neither way of showing it would fit: in the whole phrase, where a
-// range may cover it or a label come with it, or by its name alone.
+// The same roles, except that no item of the outer list is left in a range.
+spec fn roles_in_full(entries: [Entry], roles: [Role]) -> [Role] {
+  range_list(0, entries.size).map(i => {
+    role = roles.get(i) else Role.shown
+    if role is :shown and entries.get(i) is some(:item(_)) { Role.apart } else { role }
+  })
+}
+
+// The phrase for these roles fits, either as it is or with every run of the outer list in full.
+spec fn fits_either_way(
+  entries: [Entry],
+  roles: [Role],
+  inner: [Plan],
+  room: Room,
+  style: Style,
+) -> Bool {
+  roles.size == entries.size
+    and (is_within(compose(entries, roles, style, inner), room)
+      or is_within(compose(entries, roles_in_full(entries, roles), style, inner), room))
+}
+
+// If just one item is hidden, no way of showing it would fit: in the whole phrase, where a range
+// may cover it or a label come with it, or by its name alone, beside ranges or runs in full.
 spec fn names_a_lone_item_if_it_fits(
   phrase: Phrase,
   entries: [Entry],
@@ -303,8 +324,10 @@ spec fn names_a_lone_item_if_it_fits(
 ) -> Bool {
   if phrase.hidden_count != 1 { return true }
   whole = phrase_hiding(entries, too_long, 0, :hidden, style)
-  named = phrase_hiding(entries, too_long, 1, :apart, style)
-  not is_within(whole, room) and not is_within(named, room) and names_instead(named, phrase.hidden)
+  roles = roles_hiding(entries, too_long, 1, :apart)
+  not is_within(whole, room)
+    and not fits_either_way(entries, roles, [], room, style)
+    and names_instead(compose(entries, roles, style), phrase.hidden)
 }
 
 // The entry that goes first when none is too long is a lone item, and naming it makes the phrase
@@ -313,7 +336,7 @@ spec fn fits_without_hiding(entries: [Entry], room: Room, style: Style) -> Bool 
   unmarked = entries.map(_ => false)
   (any i in 0..entries.size {
     turn(entries, unmarked, i) == 0 and copies_in(entries[i], none) == 1
-  }) and is_within(phrase_hiding(entries, unmarked, 1, :apart, style), room)
+  }) and fits_either_way(entries, roles_hiding(entries, unmarked, 1, :apart), [], room, style)
 }
 
 // If the outer count is one, that item wouldn't fit as usual or by its name alone, with the same
@@ -327,19 +350,14 @@ spec fn shows_a_lone_item_if_it_fits(
   counted_outside(phrase) != 1 or any plan: Plan {
     plan.roles.size == entries.size
       and phrase == compose(entries, plan.roles, style, plan.inner)
-      and not is_within(phrase_unhiding(entries, plan, :shown, style), room)
-      and not is_within(phrase_unhiding(entries, plan, :apart, style), room)
+      and not is_within(compose(entries, roles_unhiding(plan, :shown), style, plan.inner), room)
+      and not fits_either_way(entries, roles_unhiding(plan, :apart), plan.inner, room, style)
   }
 }
 
-// The phrase for a plan, once the outer entries that it hides have another role.
-spec fn phrase_unhiding(entries: [Entry], plan: Plan, instead: Role, style: Style) -> Phrase {
-  compose(
-    entries,
-    plan.roles.map(role => if role is :hidden { instead } else { role }),
-    style,
-    plan.inner,
-  )
+// A plan's roles, once the outer entries that it hides have another.
+spec fn roles_unhiding(plan: Plan, instead: Role) -> [Role] {
+  plan.roles.map(role => if role is :hidden { instead } else { role })
 }
 
 // The phrase hides nothing, and has each of these entries' items by name.

@@ -120,7 +120,11 @@ fn outcomes(entries: [Entry], gone: [Thing], wording: Wording) -> List<Outcome> 
   ordered = in_order(entries)
   counted = gone_from([], gone)
   var ways = List<(List<Int>, List<Int>)>()
-  if is_one_item(ordered, counted) { ways = [([], []), ([], counted)] }
+  if is_one_item(ordered, counted) {
+    outer_items = List.filled_by(ordered.size, i => Int(i)).filter(i => ordered[i] is :item(_))
+    ways = [([], []), ([], counted), ([], counted + outer_items)]
+  }
+
   ways.push((counted, []))
   ways.map(((behind_count, apart)) => {
     told = tell_list(ordered, [], behind_count, apart, wording.conjunction, gone, wording)
@@ -191,9 +195,11 @@ fn expect_as_model(entries: [Entry], wording: Wording, take room: Room) {
 
 type Few = Int where 0 <= it <= 4
 
-// A step adds an entry, a labeled group of names or of days, or makes a group of the last few.
+// A step adds an entry, a run whose range is wider than its names, or a labeled group of names or
+// of days. Or it makes a group of the last few entries.
 type Step =
   | add(Sketch)
+  | add_digits(Priority)
   | add_names(Few, Priority)
   | add_days(Few, Priority)
   | enclose(Few, Conjunction, Label)
@@ -202,9 +208,12 @@ type Steps = List<Step> where it.size <= 7
 
 fn entries_from(steps: [Step]) -> List<Entry> {
   var entries = List<Entry>()
-  for step in steps {
+  for at, step in steps {
     match step {
       :add(sketch) => entries.push(sketch.entry())
+      :add_digits(priority) => for n in 1..=3 {
+        entries.push(prose.item("{n}", n, sequence: "digits {at}", priority: priority))
+      }
       :add_names(count, priority) => {
         names = ["Annabel", "Bo", "Isla Grande", "Paris, Texas"].first_items(count)
         entries.push(

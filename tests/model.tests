@@ -225,6 +225,7 @@ fn choices_in_turn(entries: [Entry], too_long: [Int], wording: Wording) -> List<
       var unwrapped = copy ordered
       unwrapped[victims[0]] = :item(only)
       choices.push(model_phrase(unwrapped, [], victims[..1], wording))
+      choices.push(model_phrase(unwrapped, [], victims, wording))
     }
 
     choices.push(model_phrase(ordered, victims[..count], [], wording))
@@ -436,6 +437,19 @@ test "writing the hidden name over a count of one never gives a phrase that fits
       expect phrase.text.replace("one other", one.text).char_count() > width
     }
   }
+}
+
+test "nothing is hidden if every name would fit in a plain list" (
+  numbers: List<(Number, Priority)>,
+  name: Spelling,
+  priority: Priority,
+  shortens_groups: Bool,
+) {
+  entries = numbers.map(((n, rank)) => prose.item("{n}", position: n, priority: rank))
+    + [Sketch { kind: :loose, position: 0, priority, spelling: name }.entry()]
+  names = entries.flat_map(entry => items_in(entry)).map(one => prose.item(one.text))
+  width = prose.join(names).text.char_count()
+  expect prose.fit(entries, Room { width, shortens_groups }).hidden.is_empty()
 }
 
 test "a count of one never stands for a name in groups that would fit" (
