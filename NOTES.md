@@ -17,7 +17,8 @@ doesn't name rules 6 and 7 below, so they win where they clash with it.
 2. Every group that I read adds up by itself: the items named, covered or counted under its label are
    exactly those that I put in it.
 3. A range never covers something that I didn't give, or something that was hidden.
-4. I never read "and one other" when naming that item would have fitted, and never inside a group.
+4. I never read "and one other" when naming that item would have fitted, beside the outer list's ranges
+   or with all of its runs in full, and never inside a group.
 5. A shortened phrase fits the room that I gave it.
 6. Nothing is hidden while a less important member, label or outer entry is shown, apart from the
    three exceptions below. A label or an unlabeled group ranks as its most important item.
@@ -60,7 +61,8 @@ doesn't name rules 6 and 7 below, so they win where they clash with it.
      Inner groups are settled first. Only the group's own text is compared, and not the marks around it.
      A group that holds groups is compared with its whole text, with nothing hidden at any depth.
   3. If the outer count would be one, that item is shown wherever that fits, whatever the groups hide:
-     as usual if possible, or else by name alone. Groups don't hide more to make room for it.
+     as usual if possible, or else by name alone, or else by name with the outer runs in full. Groups
+     don't hide more to make room for it.
 - A limit on parts counts only the outer list.
 - The hidden count is the total of all the counts. Among the hidden entries, a shortened group stands in
   its place, with its label, its conjunction and only what it hid.
@@ -71,6 +73,9 @@ doesn't name rules 6 and 7 below, so they win where they clash with it.
   ones. Those that remain keep their order.
 - A group that's kept whole shows its minor members, even while a more important item is hidden.
 - A lone item loses its label rather than be counted: "Bob and Ann" for "Bob and Engineering (Ann)".
+- If a lone item doesn't fit by name, the same phrase is tried with every run of the outer list in full,
+  against both limits of the room. That comes before "one other", hiding more and passing anything over.
+  Groups stay as they were, and no mixture of ranges and full runs is tried.
 - Priority is strict. If every entry of the highest priority is too long, the phrase is a bare count,
   even though a lesser item would fit.
 - Hiding more can lengthen a phrase. The fullest one that fits is still found, if the measure adds up

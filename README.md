@@ -40,6 +40,15 @@ demo/main.stet is a longer example.
 - A `Style` has the `locale`, the `conjunction` (`:all_of` or `:one_of`) and the `shortest_range` (3).
 - An item whose text is empty or only white space fails the call with `BlankItem`.
 
+## Naming an item in place of "one other"
+Before `fit` counts a lone item, it tries that item by name, outside any range and without any label. If
+that doesn't fit, it tries the same phrase with every run of the outer list named in full. So in 30
+columns, "1 through 3 and Bartholomew Jones" becomes "1, 2, 3, and Bartholomew Jones". Groups stay as they
+were.
+
+Mixtures of ranges and full runs aren't tried. You can get "1 through 3, 10 through 20, and one other"
+where "1, 2, 3, 10 through 20, and Bartholomew" would have fitted.
+
 ## Passing over an item that's too long
 When a phrase has to be shortened, one long name doesn't crowd out the rest. It goes behind the count
 first, and the other entries are then hidden as usual. You needn't ask for this.
@@ -147,7 +156,8 @@ define their terms.
 - What `fit` returns is within the room. If the phrase that `join` gives would fit, it returns that.
 - The items that `fit` takes to be too long are exactly those described above.
 - A long item isn't passed over when it's enough to name the one item that would usually be hidden first,
-  without its label or range. So "Bartholomew and QA (Al)" becomes "Bartholomew and Al" if that fits.
+  without its label or range, beside ranges or with all the outer runs in full. So "Bartholomew and QA
+  (Al)" becomes "Bartholomew and Al" if that fits.
 - A call fails with `BlankItem` exactly when an item is blank. Given at least one item, `fit` only fails
   with `NoRoom` when the count alone doesn't fit.
 - A pattern that `Pattern.parse` accepts keeps all of its words, in order.
@@ -159,10 +169,12 @@ Without `shortens_groups`:
 - If `fit` hides anything, showing the entry that it hid last wouldn't fit. So it only gives a bare
   count if the phrase with just the last entry to be hidden doesn't fit.
 - If `fit` hides just one item, the whole phrase wouldn't fit, and nor would the one that names that
-  item in its place, outside any range and without any group's label.
+  item in its place, outside any range and without any group's label. Nor would that one with every item
+  of the outer list named.
 
 With it:
-- If the outer count is one, the same phrase wouldn't fit with that item shown as usual, or by name alone.
+- If the outer count is one, the same phrase wouldn't fit with that item shown as usual, or by name alone,
+  beside ranges or with all the outer runs in full.
 
 ### Where the proofs stop
 - They take a locale and a measure as given. They don't say that its words are good English or

@@ -90,6 +90,16 @@ fn Estimate.show(edit self, index: Size) {
   @other_end[last] = first
 }
 
+// Takes each range that's been revealed apart into its names. No more can be shown after this.
+fn Estimate.name_runs_in_full(edit self) {
+  for first in 0..@entries.size {
+    last = @other_end[first] else continue
+    @add_run(first, last, times: -1)
+    @revealed = @revealed.plus(@by_name(first, last))
+    for index in first..=last { @other_end[index] = none }
+  }
+}
+
 fn Estimate.continues_run(self, index: Size) -> Bool {
   is_successor(@entries[index - 1], @entries[index])
 }
@@ -97,10 +107,14 @@ fn Estimate.continues_run(self, index: Size) -> Bool {
 fn Estimate.add_run(edit self, first: Size, last: Size, times: Int) {
   tally = match @range(first, last) {
     some(extent) => @ruler.tally(extent)
-    none => @named_before[last + 1].minus(@named_before[first])
+    none => @by_name(first, last)
   }
 
   @revealed = @revealed.plus(tally, times)
+}
+
+fn Estimate.by_name(self, first: Size, last: Size) -> Tally {
+  @named_before[last + 1].minus(@named_before[first])
 }
 
 // Returns none if the run is too short to be a range.

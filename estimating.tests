@@ -234,9 +234,10 @@ fn expect_exact_survey(entries: [Entry], too_long: [Bool], room: Room, style: St
     Plan { roles, inner } = tree.plan_at(step, in_columns.verdicts)
     var phrases: List<Phrase> = [compose(entries, roles, style, inner)]
     if phrases[0].outer_count() == 1 {
-      phrases += [Role.shown, :apart].map(
-        role => compose(entries, recast(roles, role), style, inner)
-      )
+      named = recast(roles, :apart)
+      for way in [recast(roles, :shown), named, without_ranges(entries, named)] {
+        phrases.push(compose(entries, way, style, inner))
+      }
     }
 
     phrases.retain(phrase => room.holds(phrase))

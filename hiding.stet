@@ -137,7 +137,7 @@ fn shortened(
 
   // One item is never hidden if the same phrase would fit with its name.
   claim if result is some(shorter) and shorter.hidden_count == 1 {
-    not is_within(compose(entries, roles_at(entries, too_long, cutoff, :apart), style), room)
+    not fits_either_way(entries, roles_at(entries, too_long, cutoff, :apart), [], room, style)
   }
 
   proof turns_are_in_order(entries, too_long, cutoff.index)
@@ -146,14 +146,50 @@ fn shortened(
   // The whole phrase was too long, but it may have had this item at the end of a range or under a
   // label, and either can be longer than naming it.
   if phrase.hidden_count == 1 {
-    named = compose(entries, roles_at(entries, too_long, cutoff, :apart), style)
-    if room.holds(named) { return named }
+    roles = roles_at(entries, too_long, cutoff, :apart)
+    if naming_lone_item(entries, roles, [], room, style) is some(named) { return named }
     proof no_more_entries_than_items(phrase.hidden)
     prove count == 1
-    prove names_instead(named, phrase.hidden)
+    prove names_instead(compose(entries, roles, style), phrase.hidden)
   }
 
   if room.holds(phrase) { phrase } else { none }
+}
+
+// Returns the phrase for roles that keep a lone item apart, if it fits. A range can be wider than
+// its names, so the same phrase is then tried with every run of the outer list in full.
+fn naming_lone_item(
+  entries: [Entry],
+  roles: [Role],
+  inner: [Plan],
+  room: Room,
+  style: Style,
+) -> Phrase? {
+  require roles.size == entries.size
+  claim (result is not none) == fits_either_way(entries, roles, inner, room, style)
+  claim if result is some(phrase) {
+    is_faithful(phrase, entries, style) and is_within(phrase, room)
+  }
+
+  claim if result is some(phrase) and not roles.has(:hidden) {
+    counted_outside(phrase) == 0
+      and if not roles.has(:shortened) { phrase.hidden.is_empty() and counted(phrase.parts) == 0 }
+  }
+
+  named = compose(entries, roles, style, inner)
+  if room.holds(named) { return named }
+  in_full = compose(entries, without_ranges(entries, roles), style, inner)
+  if room.holds(in_full) { in_full } else { none }
+}
+
+// Keeps each item that's shown apart. Groups stay as they are.
+fn without_ranges(entries: [Entry], roles: [Role]) -> List<Role> {
+  require roles.size == entries.size
+  claim result == roles_in_full(entries, roles)
+
+  List.filled_by(entries.size, i => {
+    if roles[i] is :shown and entries[i] is :item(_) { Role.apart } else { roles[i] }
+  })
 }
 
 // Gives `role` to the entries that a cutoff hides, and shows the rest.

@@ -54,6 +54,5 @@ fn without_hiding(entries: [Entry], room: Room, style: Style) -> Phrase? {
   unmarked = List.filled(entries.size, false)
   cutoff = try hiding_order(entries, unmarked).first()
   if entries[cutoff.index].item_count() > 1 { return none }
-  named = compose(entries, roles_at(entries, unmarked, cutoff, :apart), style)
-  if room.holds(named) { named } else { none }
+  naming_lone_item(entries, roles_at(entries, unmarked, cutoff, :apart), [], room, style)
 }

@@ -108,8 +108,8 @@ fn fitting(entries: [Entry], plan: Plan, room: Room, style: Style) -> Phrase? {
   if phrase.outer_count() == 1 {
     usual = compose(entries, recast(plan.roles, :shown), style, plan.inner)
     if room.holds(usual) { return usual }
-    named = compose(entries, recast(plan.roles, :apart), style, plan.inner)
-    if room.holds(named) { return named }
+    roles = recast(plan.roles, :apart)
+    if naming_lone_item(entries, roles, plan.inner, room, style) is some(named) { return named }
   }
 
   if room.holds(phrase) { phrase } else { none }

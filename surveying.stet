@@ -40,7 +40,8 @@ type Surveyor {
   room: read Room,
   rows: List<Row>,
 
-  // While the outer count is one, the outer row with that item shown as usual, and by name alone.
+  // While the outer count is one, the outer row with that item shown as usual, by name alone, and
+  // by name with every run in full.
   lone_rows: List<Row> = [],
 
   // Each branch's extent with nothing hidden, and as its row has it now.
@@ -96,7 +97,9 @@ fn Surveyor.undo(edit self, undone: Step, step: Size) {
       var usual = copy row, named = copy row
       usual.show(lone, item_count: 1)
       named.show_apart(lone)
-      @lone_rows = [usual, named]
+      var in_full = copy named
+      in_full.estimate.name_runs_in_full()
+      @lone_rows = [usual, named, in_full]
     }
   } else {
     if row.lone_entry() is some(lone) { row.show(lone, item_count: 1) }
