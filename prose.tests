@@ -142,3 +142,19 @@ test "a count isn't taken in by a label that doesn't close" {
 
   expect fit(entries, Room { width, shortens_groups: true }, with_open_labels()).text == text
 }
+
+test "an item that takes no columns is refused" {
+  unseen = each("\u{200b}", " \u{feff}\u{2060} ", "\u{200b} \u{200b}")
+  expect join_texts(["Ann", unseen]) fails BlankItem { entry_index: 1 }
+}
+
+test "an item with a character that takes a column is written untouched" {
+  name = each("B\u{200b}ob", " \u{200b}Bob", "\u{2800}")
+  expect join_texts(["Ann", name]) == "Ann and {name}"
+}
+
+test "a group with a blank label is unlabeled, and is given back with that label" {
+  couple = group(items(["Ann", "Bob"]), label: each(" ", "\u{200b}"))
+  expect join([couple, item("Cy")]).text == "Ann and Bob, and Cy"
+  expect fit([item("Cy"), couple], Room { width: 17 }).hidden == [couple]
+}
