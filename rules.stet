@@ -60,12 +60,12 @@ pub spec fn groups_add_up(parts: [Part], entries: [Entry]) -> Bool {
   }
 }
 
-// The part has the group's label and conjunction. It only mentions that group's items, and its
-// counts make up the rest of them.
+// The part has the group's conjunction, and its label unless that's blank. It only mentions that
+// group's items, and its counts make up the rest of them.
 spec fn stands_for(one_part: Part, entry: Entry) -> Bool {
   :group(sublist) = one_part else return false
   :group(given) = entry else return false
-  sublist.label == given.label
+  (if is_blank(given.label) { sublist.label == "" } else { sublist.label == given.label })
     and sublist.conjunction == given.conjunction
     and (every wanted: Item? { mentions_in(one_part, wanted) <= copies_in(entry, wanted) })
     and mentions_in(one_part, none) + counted_in(one_part) == copies_in(entry, none)
@@ -74,7 +74,7 @@ spec fn stands_for(one_part: Part, entry: Entry) -> Bool {
     }
 }
 
-// An item, at any depth, has nothing but white space.
+// An item, at any depth, is blank.
 pub spec fn has_a_blank(entries: [Entry]) -> Bool {
   any entry in entries { holds_a_blank(entry) }
 }
@@ -86,7 +86,10 @@ spec fn holds_a_blank(entry: Entry) -> Bool {
   }
 }
 
-spec fn is_blank(text: Str) -> Bool { unicode.trim(text).is_empty() }
+// Only white space takes any columns.
+spec fn is_blank(text: Str) -> Bool {
+  every c in text.char_list() { c.is_space() or unicode.char_width(c) == 0 }
+}
 
 // Every range, at any depth, has an item of its sequence for each position from its first to its
 // last.

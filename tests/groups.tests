@@ -16,7 +16,7 @@ fn things_in(entries: [Entry], list: [Int]) -> List<Thing> {
   for i, entry in in_order(entries) {
     path = list + [Int(i)]
     rank = items_in(entry).map(one => one.priority).max() else panic("empty")
-    if entry is :group(inner) and inner.label != "" {
+    if entry is :group(inner) and model.has_label(inner) {
       things.push(Thing { path, rank, is_member: false })
       things.append(things_in(inner.entries, path))
     } else {
@@ -70,7 +70,7 @@ fn tell_list(
       hidden.push(entry)
     } else if apart.has(i) {
       stand_ins[i] = :item(items_in(entry)[0])
-    } else if entry is :group(inner) and inner.label != "" {
+    } else if entry is :group(inner) and model.has_label(inner) {
       told = tell_group(inner, list + [Int(i)], gone, wording)
       stand_ins[i] = prose.item("#{i}")
       groups["#{i}"] = told.words

@@ -95,13 +95,17 @@ pub fn model_join(parts: [Words], conjunction: Conjunction, language: Language) 
   }
 }
 
+pub fn has_label(group: prose.Group) -> Bool {
+  group.label != "" and group.label != Label.blank.text
+}
+
 pub fn model_entry(entry: Entry, wording: Wording) -> Words {
   match entry {
     :item(one) => plain_words(one.text)
     :group(inner) => {
       parts = model_parts(in_order(inner.entries), [], [], wording)
       members = model_join(parts, inner.conjunction, wording.language)
-      if inner.label == "" { return members }
+      if not has_label(inner) { return members }
       model_labeled(inner.label, members, wording)
     }
   }
@@ -318,6 +322,7 @@ test "a whole run agrees with the model" (
 
 pub table Label | text: Str {
   unlabeled     | ""
+  blank         | " \u{200b}"
   team          | "Team"
   with_comma    | "Sales, West"
 }
