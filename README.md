@@ -38,7 +38,10 @@ demo/main.stet is a longer example.
 - A `Room` limits the `width`, the number of `parts`, or both. Width is in terminal columns, unless you
   give a `measure` of your own, such as bytes. `shortens_groups` is described below.
 - A `Style` has the `locale`, the `conjunction` (`:all_of` or `:one_of`) and the `shortest_range` (3).
-- An item whose text is empty or only white space fails the call with `BlankItem`.
+- A text is blank if, without its white space, it takes no columns, whatever the room's measure. A blank
+  item, such as a zero-width space, fails the call with `BlankItem`. A character that takes a column is
+  accepted, even if it draws nothing, as U+2800 does. Texts that aren't blank are written untouched.
+- A group with a blank label is unlabeled. Its label is empty in `parts`, and as you gave it in `hidden`.
 
 ## Naming an item in place of "one other"
 Before `fit` counts a lone item, it tries that item by name, outside any range and without any label. If
@@ -146,9 +149,9 @@ These hold for any entries, locale and room, in calls that return. rules.stet an
 define their terms.
 - Each item is in the phrase's `parts` or in `hidden` exactly as often as you gave it, and
   `hidden_count` is the number of hidden items.
-- Each group in `parts`, at any depth, adds up by itself. It has the label and the conjunction of a group
-  that you gave in that list, it only names or covers that group's items, and the counts inside it come
-  to the number that's left.
+- Each group in `parts`, at any depth, adds up by itself. It has the conjunction of a group that you gave
+  in that list, and its label unless that's blank. It only names or covers that group's items, and the
+  counts inside it come to the number that's left.
 - Each range in `parts`, at any depth, has an item of yours for every position from its first to its last.
 - The `text` is exactly the `parts` in order and then the outer count, joined by the locale's patterns. So
   it has every name and label in `parts`, both ends of each range, and the locale's words for each count.
@@ -214,6 +217,7 @@ With it:
 - That the outer list's strongest mark is only found between its parts.
 - That the text alone says which items are under which label, whether or not the label pattern closes.
 - The words of the three locales, including their counts and Spanish "e" and "u".
+- That a group with a blank label is never shortened, and keeps that label in `hidden`.
 - Which patterns `Pattern.parse` refuses, and which entry a `BlankItem` points to.
 - Speed. Shortening 200,000 items takes about 0.2 s, however many are too long, or 0.6 s with a measure
   that adds padding. With `shortens_groups` it takes 0.3 to 1 s, in one group or in 50,000, and up to

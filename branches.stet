@@ -99,7 +99,7 @@ fn TreeBuilder.add(edit self, take empty: Branch, take entries: List<Entry>, dep
   for gone, at in members { @ranked[at].urgency = members.size - gone }
 }
 
-fn Entry.is_labeled(self) -> Bool { self is :group(inner) and not inner.label.is_empty() }
+fn Entry.is_labeled(self) -> Bool { self is :group(inner) and not looks_empty(inner.label) }
 
 // Of the steps up to `stop`, moves those whose members may come back to the end, and returns how
 // many there are. Stopping earlier then brings them back in reverse order.

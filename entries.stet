@@ -16,7 +16,8 @@ pub data Item {
   priority: Int = 0,
 }
 
-// A list inside a list, with its own conjunction. With a label, it reads "Design (Ann and Bob)".
+// A list inside a list, with its own conjunction. With a label, it reads "Design (Ann and Bob)". A
+// blank label is the same as none.
 pub data Group { entries: List<Entry>, conjunction: Conjunction = :all_of, label: Text = "" }
 
 pub fn item(text: Str, position: Int? = none, sequence: Str = "", priority: Int = 0) -> Entry {
@@ -83,7 +84,18 @@ fn Entry.has_blank_item(self) -> Bool {
   claim result == holds_a_blank(self)
 
   match self {
-    :item(one) => unicode.trim(one.text).is_empty()
+    :item(one) => looks_empty(one.text)
     :group(inner) => inner.entries.any(entry => entry.has_blank_item())
   }
+}
+
+// This goes by columns and not by a room's measure, so that `join` and `fit` agree.
+fn looks_empty(text: Str) -> Bool {
+  claim result == is_blank(text)
+
+  text.chars.all(c => c.is_space() or unicode.char_width(c) == 0)
+}
+
+fn shown_label(label: Str) -> Str {
+  if looks_empty(label) { "" } else { label }
 }

@@ -11,6 +11,8 @@ pub type Run = List<Item> where it.size >= 2
 pub data Sublist {
   parts: List<Part>,
   conjunction: Conjunction,
+
+  // It's empty if the group's label is blank.
   label: Text,
 
   // The number in the group's own count. The groups inside it have theirs.
@@ -168,7 +170,7 @@ fn split_group(entry: Entry, plan: Plan, shortest_range: RangeSize) -> (Part, En
   Outline { parts, hidden, own_count } =
     outline(arranged(entries), plan.roles, shortest_range, plan.inner)
   (
-    :group(Sublist { parts, conjunction, label, hidden_count: own_count }),
+    :group(Sublist { parts, conjunction, label: shown_label(label), hidden_count: own_count }),
     :group(Group { entries: hidden, conjunction, label }),
   )
 }
@@ -234,7 +236,7 @@ fn part_for(entry: Entry, shortest_range: RangeSize) -> Part {
     :group(inner) => {
       members = arranged(inner.entries)
       parts = outline(members, all_shown(members), shortest_range).parts
-      :group(Sublist { parts, conjunction: inner.conjunction, label: inner.label })
+      :group(Sublist { parts, conjunction: inner.conjunction, label: shown_label(inner.label) })
     }
   }
 }
