@@ -147,7 +147,12 @@ fn shortened(
   // label, and either can be longer than naming it.
   if phrase.hidden_count == 1 {
     roles = roles_at(entries, too_long, cutoff, :apart)
-    if naming_lone_item(entries, roles, [], room, style) is some(named) { return named }
+    if naming_lone_item(entries, roles, [], room, style) is some(named) {
+      // Without this step, the proof takes a long search.
+      prove named.hidden_count == 0
+      return named
+    }
+
     proof no_more_entries_than_items(phrase.hidden)
     prove count == 1
     prove names_instead(compose(entries, roles, style), phrase.hidden)

@@ -36,7 +36,10 @@ proof fn part_is_told(text: [u8], one_part: Part, locale: Locale) {
     :group(sublist) => {
       inner = sublist.parts.map(member => part_words(member, locale))
       members = counted_words(inner, sublist.hidden_count, sublist.conjunction, locale)
-      if sublist.label != "" {
+      if sublist.label != "" and locale.labeled.after == "" {
+        pattern_is_told(text, locale.labeled, sublist.label, enclosed(members, locale), locale)
+        each_is_told(text, locale.open_bracket, members.text, locale.close_bracket)
+      } else if sublist.label != "" {
         pattern_is_told(text, locale.labeled, sublist.label, members.text, locale)
       }
 
