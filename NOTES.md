@@ -1,15 +1,7 @@
 # Notes
 
 ## Open questions about the spec
-Both are about passing over an item that's too long. The ticket asks for it of any such item, but it
-doesn't name rules 6 and 7 below, so they win where they clash with it.
-- **May an important item be passed over for less important ones?** Here it isn't, by rule 6. It goes first
-  among those of its own priority, and all that's less important is hidden with it. So a long name of
-  priority 1, with notes.txt and logo.svg of priority 0, still gives "three items". The alternative is
-  "notes.txt, logo.svg, and one other", which needs a fourth exception to rule 6.
-- **Is an item passed over even if the phrase fits before its turn comes?** Here it isn't, by rule 7. That
-  takes a locale or a measure in which a smaller count saves more than another name costs. The
-  alternative is to hide every item that's too long in one step, and show less than there's room for.
+None.
 
 ## Rules that must always hold
 1. Nothing is lost or told twice: the items named, covered by a range or counted add up to the
@@ -38,6 +30,8 @@ doesn't name rules 6 and 7 below, so they win where they clash with it.
 - Only an item of the outer list that has no position is passed over.
 - Such items are hidden before anything else of their priority, the later first, whether or not groups
   are shortened. They keep their usual places among the hidden entries.
+- An important item isn't passed over for less important ones, so they're all hidden with it.
+- Hiding stops at the first phrase that fits, even if an item that's too long is still shown.
 - Nothing is passed over if the whole phrase fits, or would with the entry that usually goes first named
   as a lone item: "Bartholomew and Al" for "Bartholomew and QA (Al)".
 - Fitting 200,000 items takes a few seconds at most, however many are too long.
