@@ -334,7 +334,7 @@ spec fn names_a_lone_item_if_it_fits(
 }
 
 // The entry that goes first when none is too long is a lone item, and naming it makes the phrase
-// fit.
+// fit, beside ranges or runs in full.
 spec fn fits_without_hiding(entries: [Entry], room: Room, style: Style) -> Bool {
   unmarked = entries.map(_ => false)
   (any i in 0..entries.size {
@@ -342,8 +342,8 @@ spec fn fits_without_hiding(entries: [Entry], room: Room, style: Style) -> Bool 
   }) and fits_either_way(entries, roles_hiding(entries, unmarked, 1, :apart), [], room, style)
 }
 
-// If the outer count is one, that item wouldn't fit as usual or by its name alone, with the same
-// plans for the groups.
+// If the outer count is one, that item wouldn't fit as usual or by its name alone, beside ranges or
+// runs in full, with the same plans for the groups.
 spec fn shows_a_lone_item_if_it_fits(
   phrase: Phrase,
   entries: [Entry],
