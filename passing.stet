@@ -53,6 +53,16 @@ fn without_hiding(entries: [Entry], room: Room, style: Style) -> Phrase? {
 
   unmarked = List.filled(entries.size, false)
   cutoff = try hiding_order(entries, unmarked).first()
+
+  // Only this entry has the first turn. Without these steps, the proof takes a long search.
+  prove unmarked == entries.map(_ => false)
+  prove every i in 0..entries.size {
+    if turn(entries, unmarked, i) == 0 { i == cutoff.index }
+  } by {
+    turn_grows(entries, unmarked, cutoff.index, i, entries.size)
+    turn_grows(entries, unmarked, i, cutoff.index, entries.size)
+  }
+
   if entries[cutoff.index].item_count() > 1 { return none }
   naming_lone_item(entries, roles_at(entries, unmarked, cutoff, :apart), [], room, style)
 }
