@@ -60,7 +60,6 @@ fn without_hiding(entries: [Entry], room: Room, style: Style) -> Phrase? {
     if turn(entries, unmarked, i) == 0 { i == cutoff.index }
   } by {
     turn_grows(entries, unmarked, cutoff.index, i, entries.size)
-    turn_grows(entries, unmarked, i, cutoff.index, entries.size)
   }
 
   if entries[cutoff.index].item_count() > 1 { return none }
