@@ -69,7 +69,7 @@ test "the estimate misses no phrase, and proposes none in vain" (
   too_long = marks[..ordered.size]
   cutoffs = hiding_order(ordered, too_long)
   for step, cutoff in cutoffs {
-    phrase = compose(ordered, roles_at(ordered, too_long, cutoff, :hidden), style)
+    phrase = compose(ordered, plan_at(ordered, too_long, cutoff, :hidden), style)
     width = unicode.display_width(phrase.text)
     parts = phrase.parts.size
     for room in [
@@ -95,7 +95,7 @@ test "an item is too long from just below the width of its phrase with a count" 
   style = uneven_style(conjunction, 2, is_closed: true)
   entries = [item(each("東京", "Paris, TX"))] + List.filled(each(0, 1, 8), item("Ann"))
   roles = List.filled_by(entries.size, i => if i == 0 { Role.shown } else { Role.hidden })
-  width = unicode.display_width(compose(entries, roles, style).text)
+  width = unicode.display_width(compose(entries, Plan { roles }, style).text)
   expect not too_long_among(entries, Room { width }, style)[0]
   expect too_long_among(entries, Room { width: width - 1 }, style)[0]
 }
@@ -231,12 +231,12 @@ fn expect_exact_survey(entries: [Entry], too_long: [Bool], room: Room, style: St
   in_columns = Survey(tree, 0, room.in_columns(), style)
   in_room = Survey(tree, 0, room, style, in_columns.verdicts)
   for step in 0..tree.steps.size - 1 {
-    Plan { roles, inner } = tree.plan_at(step, in_columns.verdicts)
-    var phrases: List<Phrase> = [compose(entries, roles, style, inner)]
+    plan = tree.plan_at(step, in_columns.verdicts)
+    var phrases: List<Phrase> = [compose(entries, plan, style)]
     if phrases[0].outer_count() == 1 {
-      named = recast(roles, :apart)
-      for way in [recast(roles, :shown), named, without_ranges(entries, named)] {
-        phrases.push(compose(entries, way, style, inner))
+      named = plan.recast(:apart)
+      for way in [plan.recast(:shown), named, without_ranges(entries, named)] {
+        phrases.push(compose(entries, way, style))
       }
     }
 
@@ -322,7 +322,7 @@ test "each estimate is exact, however long the names, the labels and the locale'
 
   cutoffs = hiding_order(entries, unmarked)
   for one in forecasts(entries, cutoffs, room, style) {
-    phrase = compose(entries, roles_at(entries, unmarked, cutoffs[one.step], :hidden), style)
+    phrase = compose(entries, plan_at(entries, unmarked, cutoffs[one.step], :hidden), style)
     expect one.width == visible_width(phrase.text)
   }
 }

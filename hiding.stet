@@ -137,17 +137,17 @@ fn shortened(
 
   // One item is never hidden if the same phrase would fit with its name.
   claim if result is some(shorter) and shorter.hidden_count == 1 {
-    not fits_either_way(entries, roles_at(entries, too_long, cutoff, :apart), [], room, style)
+    not fits_either_way(entries, plan_at(entries, too_long, cutoff, :apart), room, style)
   }
 
   proof turns_are_in_order(entries, too_long, cutoff.index)
-  phrase = compose(entries, roles_at(entries, too_long, cutoff, :hidden), style)
+  phrase = compose(entries, plan_at(entries, too_long, cutoff, :hidden), style)
 
   // The whole phrase was too long, but it may have had this item at the end of a range or under a
   // label, and either can be longer than naming it.
   if phrase.hidden_count == 1 {
-    roles = roles_at(entries, too_long, cutoff, :apart)
-    if naming_lone_item(entries, roles, [], room, style) is some(named) {
+    plan = plan_at(entries, too_long, cutoff, :apart)
+    if naming_lone_item(entries, plan, room, style) is some(named) {
       // Without this step, the proof takes a long search.
       prove named.hidden_count == 0
       return named
@@ -155,61 +155,61 @@ fn shortened(
 
     proof no_more_entries_than_items(phrase.hidden)
     prove count == 1
-    prove names_instead(compose(entries, roles, style), phrase.hidden)
+    prove names_instead(compose(entries, plan, style), phrase.hidden)
   }
 
   if room.holds(phrase) { phrase } else { none }
 }
 
-// Returns the phrase for roles that keep a lone item apart, if it fits. A range can be wider than
+// Returns the phrase for a plan that keeps a lone item apart, if it fits. A range can be wider than
 // its names, so the same phrase is then tried with every run of the outer list in full.
-fn naming_lone_item(
-  entries: [Entry],
-  roles: [Role],
-  inner: [Plan],
-  room: Room,
-  style: Style,
-) -> Phrase? {
-  require roles.size == entries.size
-  claim (result is not none) == fits_either_way(entries, roles, inner, room, style)
+fn naming_lone_item(entries: [Entry], plan: Plan, room: Room, style: Style) -> Phrase? {
+  require plan.roles.size == entries.size
+  claim (result is not none) == fits_either_way(entries, plan, room, style)
   claim if result is some(phrase) {
     is_faithful(phrase, entries, style) and is_within(phrase, room)
   }
 
-  claim if result is some(phrase) and not roles.has(:hidden) {
+  claim if result is some(phrase) and not plan.roles.has(:hidden) {
     counted_outside(phrase) == 0
-      and if not roles.has(:shortened) { phrase.hidden.is_empty() and counted(phrase.parts) == 0 }
+      and if not plan.roles.has(:shortened) {
+        phrase.hidden.is_empty() and counted(phrase.parts) == 0
+      }
   }
 
-  named = compose(entries, roles, style, inner)
+  named = compose(entries, plan, style)
   if room.holds(named) { return named }
-  in_full = compose(entries, without_ranges(entries, roles), style, inner)
+  in_full = compose(entries, without_ranges(entries, plan), style)
   if room.holds(in_full) { in_full } else { none }
 }
 
 // Keeps each item that's shown apart. Groups stay as they are.
-fn without_ranges(entries: [Entry], roles: [Role]) -> List<Role> {
-  require roles.size == entries.size
-  claim result == roles_in_full(entries, roles)
+fn without_ranges(entries: [Entry], plan: Plan) -> Plan {
+  require plan.roles.size == entries.size
+  claim result == Plan { ..plan, roles: roles_in_full(entries, plan.roles) }
 
-  List.filled_by(entries.size, i => {
-    if roles[i] is :shown and entries[i] is :item(_) { Role.apart } else { roles[i] }
+  roles = List.filled_by(entries.size, i => {
+    if plan.roles[i] is :shown and entries[i] is :item(_) { Role.apart } else { plan.roles[i] }
   })
+
+  Plan { ..plan, roles }
 }
 
 // Gives `role` to the entries that a cutoff hides, and shows the rest.
-fn roles_at(entries: [Entry], too_long: [Bool], cutoff: Cutoff, role: Role) -> List<Role> {
+fn plan_at(entries: [Entry], too_long: [Bool], cutoff: Cutoff, role: Role) -> Plan {
   claim if role is :hidden and has_no_empty_group(entries) {
-    divides_at(entries, result, cutoff.importance)
+    divides_at(entries, result.roles, cutoff.importance)
   }
 
   claim if is_cutoff_of(cutoff, entries, too_long) {
-    result == roles_hiding(entries, too_long, turn(entries, too_long, cutoff.index) + 1, role)
+    result == plan_hiding(entries, too_long, turn(entries, too_long, cutoff.index) + 1, role)
   } by {
     turns_are_in_order(entries, too_long, cutoff.index)
   }
 
-  List.filled_by(entries.size, i => {
+  roles = List.filled_by(entries.size, i => {
     if cutoff.hides(entries[i], too_long[i], i) { role } else { Role.shown }
   })
+
+  Plan { roles }
 }

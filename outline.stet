@@ -43,7 +43,7 @@ type Role = shown | apart | hidden | shortened
 // role doesn't hold its plan, because that makes every long list slower.
 data Plan { roles: List<Role>, inner: List<Plan> = [] }
 
-fn all_shown(entries: [Entry]) -> List<Role> { List.filled(entries.size, Role.shown) }
+fn all_shown(entries: [Entry]) -> Plan { Plan { roles: List.filled(entries.size, Role.shown) } }
 
 // Puts entries in the order that they're mentioned in. Each sequence is gathered where its first
 // item stood, and sorted by position. Groups that have no items are left out.
@@ -85,34 +85,34 @@ fn is_successor(previous: Entry, next: Entry) -> Bool {
 data Outline { parts: List<Part>, hidden: List<Entry>, own_count: Int }
 
 // Divides entries that have been arranged into what's mentioned and what's hidden.
-fn outline(
-  entries: [Entry],
-  roles: [Role],
-  shortest_range: RangeSize,
-  inner: [Plan] = [],
-) -> Outline {
-  require roles.size == entries.size
+fn outline(entries: [Entry], plan: Plan, shortest_range: RangeSize) -> Outline {
+  require plan.roles.size == entries.size
   claim every wanted: Item? {
     mentions(result.parts, wanted) + copies(result.hidden, wanted) == copies(entries, wanted)
   }
 
   claim has_no_gaps(result.parts) and groups_add_up(result.parts, entries)
   claim every priority: Int {
-    if divides_at(entries, roles, priority) { is_divided_at(result.parts, result.hidden, priority) }
+    if divides_at(entries, plan.roles, priority) {
+      is_divided_at(result.parts, result.hidden, priority)
+    }
   }
 
   claim result.own_count >= 0
     and result.own_count + counted(result.parts) == copies(result.hidden, none)
-  claim if not roles.has(:hidden) { result.own_count == 0 }
-  claim if roles.all(role => role is :hidden) { result.parts.is_empty() }
-  claim if not roles.has(:shortened) {
+  claim if not plan.roles.has(:hidden) { result.own_count == 0 }
+  claim if plan.roles.all(role => role is :hidden) { result.parts.is_empty() }
+  claim if not plan.roles.has(:shortened) {
     counted(result.parts) == 0
-      and follows_roles(result.parts, result.hidden, entries, roles)
-      and result.hidden.size == roles.count(role => role is :hidden)
+      and follows_roles(result.parts, result.hidden, entries, plan.roles)
+      and result.hidden.size == plan.roles.count(role => role is :hidden)
   }
 
-  claim if not roles.has(:shortened) and not roles.has(:hidden) { result.hidden.is_empty() }
+  claim if not plan.roles.has(:shortened) and not plan.roles.has(:hidden) {
+    result.hidden.is_empty()
+  }
 
+  Plan { roles, inner } = plan
   var parts = List<Part>(), hidden = List<Entry>(), own_count = 0, plans_used = 0, start = 0
   hidden.reserve(roles.count(role => role is :hidden))
   while start < entries.size {
@@ -167,8 +167,7 @@ fn split_group(entry: Entry, plan: Plan, shortest_range: RangeSize) -> (Part, En
   claim stands_for(result.0, entry)
 
   :group(Group { entries, conjunction, label }) = entry else panic("only groups are shortened")
-  Outline { parts, hidden, own_count } =
-    outline(arranged(entries), plan.roles, shortest_range, plan.inner)
+  Outline { parts, hidden, own_count } = outline(arranged(entries), plan, shortest_range)
   (
     :group(Sublist { parts, conjunction, label: shown_label(label), hidden_count: own_count }),
     :group(Group { entries: hidden, conjunction, label }),

@@ -73,8 +73,9 @@ test "each locale has its own range" {
 fn team() -> Entry { group(items(["Ann", "Bob", "Cy", "Di"]), :one_of, "Team") }
 
 test "a shortened group ends with its own count, and gives back what it hid" {
-  plan = Plan { roles: [:hidden, :shown, :hidden, :hidden] }
-  phrase = compose([team(), item("Ed")], [:shortened, :hidden], Style {}, [plan])
+  for_team = Plan { roles: [:hidden, :shown, :hidden, :hidden] }
+  plan = Plan { roles: [:shortened, :hidden], inner: [for_team] }
+  phrase = compose([team(), item("Ed")], plan, Style {})
   expect phrase.text == "Team (Bob or three others) and one other"
   expect phrase.hidden == [group(items(["Ann", "Cy", "Di"]), :one_of, "Team"), item("Ed")]
   expect phrase.hidden_count == 4 and phrase.outer_count() == 1
@@ -83,8 +84,8 @@ test "a shortened group ends with its own count, and gives back what it hid" {
 
 test "a group that shows nothing has the bare count, which isn't a part of the outer list" {
   staff = group([team()], label: "Staff")
-  plan = Plan { roles: [:shortened], inner: [Plan { roles: List.filled(4, Role.hidden) }] }
-  phrase = compose([staff], [:shortened], Style {}, [plan])
+  for_staff = Plan { roles: [:shortened], inner: [Plan { roles: List.filled(4, Role.hidden) }] }
+  phrase = compose([staff], Plan { roles: [:shortened], inner: [for_staff] }, Style {})
   expect phrase.text == "Staff (Team (four items))"
   expect phrase.hidden == [staff] and phrase.outer_count() == 0
   expect Room { parts: 1 }.holds(phrase)

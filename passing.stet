@@ -63,5 +63,5 @@ fn without_hiding(entries: [Entry], room: Room, style: Style) -> Phrase? {
   }
 
   if entries[cutoff.index].item_count() > 1 { return none }
-  naming_lone_item(entries, roles_at(entries, unmarked, cutoff, :apart), [], room, style)
+  naming_lone_item(entries, plan_at(entries, unmarked, cutoff, :apart), room, style)
 }

@@ -168,7 +168,7 @@ pub fn fit(entries: [Entry], room: Room, style: Style = Style {}) -> Phrase
     return with_groups_shortened(ordered, too_long, room, style) else fail NoRoom {}
   }
 
-  prove all_shown(ordered) == roles_hiding(ordered, too_long, 0, :hidden)
+  prove all_shown(ordered).roles == roles_hiding(ordered, too_long, 0, :hidden)
   least_shortened(ordered, too_long, room, style) else fail NoRoom {}
 }
 
@@ -192,9 +192,10 @@ fn refuse_blank_items(entries: [Entry]) fails BlankItem {
   }
 }
 
-// Makes the phrase in which each of the arranged entries has the given role.
-fn compose(entries: [Entry], roles: [Role], style: Style, inner: [Plan] = []) -> Phrase {
-  require roles.size == entries.size
+// Makes the phrase in which each of the arranged entries has the role that the plan gives it.
+fn compose(entries: [Entry], plan: Plan, style: Style) -> Phrase {
+  require plan.roles.size == entries.size
+  spec roles = plan.roles
   claim accounts_for(result, entries) and has_no_gaps(result.parts)
   claim groups_add_up(result.parts, entries)
   claim result.text == spelled(result.parts, counted_outside(result), style)
@@ -211,7 +212,7 @@ fn compose(entries: [Entry], roles: [Role], style: Style, inner: [Plan] = []) ->
     if divides_at(entries, roles, priority) { is_divided_at(result.parts, result.hidden, priority) }
   }
 
-  Outline { parts, hidden, own_count } = outline(entries, roles, style.shortest_range, inner)
+  Outline { parts, hidden, own_count } = outline(entries, plan, style.shortest_range)
   hidden_count = own_count + counted_in_groups(parts)
   phrase = Phrase { text: write_phrase(parts, own_count, style), parts, hidden, hidden_count }
 

@@ -269,6 +269,10 @@ spec fn roles_hiding(entries: [Entry], too_long: [Bool], count: Int, role: Role)
     .map(i => if turn(entries, too_long, i) < count { role } else { Role.shown })
 }
 
+spec fn plan_hiding(entries: [Entry], too_long: [Bool], count: Int, role: Role) -> Plan {
+  Plan { roles: roles_hiding(entries, too_long, count, role) }
+}
+
 // The phrase for arranged entries in which the first `count` to be hidden have a role.
 spec fn phrase_hiding(
   entries: [Entry],
@@ -277,7 +281,7 @@ spec fn phrase_hiding(
   role: Role,
   style: Style,
 ) -> Phrase {
-  compose(entries, roles_hiding(entries, too_long, count, role), style)
+  compose(entries, plan_hiding(entries, too_long, count, role), style)
 }
 
 // What's hidden is the first few entries in turn, and the last of them had to go too.
@@ -303,17 +307,12 @@ spec fn roles_in_full(entries: [Entry], roles: [Role]) -> [Role] {
   })
 }
 
-// The phrase for these roles fits, either as it is or with every run of the outer list in full.
-spec fn fits_either_way(
-  entries: [Entry],
-  roles: [Role],
-  inner: [Plan],
-  room: Room,
-  style: Style,
-) -> Bool {
-  roles.size == entries.size
-    and (is_within(compose(entries, roles, style, inner), room)
-      or is_within(compose(entries, roles_in_full(entries, roles), style, inner), room))
+// The phrase for this plan fits, either as it is or with every run of the outer list in full.
+spec fn fits_either_way(entries: [Entry], plan: Plan, room: Room, style: Style) -> Bool {
+  in_full = Plan { ..plan, roles: roles_in_full(entries, plan.roles) }
+  plan.roles.size == entries.size
+    and (is_within(compose(entries, plan, style), room)
+      or is_within(compose(entries, in_full, style), room))
 }
 
 // If just one item is hidden, no way of showing it would fit: in the whole phrase, where a range
@@ -327,10 +326,10 @@ spec fn names_a_lone_item_if_it_fits(
 ) -> Bool {
   if phrase.hidden_count != 1 { return true }
   whole = phrase_hiding(entries, too_long, 0, :hidden, style)
-  roles = roles_hiding(entries, too_long, 1, :apart)
+  plan = plan_hiding(entries, too_long, 1, :apart)
   not is_within(whole, room)
-    and not fits_either_way(entries, roles, [], room, style)
-    and names_instead(compose(entries, roles, style), phrase.hidden)
+    and not fits_either_way(entries, plan, room, style)
+    and names_instead(compose(entries, plan, style), phrase.hidden)
 }
 
 // The entry that goes first when none is too long is a lone item, and naming it makes the phrase
@@ -339,7 +338,7 @@ spec fn fits_without_hiding(entries: [Entry], room: Room, style: Style) -> Bool 
   unmarked = entries.map(_ => false)
   (any i in 0..entries.size {
     turn(entries, unmarked, i) == 0 and copies_in(entries[i], none) == 1
-  }) and fits_either_way(entries, roles_hiding(entries, unmarked, 1, :apart), [], room, style)
+  }) and fits_either_way(entries, plan_hiding(entries, unmarked, 1, :apart), room, style)
 }
 
 // If the outer count is one, that item wouldn't fit as usual or by its name alone, beside ranges or
@@ -352,9 +351,17 @@ spec fn shows_a_lone_item_if_it_fits(
 ) -> Bool {
   counted_outside(phrase) != 1 or any plan: Plan {
     plan.roles.size == entries.size
-      and phrase == compose(entries, plan.roles, style, plan.inner)
-      and not is_within(compose(entries, roles_unhiding(plan, :shown), style, plan.inner), room)
-      and not fits_either_way(entries, roles_unhiding(plan, :apart), plan.inner, room, style)
+      and phrase == compose(entries, plan, style)
+      and not is_within(
+        compose(entries, Plan { ..plan, roles: roles_unhiding(plan, :shown) }, style),
+        room,
+      )
+      and not fits_either_way(
+        entries,
+        Plan { ..plan, roles: roles_unhiding(plan, :apart) },
+        room,
+        style,
+      )
   }
 }
 

@@ -104,12 +104,11 @@ fn fitting(entries: [Entry], plan: Plan, room: Room, style: Style) -> Phrase? {
     not has_room_for_count(room, copies(entries, none), style.locale)
   }
 
-  phrase = compose(entries, plan.roles, style, plan.inner)
+  phrase = compose(entries, plan, style)
   if phrase.outer_count() == 1 {
-    usual = compose(entries, recast(plan.roles, :shown), style, plan.inner)
+    usual = compose(entries, plan.recast(:shown), style)
     if room.holds(usual) { return usual }
-    roles = recast(plan.roles, :apart)
-    if naming_lone_item(entries, roles, plan.inner, room, style) is some(named) { return named }
+    if naming_lone_item(entries, plan.recast(:apart), room, style) is some(named) { return named }
   }
 
   if room.holds(phrase) { phrase } else { none }

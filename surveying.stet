@@ -162,7 +162,7 @@ fn Tree.plan_at(self, step: Size, verdicts: Verdicts) -> Plan {
     if taken.spot.branch == outer { result.roles.get(taken.spot.index) is some(:hidden) }
   }
 
-  var plans = @branches.map(branch => Plan { roles: all_shown(branch.entries) })
+  var plans = @branches.map(branch => all_shown(branch.entries))
   var counts = List.filled(@branches.size, 0)
   for taken in @steps[..=step] { counts[taken.spot.branch] += taken.item_count }
   for at, taken in @steps[..=step] {
@@ -198,6 +198,6 @@ fn Tree.plan_at(self, step: Size, verdicts: Verdicts) -> Plan {
 }
 
 // Gives the outer entries that are hidden another role.
-fn recast(roles: [Role], instead: Role) -> List<Role> {
-  roles.map(role => if role is :hidden { instead } else { role })
+fn Plan.recast(self, instead: Role) -> Plan {
+  Plan { ..self, roles: @roles.map(role => if role is :hidden { instead } else { role }) }
 }
