@@ -7,9 +7,10 @@ fn plain_fit(entries: [Entry], room: Room, style: Style) -> Phrase? {
 
   ordered = arranged(entries)
   too_long = too_long_among(ordered, room, style)
-  if without_hiding(ordered, room, style) is some(named) { return named }
+  fitting = Fitting { entries: ordered, too_long, room, style }
+  if fitting.without_hiding() is some(named) { return named }
   for cutoff in hiding_order(ordered, too_long) {
-    if shortened(ordered, too_long, cutoff, room, style) is some(phrase) { return phrase }
+    if fitting.shortened(cutoff) is some(phrase) { return phrase }
   }
 
   none

@@ -33,65 +33,57 @@ fn hiding_order(entries: [Entry], too_long: [Bool]) -> List<Cutoff> {
 const most_promising = 8
 
 // Returns the phrase that fits and hides least, when the whole one is too long.
-fn least_shortened(entries: [Entry], too_long: [Bool], room: Room, style: Style) -> Phrase? {
-  proved require has_no_empty_group(entries)
-  proved require not is_within(phrase_hiding(entries, too_long, 0, :hidden, style), room)
+fn Fitting.least_shortened(self) -> Phrase? {
+  proved require has_no_empty_group(@entries) and not fits_hiding(self, 0)
   claim if result is some(phrase) {
-    is_sound(phrase, entries, too_long, room, style)
-      and hides_no_more_than_needed(phrase, entries, too_long, room, style)
+    is_sound(phrase, self) and hides_no_more_than_needed(phrase, self)
   }
 
-  claim if result is none and not entries.is_empty() {
-    not has_room_for_count(room, copies(entries, none), style.locale)
+  claim if result is none and not @entries.is_empty() {
+    not has_room_for_count(@room, copies(@entries, none), @style.locale)
   }
 
-  if entries.is_empty() { return none }
-  cutoffs = hiding_order(entries, too_long)
-  narrowing = narrowing_steps(entries, cutoffs, room, style)
+  if @entries.is_empty() { return none }
+  cutoffs = hiding_order(@entries, @too_long)
+  narrowing = narrowing_steps(@entries, cutoffs, @room, @style)
 
   // If the estimate finds nothing, that leaves the narrowest phrase that shows something, and the
   // last cutoff, which gives the bare count.
-  promising = promising_steps(entries, cutoffs, room, style)
+  promising = promising_steps(@entries, cutoffs, @room, @style)
   steps = promising.first_items(most_promising) + narrowing.last_items(1) + [cutoffs.size - 1]
   for step in steps {
-    if shortened(entries, too_long, cutoffs[step], room, style) is some(phrase) {
-      return with_more_shown(phrase, entries, too_long, cutoffs[..step], narrowing, room, style)
+    if @shortened(cutoffs[step]) is some(phrase) {
+      return @with_more_shown(phrase, cutoffs[..step], narrowing)
     }
   }
 
   // The phrase that was tried last is the bare count.
-  prove roles_hiding(entries, too_long, entries.size, :hidden).all(role => role is :hidden)
-  spec bare = phrase_hiding(entries, too_long, entries.size, :hidden, style)
-  prove bare.parts.is_empty() and bare.hidden_count == copies(entries, none)
+  prove roles_hiding(@entries, @too_long, @entries.size, :hidden).all(role => role is :hidden)
+  spec bare = phrase_hiding(self, @entries.size)
+  prove bare.parts.is_empty() and bare.hidden_count == copies(@entries, none)
   none
 }
 
 // The estimate is too high if a measure gives a text less than the sum of its pieces. So this
 // searches the cutoffs before the phrase's.
-fn with_more_shown(
+fn Fitting.with_more_shown(
+  self,
   take phrase: Phrase,
-  entries: [Entry],
-  too_long: [Bool],
   earlier: [Cutoff],
   narrowing: [Size],
-  room: Room,
-  style: Style,
 ) -> Phrase {
-  proved require has_no_empty_group(entries) and begins_hiding_order(earlier, entries, too_long)
-  proved require is_shortening(phrase, entries, too_long, earlier.size + 1, room, style)
-  proved require not is_within(phrase_hiding(entries, too_long, 0, :hidden, style), room)
-  claim is_sound(result, entries, too_long, room, style)
-    and hides_no_more_than_needed(result, entries, too_long, room, style)
+  proved require has_no_empty_group(@entries) and begins_hiding_order(earlier, @entries, @too_long)
+  proved require is_shortening(phrase, self, earlier.size + 1) and not fits_hiding(self, 0)
+  claim is_sound(result, self) and hides_no_more_than_needed(result, self)
 
   var best = phrase, low = 0, high = earlier.size
   while low < high {
     // Hiding `high + 1` entries fits, and hiding `low` doesn't.
-    invariant 0 <= low <= high <= earlier.size
-      and is_shortening(best, entries, too_long, high + 1, room, style)
-    invariant not is_within(phrase_hiding(entries, too_long, low, :hidden, style), room)
+    invariant 0 <= low <= high <= earlier.size and is_shortening(best, self, high + 1)
+    invariant not fits_hiding(self, low)
 
     step = step_to_try(low, high, narrowing, trusts_estimate: high == earlier.size)
-    if shortened(entries, too_long, earlier[step], room, style) is some(fuller) {
+    if @shortened(earlier[step]) is some(fuller) {
       best = fuller
       high = step
     } else {
@@ -117,37 +109,26 @@ fn step_to_try(low: Size, high: Size, narrowing: [Size], trusts_estimate: Bool) 
 }
 
 // Returns the phrase for a cutoff, if it fits.
-fn shortened(
-  entries: [Entry],
-  too_long: [Bool],
-  cutoff: Cutoff,
-  room: Room,
-  style: Style,
-) -> Phrase? {
-  proved require has_no_empty_group(entries) and is_cutoff_of(cutoff, entries, too_long)
-  proved require not is_within(phrase_hiding(entries, too_long, 0, :hidden, style), room)
-  spec count = turn(entries, too_long, cutoff.index) + 1
-  claim if result is some(shorter) {
-    is_shortening(shorter, entries, too_long, count, room, style)
-  }
-
-  claim if result is none {
-    not is_within(phrase_hiding(entries, too_long, count, :hidden, style), room)
-  }
+fn Fitting.shortened(self, cutoff: Cutoff) -> Phrase? {
+  proved require has_no_empty_group(@entries) and is_cutoff_of(cutoff, @entries, @too_long)
+  proved require not fits_hiding(self, 0)
+  spec count = turn(@entries, @too_long, cutoff.index) + 1
+  claim if result is some(shorter) { is_shortening(shorter, self, count) }
+  claim if result is none { not fits_hiding(self, count) }
 
   // One item is never hidden if the same phrase would fit with its name.
   claim if result is some(shorter) and shorter.hidden_count == 1 {
-    not fits_either_way(entries, plan_at(entries, too_long, cutoff, :apart), room, style)
+    not fits_either_way(self, plan_at(@entries, @too_long, cutoff, :apart))
   }
 
-  proof turns_are_in_order(entries, too_long, cutoff.index)
-  phrase = compose(entries, plan_at(entries, too_long, cutoff, :hidden), style)
+  proof turns_are_in_order(@entries, @too_long, cutoff.index)
+  phrase = compose(@entries, plan_at(@entries, @too_long, cutoff, :hidden), @style)
 
   // The whole phrase was too long, but it may have had this item at the end of a range or under a
   // label, and either can be longer than naming it.
   if phrase.hidden_count == 1 {
-    plan = plan_at(entries, too_long, cutoff, :apart)
-    if naming_lone_item(entries, plan, room, style) is some(named) {
+    plan = plan_at(@entries, @too_long, cutoff, :apart)
+    if @naming_lone_item(plan) is some(named) {
       // Without this step, the proof takes a long search.
       prove named.hidden_count == 0
       return named
@@ -155,19 +136,19 @@ fn shortened(
 
     proof no_more_entries_than_items(phrase.hidden)
     prove count == 1
-    prove names_instead(compose(entries, plan, style), phrase.hidden)
+    prove names_instead(compose(@entries, plan, @style), phrase.hidden)
   }
 
-  if room.holds(phrase) { phrase } else { none }
+  if @room.holds(phrase) { phrase } else { none }
 }
 
 // Returns the phrase for a plan that keeps a lone item apart, if it fits. A range can be wider than
 // its names, so the same phrase is then tried with every run of the outer list in full.
-fn naming_lone_item(entries: [Entry], plan: Plan, room: Room, style: Style) -> Phrase? {
-  require plan.roles.size == entries.size
-  claim (result is not none) == fits_either_way(entries, plan, room, style)
+fn Fitting.naming_lone_item(self, plan: Plan) -> Phrase? {
+  require plan.roles.size == @entries.size
+  claim (result is not none) == fits_either_way(self, plan)
   claim if result is some(phrase) {
-    is_faithful(phrase, entries, style) and is_within(phrase, room)
+    is_faithful(phrase, @entries, @style) and is_within(phrase, @room)
   }
 
   claim if result is some(phrase) and not plan.roles.has(:hidden) {
@@ -177,10 +158,10 @@ fn naming_lone_item(entries: [Entry], plan: Plan, room: Room, style: Style) -> P
       }
   }
 
-  named = compose(entries, plan, style)
-  if room.holds(named) { return named }
-  in_full = compose(entries, without_ranges(entries, plan), style)
-  if room.holds(in_full) { in_full } else { none }
+  named = compose(@entries, plan, @style)
+  if @room.holds(named) { return named }
+  in_full = compose(@entries, without_ranges(@entries, plan), @style)
+  if @room.holds(in_full) { in_full } else { none }
 }
 
 // Keeps each item that's shown apart. Groups stay as they are.

@@ -119,6 +119,7 @@ pub fn fit(entries: [Entry], room: Room, style: Style = Style {}) -> Phrase
   claim if succeeds { tells_all(result, style.locale) }
 
   spec marks = too_long_among(arranged(entries), room, style)
+  spec given = Fitting { entries: arranged(entries), too_long: marks, room, style }
 
   // Unless it's asked for, no group has a count of its own.
   claim if succeeds and not room.shortens_groups {
@@ -126,17 +127,11 @@ pub fn fit(entries: [Entry], room: Room, style: Style = Style {}) -> Phrase
   }
 
   // One more entry wouldn't fit, whatever the measure.
-  claim if succeeds and not room.shortens_groups {
-    hides_no_more_than_needed(result, arranged(entries), marks, room, style)
-  }
+  claim if succeeds and not room.shortens_groups { hides_no_more_than_needed(result, given) }
 
-  claim if succeeds and not room.shortens_groups {
-    names_a_lone_item_if_it_fits(result, arranged(entries), marks, room, style)
-  }
+  claim if succeeds and not room.shortens_groups { names_a_lone_item_if_it_fits(result, given) }
 
-  claim if succeeds and room.shortens_groups {
-    shows_a_lone_item_if_it_fits(result, arranged(entries), room, style)
-  }
+  claim if succeeds and room.shortens_groups { shows_a_lone_item_if_it_fits(result, given) }
 
   claim (fails BlankItem) == has_a_blank(entries)
   claim if fails NoRoom and count_items(entries) > 0 {
@@ -149,9 +144,7 @@ pub fn fit(entries: [Entry], room: Room, style: Style = Style {}) -> Phrase
   }
 
   // Nor is an item passed over when naming a lone item is enough.
-  claim if not has_a_blank(entries)
-      and marks.has(true)
-      and fits_without_hiding(arranged(entries), room, style) {
+  claim if not has_a_blank(entries) and marks.has(true) and fits_without_hiding(given) {
     succeeds and result.hidden.is_empty()
   }
 
@@ -160,17 +153,21 @@ pub fn fit(entries: [Entry], room: Room, style: Style = Style {}) -> Phrase
   whole = compose(ordered, all_shown(ordered), style)
   if room.holds(whole) { return whole }
 
-  // Passing over an item mustn't cost a phrase that hides nothing.
   too_long = too_long_among(ordered, room, style)
-  if too_long.has(true) and without_hiding(ordered, room, style) is some(named) { return named }
+  fitting = Fitting { entries: ordered, too_long, room, style }
 
-  if room.shortens_groups {
-    return with_groups_shortened(ordered, too_long, room, style) else fail NoRoom {}
-  }
+  // Passing over an item mustn't cost a phrase that hides nothing.
+  if too_long.has(true) and fitting.without_hiding() is some(named) { return named }
+
+  if room.shortens_groups { return fitting.with_groups_shortened() else fail NoRoom {} }
 
   prove all_shown(ordered).roles == roles_hiding(ordered, too_long, 0, :hidden)
-  least_shortened(ordered, too_long, room, style) else fail NoRoom {}
+  fitting.least_shortened() else fail NoRoom {}
 }
+
+// What `fit` works from once the whole phrase has turned out to be too long. The entries have been
+// arranged, and `too_long` says of each whether it's an item to pass over.
+data Fitting { entries: [Entry], too_long: [Bool], room: read Room, style: read Style }
 
 // Whether a phrase is within both of the room's limits.
 pub fn Room.holds(self, phrase: Phrase) -> Bool {

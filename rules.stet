@@ -273,29 +273,20 @@ spec fn plan_hiding(entries: [Entry], too_long: [Bool], count: Int, role: Role) 
   Plan { roles: roles_hiding(entries, too_long, count, role) }
 }
 
-// The phrase for arranged entries in which the first `count` to be hidden have a role.
-spec fn phrase_hiding(
-  entries: [Entry],
-  too_long: [Bool],
-  count: Int,
-  role: Role,
-  style: Style,
-) -> Phrase {
-  compose(entries, plan_hiding(entries, too_long, count, role), style)
+// The phrase that hides the first `count` entries in turn.
+spec fn phrase_hiding(given: Fitting, count: Int) -> Phrase {
+  compose(given.entries, plan_hiding(given.entries, given.too_long, count, :hidden), given.style)
+}
+
+spec fn fits_hiding(given: Fitting, count: Int) -> Bool {
+  is_within(phrase_hiding(given, count), given.room)
 }
 
 // What's hidden is the first few entries in turn, and the last of them had to go too.
-spec fn hides_no_more_than_needed(
-  phrase: Phrase,
-  entries: [Entry],
-  too_long: [Bool],
-  room: Room,
-  style: Style,
-) -> Bool {
+spec fn hides_no_more_than_needed(phrase: Phrase, given: Fitting) -> Bool {
   count = phrase.hidden.size
   if count > 0 {
-    phrase == phrase_hiding(entries, too_long, count, :hidden, style)
-      and not is_within(phrase_hiding(entries, too_long, count - 1, :hidden, style), room)
+    phrase == phrase_hiding(given, count) and not fits_hiding(given, count - 1)
   }
 }
 
@@ -307,61 +298,46 @@ spec fn roles_in_full(entries: [Entry], roles: [Role]) -> [Role] {
   })
 }
 
+spec fn plan_fits(given: Fitting, plan: Plan) -> Bool {
+  plan.roles.size == given.entries.size
+    and is_within(compose(given.entries, plan, given.style), given.room)
+}
+
 // The phrase for this plan fits, either as it is or with every run of the outer list in full.
-spec fn fits_either_way(entries: [Entry], plan: Plan, room: Room, style: Style) -> Bool {
-  in_full = Plan { ..plan, roles: roles_in_full(entries, plan.roles) }
-  plan.roles.size == entries.size
-    and (is_within(compose(entries, plan, style), room)
-      or is_within(compose(entries, in_full, style), room))
+spec fn fits_either_way(given: Fitting, plan: Plan) -> Bool {
+  plan.roles.size == given.entries.size
+    and (plan_fits(given, plan)
+      or plan_fits(given, Plan { ..plan, roles: roles_in_full(given.entries, plan.roles) }))
 }
 
 // If just one item is hidden, no way of showing it would fit: in the whole phrase, where a range
 // may cover it or a label come with it, or by its name alone, beside ranges or runs in full.
-spec fn names_a_lone_item_if_it_fits(
-  phrase: Phrase,
-  entries: [Entry],
-  too_long: [Bool],
-  room: Room,
-  style: Style,
-) -> Bool {
+spec fn names_a_lone_item_if_it_fits(phrase: Phrase, given: Fitting) -> Bool {
   if phrase.hidden_count != 1 { return true }
-  whole = phrase_hiding(entries, too_long, 0, :hidden, style)
-  plan = plan_hiding(entries, too_long, 1, :apart)
-  not is_within(whole, room)
-    and not fits_either_way(entries, plan, room, style)
-    and names_instead(compose(entries, plan, style), phrase.hidden)
+  plan = plan_hiding(given.entries, given.too_long, 1, :apart)
+  not fits_hiding(given, 0)
+    and not fits_either_way(given, plan)
+    and names_instead(compose(given.entries, plan, given.style), phrase.hidden)
 }
 
 // The entry that goes first when none is too long is a lone item, and naming it makes the phrase
 // fit, beside ranges or runs in full.
-spec fn fits_without_hiding(entries: [Entry], room: Room, style: Style) -> Bool {
+spec fn fits_without_hiding(given: Fitting) -> Bool {
+  entries = given.entries
   unmarked = entries.map(_ => false)
   (any i in 0..entries.size {
     turn(entries, unmarked, i) == 0 and copies_in(entries[i], none) == 1
-  }) and fits_either_way(entries, plan_hiding(entries, unmarked, 1, :apart), room, style)
+  }) and fits_either_way(given, plan_hiding(entries, unmarked, 1, :apart))
 }
 
 // If the outer count is one, that item wouldn't fit as usual or by its name alone, beside ranges or
 // runs in full, with the same plans for the groups.
-spec fn shows_a_lone_item_if_it_fits(
-  phrase: Phrase,
-  entries: [Entry],
-  room: Room,
-  style: Style,
-) -> Bool {
+spec fn shows_a_lone_item_if_it_fits(phrase: Phrase, given: Fitting) -> Bool {
   counted_outside(phrase) != 1 or any plan: Plan {
-    plan.roles.size == entries.size
-      and phrase == compose(entries, plan, style)
-      and not is_within(
-        compose(entries, Plan { ..plan, roles: roles_unhiding(plan, :shown) }, style),
-        room,
-      )
-      and not fits_either_way(
-        entries,
-        Plan { ..plan, roles: roles_unhiding(plan, :apart) },
-        room,
-        style,
-      )
+    plan.roles.size == given.entries.size
+      and phrase == compose(given.entries, plan, given.style)
+      and not plan_fits(given, Plan { ..plan, roles: roles_unhiding(plan, :shown) })
+      and not fits_either_way(given, Plan { ..plan, roles: roles_unhiding(plan, :apart) })
   }
 }
 

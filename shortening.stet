@@ -3,51 +3,44 @@
 part of prose
 
 // Returns the fullest phrase that fits, when the whole one is too long.
-fn with_groups_shortened(entries: [Entry], too_long: [Bool], room: Room, style: Style) -> Phrase? {
-  claim if result is some(phrase) { is_sound_inside_groups(phrase, entries, room, style) }
-  claim if result is none and copies(entries, none) > 0 {
-    not has_room_for_count(room, copies(entries, none), style.locale)
+fn Fitting.with_groups_shortened(self) -> Phrase? {
+  claim if result is some(phrase) { is_sound_inside_groups(phrase, self) }
+  claim if result is none and copies(@entries, none) > 0 {
+    not has_room_for_count(@room, copies(@entries, none), @style.locale)
   }
 
-  if entries.is_empty() { return none }
-  var tree = Tree(entries, too_long, style.conjunction)
-  (stop, phrase) = try first_that_fits(entries, tree, 0, tree.steps.size - 1, room, style)
+  if @entries.is_empty() { return none }
+  var tree = Tree(@entries, @too_long, @style.conjunction)
+  (stop, phrase) = try @first_that_fits(tree, 0, tree.steps.size - 1)
 
   // Hiding a label or an outer entry may have made room for members that went before it.
   returning = tree.put_returning_last(stop)
   if returning == 0 { return phrase }
-  (_, fuller) = first_that_fits(entries, tree, stop - returning, stop, room, style)
+  (_, fuller) = @first_that_fits(tree, stop - returning, stop)
     else panic("the phrase at `stop` has fitted already")
   fuller
 }
 
 // Returns the earliest step in `first..=last` whose phrase fits, and that phrase. This searches as
 // `least_shortened` does, and so it only trusts a phrase that it has written and measured.
-fn first_that_fits(
-  entries: [Entry],
-  tree: Tree,
-  first: Size,
-  last: Size,
-  room: Room,
-  style: Style,
-) -> (Size, Phrase)? {
-  claim if result is some((_, phrase)) { is_sound_inside_groups(phrase, entries, room, style) }
+fn Fitting.first_that_fits(self, tree: Tree, first: Size, last: Size) -> (Size, Phrase)? {
+  claim if result is some((_, phrase)) { is_sound_inside_groups(phrase, self) }
   claim if result is none
       and last == tree.steps.size - 1
-      and hides_each(tree.steps, outer, entries.size)
-      and copies(entries, none) > 0 {
-    not has_room_for_count(room, copies(entries, none), style.locale)
+      and hides_each(tree.steps, outer, @entries.size)
+      and copies(@entries, none) > 0 {
+    not has_room_for_count(@room, copies(@entries, none), @style.locale)
   }
 
-  in_columns = Survey(tree, first, room.in_columns(), style)
+  in_columns = Survey(tree, first, @room.in_columns(), @style)
   verdicts = in_columns.verdicts
   narrower = narrowing_among(in_columns.forecasts).filter(one => one.step < last)
   narrowing = narrower.map(one => one.step)
 
-  var likely = first_promising(in_columns.forecasts, last, room)
-  if room.needs_measuring() {
-    likely = first_promising(Survey(tree, first, room, style, verdicts).forecasts, last, room)
-    if first_to_fit_as_filler(narrower, room) is some(step) { likely.push_unique(step) }
+  var likely = first_promising(in_columns.forecasts, last, @room)
+  if @room.needs_measuring() {
+    likely = first_promising(Survey(tree, first, @room, @style, verdicts).forecasts, last, @room)
+    if first_to_fit_as_filler(narrower, @room) is some(step) { likely.push_unique(step) }
     likely.sort()
   }
 
@@ -56,16 +49,16 @@ fn first_that_fits(
     // The phrase that's tried last is the bare count, if every step has been taken by then.
     invariant if tried == starts.size
         and last == tree.steps.size - 1
-        and hides_each(tree.steps, outer, entries.size)
-        and copies(entries, none) > 0 {
-      not has_room_for_count(room, copies(entries, none), style.locale)
+        and hides_each(tree.steps, outer, @entries.size)
+        and copies(@entries, none) > 0 {
+      not has_room_for_count(@room, copies(@entries, none), @style.locale)
     }
 
-    var best = fitting(entries, tree.plan_at(start, verdicts), room, style) else continue
+    var best = @phrase_for(tree.plan_at(start, verdicts)) else continue
     var low = first, high = start
     while low < high {
       step = step_to_try(low, high, narrowing, trusts_estimate: high == start)
-      if fitting(entries, tree.plan_at(step, verdicts), room, style) is some(fuller) {
+      if @phrase_for(tree.plan_at(step, verdicts)) is some(fuller) {
         best = fuller
         high = step
       } else {
@@ -95,21 +88,21 @@ fn first_to_fit_as_filler(narrower: [Forecast], room: Room) -> Size? {
 }
 
 // Returns the phrase for a plan, if it fits. A lone outer item is shown wherever it can be.
-fn fitting(entries: [Entry], plan: Plan, room: Room, style: Style) -> Phrase? {
-  claim if result is some(phrase) { is_sound_inside_groups(phrase, entries, room, style) }
-  claim plan.roles.size == entries.size
+fn Fitting.phrase_for(self, plan: Plan) -> Phrase? {
+  claim if result is some(phrase) { is_sound_inside_groups(phrase, self) }
+  claim plan.roles.size == @entries.size
   claim if result is none
       and plan.roles.all(role => role is :hidden)
-      and copies(entries, none) > 0 {
-    not has_room_for_count(room, copies(entries, none), style.locale)
+      and copies(@entries, none) > 0 {
+    not has_room_for_count(@room, copies(@entries, none), @style.locale)
   }
 
-  phrase = compose(entries, plan, style)
+  phrase = compose(@entries, plan, @style)
   if phrase.outer_count() == 1 {
-    usual = compose(entries, plan.recast(:shown), style)
-    if room.holds(usual) { return usual }
-    if naming_lone_item(entries, plan.recast(:apart), room, style) is some(named) { return named }
+    usual = compose(@entries, plan.recast(:shown), @style)
+    if @room.holds(usual) { return usual }
+    if @naming_lone_item(plan.recast(:apart)) is some(named) { return named }
   }
 
-  if room.holds(phrase) { phrase } else { none }
+  if @room.holds(phrase) { phrase } else { none }
 }

@@ -16,18 +16,10 @@ spec fn begins_hiding_order(cutoffs: [Cutoff], entries: [Entry], too_long: [Bool
 }
 
 // All that `shortened` guarantees of its phrase, for the cutoff that hides `count` entries.
-spec fn is_shortening(
-  phrase: Phrase,
-  entries: [Entry],
-  too_long: [Bool],
-  count: Int,
-  room: Room,
-  style: Style,
-) -> Bool {
-  is_sound(phrase, entries, too_long, room, style)
+spec fn is_shortening(phrase: Phrase, given: Fitting, count: Int) -> Bool {
+  is_sound(phrase, given)
     and if not phrase.hidden.is_empty() {
-      phrase.hidden.size == count
-        and phrase == phrase_hiding(entries, too_long, count, :hidden, style)
+      phrase.hidden.size == count and phrase == phrase_hiding(given, count)
     }
 }
 
@@ -41,25 +33,19 @@ spec fn is_faithful(phrase: Phrase, entries: [Entry], style: Style) -> Bool {
 }
 
 // The claims on `fit` that hold however much is hidden, if groups stay whole.
-spec fn is_sound(
-  phrase: Phrase,
-  entries: [Entry],
-  too_long: [Bool],
-  room: Room,
-  style: Style,
-) -> Bool {
-  is_faithful(phrase, entries, style)
-    and is_within(phrase, room)
+spec fn is_sound(phrase: Phrase, given: Fitting) -> Bool {
+  is_faithful(phrase, given.entries, given.style)
+    and is_within(phrase, given.room)
     and counted(phrase.parts) == 0
     and hides_least_important(phrase)
-    and names_a_lone_item_if_it_fits(phrase, entries, too_long, room, style)
+    and names_a_lone_item_if_it_fits(phrase, given)
 }
 
 // The same, if groups may be shortened.
-spec fn is_sound_inside_groups(phrase: Phrase, entries: [Entry], room: Room, style: Style) -> Bool {
-  is_faithful(phrase, entries, style)
-    and is_within(phrase, room)
-    and shows_a_lone_item_if_it_fits(phrase, entries, room, style)
+spec fn is_sound_inside_groups(phrase: Phrase, given: Fitting) -> Bool {
+  is_faithful(phrase, given.entries, given.style)
+    and is_within(phrase, given.room)
+    and shows_a_lone_item_if_it_fits(phrase, given)
 }
 
 // The entries that were hidden had that role, and those that were kept apart have their own names.
