@@ -125,11 +125,17 @@ fn Estimate.range(edit self, first: Size, last: Size) -> Extent? {
 
 // What's expected of the phrase for the cutoff at index `step`. The width is exact if a text's
 // width is the sum of its pieces'.
-data Forecast { step: Size, hidden_count: Int, width: i128 }
+data Forecast {
+  step: Size,
+  width: i128,
 
-fn Forecast.fits(self, room: Room) -> Bool {
+  // The step can also give a phrase whose width hasn't been estimated.
+  may_be_narrower: Bool = false,
+}
+
+fn Forecast.may_fit(self, room: Room) -> Bool {
   most = room.width else return true
-  @width <= most
+  @may_be_narrower or @width <= most
 }
 
 // Has one for each cutoff that shows something and leaves few enough parts, from the one that hides
@@ -143,7 +149,9 @@ fn forecasts(entries: [Entry], cutoffs: [Cutoff], room: Room, style: Style) -> L
     hidden_count -= entries[index].item_count()
     if room.parts is some(most) and estimate.revealed.census.pieces >= most { continue }
     width = estimate.revealed.width_with_count(hidden_count, room, style)
-    found.push(Forecast { step: step - 1, hidden_count, width })
+    var forecast = Forecast { step: step - 1, width }
+    forecast.allow_for_lone_item(hidden_count)
+    found.push(forecast)
   }
 
   found.reverse()
@@ -152,10 +160,7 @@ fn forecasts(entries: [Entry], cutoffs: [Cutoff], room: Room, style: Style) -> L
 
 // Returns the indexes of the cutoffs that show something and are expected to fit.
 fn promising_steps(entries: [Entry], cutoffs: [Cutoff], room: Room, style: Style) -> List<Size> {
-  // A single item may fit by name even if its count doesn't.
-  forecasts(entries, cutoffs, room, style)
-    .filter(one => one.hidden_count == 1 or one.fits(room))
-    .map(one => one.step)
+  forecasts(entries, cutoffs, room, style).filter(one => one.may_fit(room)).map(one => one.step)
 }
 
 // Returns the indexes of the cutoffs whose phrases have fewer columns than any fuller one. If the

@@ -8,7 +8,7 @@ fn plain_fit(entries: [Entry], room: Room, style: Style) -> Phrase? {
   ordered = arranged(entries)
   too_long = too_long_among(ordered, room, style)
   fitting = Fitting { entries: ordered, too_long, room, style }
-  if fitting.without_hiding() is some(named) { return named }
+  if fitting.naming_first_to_go() is some(named) { return named }
   for cutoff in hiding_order(ordered, too_long) {
     if fitting.shortened(cutoff) is some(phrase) { return phrase }
   }
@@ -70,7 +70,7 @@ test "the estimate misses no phrase, and proposes none in vain" (
   too_long = marks[..ordered.size]
   cutoffs = hiding_order(ordered, too_long)
   for step, cutoff in cutoffs {
-    phrase = compose(ordered, plan_at(ordered, too_long, cutoff, :hidden), style)
+    phrase = compose(ordered, cutoff.plan(ordered, too_long), style)
     width = unicode.display_width(phrase.text)
     parts = phrase.parts.size
     for room in [
@@ -235,8 +235,8 @@ fn expect_exact_survey(entries: [Entry], too_long: [Bool], room: Room, style: St
     plan = tree.plan_at(step, in_columns.verdicts)
     var phrases: List<Phrase> = [compose(entries, plan, style)]
     if phrases[0].outer_count() == 1 {
-      named = plan.recast(:apart)
-      for way in [plan.recast(:shown), named, without_ranges(entries, named)] {
+      named = plan.unhiding(:apart)
+      for way in [plan.unhiding(:shown), named, named.with_full_runs(entries)] {
         phrases.push(compose(entries, way, style))
       }
     }
@@ -323,7 +323,7 @@ test "each estimate is exact, however long the names, the labels and the locale'
 
   cutoffs = hiding_order(entries, unmarked)
   for one in forecasts(entries, cutoffs, room, style) {
-    phrase = compose(entries, plan_at(entries, unmarked, cutoffs[one.step], :hidden), style)
+    phrase = compose(entries, cutoffs[one.step].plan(entries, unmarked), style)
     expect one.width == visible_width(phrase.text)
   }
 }

@@ -12,6 +12,21 @@ fn Cutoff.hides(self, entry: Entry, is_too_long: Bool, index: Int) -> Bool {
   if is_too_long != @is_too_long { is_too_long } else { index >= @index }
 }
 
+fn Cutoff.plan(self, entries: [Entry], too_long: [Bool]) -> Plan {
+  claim if has_no_empty_group(entries) { divides_at(entries, result.roles, @importance) }
+  claim if is_cutoff_of(self, entries, too_long) {
+    result == plan_hiding(entries, too_long, turn(entries, too_long, @index) + 1, :hidden)
+  } by {
+    turns_are_in_order(entries, too_long, @index)
+  }
+
+  roles = List.filled_by(entries.size, i => {
+    if @hides(entries[i], too_long[i], i) { Role.hidden } else { Role.shown }
+  })
+
+  Plan { roles }
+}
+
 // Returns a cutoff for each entry, so that each hides one entry more than the one before it.
 fn hiding_order(entries: [Entry], too_long: [Bool]) -> List<Cutoff> {
   claim result.size == entries.size and begins_hiding_order(result, entries, too_long)
@@ -118,79 +133,9 @@ fn Fitting.shortened(self, cutoff: Cutoff) -> Phrase? {
 
   // One item is never hidden if the same phrase would fit with its name.
   claim if result is some(shorter) and shorter.hidden_count == 1 {
-    not fits_either_way(self, plan_at(@entries, @too_long, cutoff, :apart))
+    not fits_with_ranges_or_full_runs(self, plan_hiding(@entries, @too_long, count, :apart))
   }
 
   proof turns_are_in_order(@entries, @too_long, cutoff.index)
-  phrase = compose(@entries, plan_at(@entries, @too_long, cutoff, :hidden), @style)
-
-  // The whole phrase was too long, but it may have had this item at the end of a range or under a
-  // label, and either can be longer than naming it.
-  if phrase.hidden_count == 1 {
-    plan = plan_at(@entries, @too_long, cutoff, :apart)
-    if @naming_lone_item(plan) is some(named) {
-      // Without this step, the proof takes a long search.
-      prove named.hidden_count == 0
-      return named
-    }
-
-    proof no_more_entries_than_items(phrase.hidden)
-    prove count == 1
-    prove names_instead(compose(@entries, plan, @style), phrase.hidden)
-  }
-
-  if @room.holds(phrase) { phrase } else { none }
-}
-
-// Returns the phrase for a plan that keeps a lone item apart, if it fits. A range can be wider than
-// its names, so the same phrase is then tried with every run of the outer list in full.
-fn Fitting.naming_lone_item(self, plan: Plan) -> Phrase? {
-  require plan.roles.size == @entries.size
-  claim (result is not none) == fits_either_way(self, plan)
-  claim if result is some(phrase) {
-    is_faithful(phrase, @entries, @style) and is_within(phrase, @room)
-  }
-
-  claim if result is some(phrase) and not plan.roles.has(:hidden) {
-    counted_outside(phrase) == 0
-      and if not plan.roles.has(:shortened) {
-        phrase.hidden.is_empty() and counted(phrase.parts) == 0
-      }
-  }
-
-  named = compose(@entries, plan, @style)
-  if @room.holds(named) { return named }
-  in_full = compose(@entries, without_ranges(@entries, plan), @style)
-  if @room.holds(in_full) { in_full } else { none }
-}
-
-// Keeps each item that's shown apart. Groups stay as they are.
-fn without_ranges(entries: [Entry], plan: Plan) -> Plan {
-  require plan.roles.size == entries.size
-  claim result == Plan { ..plan, roles: roles_in_full(entries, plan.roles) }
-
-  roles = List.filled_by(entries.size, i => {
-    if plan.roles[i] is :shown and entries[i] is :item(_) { Role.apart } else { plan.roles[i] }
-  })
-
-  Plan { ..plan, roles }
-}
-
-// Gives `role` to the entries that a cutoff hides, and shows the rest.
-fn plan_at(entries: [Entry], too_long: [Bool], cutoff: Cutoff, role: Role) -> Plan {
-  claim if role is :hidden and has_no_empty_group(entries) {
-    divides_at(entries, result.roles, cutoff.importance)
-  }
-
-  claim if is_cutoff_of(cutoff, entries, too_long) {
-    result == plan_hiding(entries, too_long, turn(entries, too_long, cutoff.index) + 1, role)
-  } by {
-    turns_are_in_order(entries, too_long, cutoff.index)
-  }
-
-  roles = List.filled_by(entries.size, i => {
-    if cutoff.hides(entries[i], too_long[i], i) { role } else { Role.shown }
-  })
-
-  Plan { roles }
+  @phrase_for(cutoff.plan(@entries, @too_long))
 }

@@ -37,33 +37,6 @@ test "the least important are hidden and returned, and the rest keep their order
   expect join(phrase.hidden).text == "Annabel and Cornelia"
 }
 
-test "one item is hidden only if its name doesn't fit" {
-  expect within_width(items(["Ann", "Bartholomew"]), 19) == "Ann and Bartholomew"
-  expect within_width(items(["Ann", "Bartholomew"]), 18) == "Ann and one other"
-}
-
-test "a list of one item is only a count if its name doesn't fit" {
-  expect within_width(items(["Bartholomew"]), 11) == "Bartholomew"
-  expect within_width(items(["Bartholomew"]), 10) == "one item"
-  expect within_width(items(["Ann"]), 3) == "Ann"
-  expect within_width(items(["Ann"]), 2) fails NoRoom {}
-}
-
-test "the only item of a group is named without its label, if that's all that fits" {
-  engineering = group(items(["Ann"]), label: "Engineering")
-  entries = [item("Bob"), engineering]
-  expect within_width(entries, 25) == "Bob and Engineering (Ann)"
-  expect within_width(entries, each(11, 24)) == "Bob and Ann"
-  expect within_width(entries, 10) == "two items"
-  expect within_width([group([group([]), engineering], label: "Staff")], each(3, 8)) == "Ann"
-}
-
-test "one item isn't hidden for being in a range, when it would fit by name" {
-  entries = [item("X"), item("1", 1), item("2", 2), item("the third", 3)]
-  expect within_width(entries, 25) == "X and 1 through the third"
-  expect within_width(entries, 22) == "X, 1, 2, and the third"
-}
-
 test "the count takes one of the parts, so it never stands for a single name" {
   expect fit(guests(), Room { parts: 6 }).hidden.is_empty()
   expect fit(guests(), Room { parts: 5 }).hidden_count == 2
@@ -123,45 +96,4 @@ test "the conjunction's form suits the count" {
 
   expect fit(items(["Ana", "Inmaculada"]), Room { width: 13 }, either).text == "Ana o uno más"
   expect fit(items(["María Inmaculada"]), Room { width: 13 }, either).text == "un elemento"
-}
-
-test "a lone item is named beside runs in full, if it doesn't fit beside their ranges" {
-  (name, width, parts, text) = each(
-    ("Bartholomew Jones", 33, 9, "1 through 3 and Bartholomew Jones"),
-    ("Bartholomew Jones", 32, 9, "1, 2, 3, and Bartholomew Jones"),
-    ("Bartholomew Jones", 30, 9, "1, 2, 3, and Bartholomew Jones"),
-    ("Bartholomew Jones", 30, 4, "1, 2, 3, and Bartholomew Jones"),
-    ("Bartholomew Jones", 30, 3, "1 through 3 and one other"),
-    ("Bartholomew Jones", 29, 9, "1 through 3 and one other"),
-    ("Al", 15, 9, "1, 2, 3, and Al"),
-    ("Al", 14, 9, "four items"),
-  )
-
-  entries = [item("1", 1), item("2", 2), item("3", 3), item(name)]
-  phrase = fit(entries, Room { width, parts, shortens_groups: each(false, true) })
-  expect phrase.text == text
-  expect phrase.hidden.is_empty() == text.ends_with(name)
-}
-
-fn digits(from: Int, to: Int) -> List<Entry> {
-  List.filled_by(to - from + 1, n => item("{from + n}", from + n))
-}
-
-test "groups keep their ranges when the outer runs are named in full" {
-  entries = digits(1, 3) + [group(digits(5, 7), label: "A"), group([item("Bo")], label: "Guests")]
-  phrase = fit(entries, Room { width: 32, shortens_groups: each(false, true) })
-  expect phrase.text == "1, 2, 3, A (5 through 7), and Bo"
-}
-
-test "runs are named in full beside a group that's shortened" {
-  names = ["Annabel", "Bernard", "Cynthia", "Dominic"].map(name => item(name, priority: -1))
-  entries = digits(1, 3) + [group(names, label: "Crew"), item("Bartholomew", priority: -2)]
-  expect fit(entries, Room { width: 57, shortens_groups: true }).text
-    == "1, 2, 3, Crew (Annabel and three others), and Bartholomew"
-}
-
-test "a mixture of ranges and full runs isn't tried" {
-  entries = digits(1, 3) + digits(10, 20) + [item("Bartholomew")]
-  expect within_width(entries, "1, 2, 3, 10 through 20, and Bartholomew".size + 2)
-    == "1 through 3, 10 through 20, and one other"
 }

@@ -41,27 +41,3 @@ fn Frame.new(strongest: Break, others: Int, style: Style) -> Frame {
     after: style.locale.between(ending, count.text) + count.text + ending.after,
   }
 }
-
-// Returns the phrase that names the entry which usually goes first, if that's a lone item and the
-// phrase fits. It can have an item that's too long, since a short name is narrower than a count.
-fn Fitting.without_hiding(self) -> Phrase? {
-  proved require has_no_empty_group(@entries)
-  claim (result is not none) == fits_without_hiding(self)
-  claim if result is some(phrase) {
-    is_faithful(phrase, @entries, @style) and is_within(phrase, @room) and phrase.hidden.is_empty()
-  }
-
-  unmarked = List.filled(@entries.size, false)
-  cutoff = try hiding_order(@entries, unmarked).first()
-
-  // Only this entry has the first turn. Without these steps, the proof takes a long search.
-  prove unmarked == @entries.map(_ => false)
-  prove every i in 0..@entries.size {
-    if turn(@entries, unmarked, i) == 0 { i == cutoff.index }
-  } by {
-    turn_grows(@entries, unmarked, cutoff.index, i, @entries.size)
-  }
-
-  if @entries[cutoff.index].item_count() > 1 { return none }
-  @naming_lone_item(plan_at(@entries, unmarked, cutoff, :apart))
-}

@@ -3,7 +3,7 @@
 pub module
 
 part entries, patterns, locales, outline, writing, hiding, estimating, rules, spelling
-part extents, branches, rows, surveying, shortening, passing
+part extents, branches, rows, surveying, shortening, passing, lone_item
 part proofs/ranking, proofs/telling
 
 import unicode
@@ -144,7 +144,7 @@ pub fn fit(entries: [Entry], room: Room, style: Style = Style {}) -> Phrase
   }
 
   // Nor is an item passed over when naming a lone item is enough.
-  claim if not has_a_blank(entries) and marks.has(true) and fits_without_hiding(given) {
+  claim if not has_a_blank(entries) and marks.has(true) and fits_naming_first_to_go(given) {
     succeeds and result.hidden.is_empty()
   }
 
@@ -157,7 +157,7 @@ pub fn fit(entries: [Entry], room: Room, style: Style = Style {}) -> Phrase
   fitting = Fitting { entries: ordered, too_long, room, style }
 
   // Passing over an item mustn't cost a phrase that hides nothing.
-  if too_long.has(true) and fitting.without_hiding() is some(named) { return named }
+  if too_long.has(true) and fitting.naming_first_to_go() is some(named) { return named }
 
   if room.shortens_groups { return fitting.with_groups_shortened() else fail NoRoom {} }
 

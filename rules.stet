@@ -304,7 +304,7 @@ spec fn plan_fits(given: Fitting, plan: Plan) -> Bool {
 }
 
 // The phrase for this plan fits, either as it is or with every run of the outer list in full.
-spec fn fits_either_way(given: Fitting, plan: Plan) -> Bool {
+spec fn fits_with_ranges_or_full_runs(given: Fitting, plan: Plan) -> Bool {
   plan.roles.size == given.entries.size
     and (plan_fits(given, plan)
       or plan_fits(given, Plan { ..plan, roles: roles_in_full(given.entries, plan.roles) }))
@@ -316,18 +316,18 @@ spec fn names_a_lone_item_if_it_fits(phrase: Phrase, given: Fitting) -> Bool {
   if phrase.hidden_count != 1 { return true }
   plan = plan_hiding(given.entries, given.too_long, 1, :apart)
   not fits_hiding(given, 0)
-    and not fits_either_way(given, plan)
+    and not fits_with_ranges_or_full_runs(given, plan)
     and names_instead(compose(given.entries, plan, given.style), phrase.hidden)
 }
 
 // The entry that goes first when none is too long is a lone item, and naming it makes the phrase
 // fit, beside ranges or runs in full.
-spec fn fits_without_hiding(given: Fitting) -> Bool {
+spec fn fits_naming_first_to_go(given: Fitting) -> Bool {
   entries = given.entries
   unmarked = entries.map(_ => false)
   (any i in 0..entries.size {
     turn(entries, unmarked, i) == 0 and copies_in(entries[i], none) == 1
-  }) and fits_either_way(given, plan_hiding(entries, unmarked, 1, :apart))
+  }) and fits_with_ranges_or_full_runs(given, plan_hiding(entries, unmarked, 1, :apart))
 }
 
 // If the outer count is one, that item wouldn't fit as usual or by its name alone, beside ranges or
@@ -337,7 +337,10 @@ spec fn shows_a_lone_item_if_it_fits(phrase: Phrase, given: Fitting) -> Bool {
     plan.roles.size == given.entries.size
       and phrase == compose(given.entries, plan, given.style)
       and not plan_fits(given, Plan { ..plan, roles: roles_unhiding(plan, :shown) })
-      and not fits_either_way(given, Plan { ..plan, roles: roles_unhiding(plan, :apart) })
+      and not fits_with_ranges_or_full_runs(given, Plan {
+        ..plan,
+        roles: roles_unhiding(plan, :apart),
+      })
   }
 }
 

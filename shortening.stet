@@ -4,6 +4,7 @@ part of prose
 
 // Returns the fullest phrase that fits, when the whole one is too long.
 fn Fitting.with_groups_shortened(self) -> Phrase? {
+  proved require not fits_hiding(self, 0)
   claim if result is some(phrase) { is_sound_inside_groups(phrase, self) }
   claim if result is none and copies(@entries, none) > 0 {
     not has_room_for_count(@room, copies(@entries, none), @style.locale)
@@ -24,6 +25,7 @@ fn Fitting.with_groups_shortened(self) -> Phrase? {
 // Returns the earliest step in `first..=last` whose phrase fits, and that phrase. This searches as
 // `least_shortened` does, and so it only trusts a phrase that it has written and measured.
 fn Fitting.first_that_fits(self, tree: Tree, first: Size, last: Size) -> (Size, Phrase)? {
+  proved require not fits_hiding(self, 0)
   claim if result is some((_, phrase)) { is_sound_inside_groups(phrase, self) }
   claim if result is none
       and last == tree.steps.size - 1
@@ -74,7 +76,7 @@ fn Fitting.first_that_fits(self, tree: Tree, first: Size, last: Size) -> (Size, 
 
 fn first_promising(forecasts: [Forecast], last: Size, room: Room) -> List<Size> {
   forecasts
-    .filter(one => one.step < last and one.fits(room))
+    .filter(one => one.step < last and one.may_fit(room))
     .first_items(most_promising)
     .map(one => one.step)
 }
@@ -85,24 +87,4 @@ fn first_to_fit_as_filler(narrower: [Forecast], room: Room) -> Size? {
   most = try room.width
   too_wide = narrower.partition_point(one => room.measure("x".repeat(Int(one.width))) > most)
   narrower.get(too_wide)?.step
-}
-
-// Returns the phrase for a plan, if it fits. A lone outer item is shown wherever it can be.
-fn Fitting.phrase_for(self, plan: Plan) -> Phrase? {
-  claim if result is some(phrase) { is_sound_inside_groups(phrase, self) }
-  claim plan.roles.size == @entries.size
-  claim if result is none
-      and plan.roles.all(role => role is :hidden)
-      and copies(@entries, none) > 0 {
-    not has_room_for_count(@room, copies(@entries, none), @style.locale)
-  }
-
-  phrase = compose(@entries, plan, @style)
-  if phrase.outer_count() == 1 {
-    usual = compose(@entries, plan.recast(:shown), @style)
-    if @room.holds(usual) { return usual }
-    if @naming_lone_item(plan.recast(:apart)) is some(named) { return named }
-  }
-
-  if @room.holds(phrase) { phrase } else { none }
 }

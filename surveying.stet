@@ -27,9 +27,7 @@ fn Survey.new(
   var surveyor = Surveyor(tree, room, style, given), forecasts = List<Forecast>()
   for step in reverse first..tree.steps.size - 1 {
     surveyor.undo(tree.steps[step + 1], step)
-    if surveyor.narrowest() is some(width) {
-      forecasts.push(Forecast { step, hidden_count: surveyor.rows[outer].count, width })
-    }
+    if surveyor.narrowest() is some(width) { forecasts.push(Forecast { step, width }) }
   }
 
   forecasts.reverse()
@@ -40,8 +38,7 @@ type Surveyor {
   room: read Room,
   rows: List<Row>,
 
-  // While the outer count is one, the outer row with that item shown as usual, by name alone, and
-  // by name with every run in full.
+  // While the outer count is one, the outer row with that item shown in each way that's tried.
   lone_rows: List<Row> = [],
 
   // Each branch's extent with nothing hidden, and as its row has it now.
@@ -92,16 +89,9 @@ fn Surveyor.undo(edit self, undone: Step, step: Size) {
   row.show(index, undone.item_count)
 
   if branch == outer {
-    @lone_rows.clear()
-    if row.lone_entry() is some(lone) {
-      var usual = copy row, named = copy row
-      usual.show(lone, item_count: 1)
-      named.show_apart(lone)
-      var in_full = copy named
-      in_full.estimate.name_runs_in_full()
-      @lone_rows = [usual, named, in_full]
-    }
+    @allow_for_lone_item()
   } else {
+    // A group's count is never one.
     if row.lone_entry() is some(lone) { row.show(lone, item_count: 1) }
     @shortened[branch] = row.extent()
     @settle_outward(branch, step)
@@ -195,9 +185,4 @@ fn Tree.plan_at(self, step: Size, verdicts: Verdicts) -> Plan {
       around.inner.push(plan)
     }
   }
-}
-
-// Gives the outer entries that are hidden another role.
-fn Plan.recast(self, instead: Role) -> Plan {
-  Plan { ..self, roles: @roles.map(role => if role is :hidden { instead } else { role }) }
 }
