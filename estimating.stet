@@ -1,8 +1,5 @@
-// Finds the cutoffs that are worth writing out.
-//
-// Hiding more doesn't always shorten a phrase, since it can break a range. So a binary search could
-// miss the best cutoff, and writing the phrase for each would take quadratic time. This instead
-// reveals the entries one by one, most important first, and keeps a running total of the width.
+// Forecasts the width of the phrase for each cutoff. This reveals the entries one by one, most
+// important first, and keeps a running total of the width.
 
 part of prose
 
@@ -123,21 +120,6 @@ fn Estimate.range(edit self, first: Size, last: Size) -> Extent? {
   @ruler.range(@extents[first], @extents[last])
 }
 
-// What's expected of the phrase for the cutoff at index `step`. The width is exact if a text's
-// width is the sum of its pieces'.
-data Forecast {
-  step: Size,
-  width: i128,
-
-  // The step can also give a phrase whose width hasn't been estimated.
-  may_be_narrower: Bool = false,
-}
-
-fn Forecast.may_fit(self, room: Room) -> Bool {
-  most = room.width else return true
-  @may_be_narrower or @width <= most
-}
-
 // Has one for each cutoff that shows something and leaves few enough parts, from the one that hides
 // least.
 fn forecasts(entries: [Entry], cutoffs: [Cutoff], room: Room, style: Style) -> List<Forecast> {
@@ -155,35 +137,5 @@ fn forecasts(entries: [Entry], cutoffs: [Cutoff], room: Room, style: Style) -> L
   }
 
   found.reverse()
-  found
-}
-
-// Returns the indexes of the cutoffs that show something and are expected to fit.
-fn promising_steps(entries: [Entry], cutoffs: [Cutoff], room: Room, style: Style) -> List<Size> {
-  forecasts(entries, cutoffs, room, style).filter(one => one.may_fit(room)).map(one => one.step)
-}
-
-// Returns the indexes of the cutoffs whose phrases have fewer columns than any fuller one. If the
-// measure grows with the columns, as a count of lines does, the best cutoff is among these, and so
-// they can be bisected even though the measure doesn't add up.
-fn narrowing_steps(entries: [Entry], cutoffs: [Cutoff], room: Room, style: Style) -> List<Size> {
-  // With no width, or one in columns, the promising steps are exact already.
-  if not room.needs_measuring() { return [] }
-  narrowing_among(forecasts(entries, cutoffs, room.in_columns(), style)).map(one => one.step)
-}
-
-fn Room.in_columns(self) -> Room { Room { ..self, measure: unicode.display_width } }
-
-// Whether it takes more than a phrase's columns and parts to know if it fits.
-fn Room.needs_measuring(self) -> Bool { @width is not none and self != @in_columns() }
-
-fn narrowing_among(in_columns: [Forecast]) -> List<Forecast> {
-  var found = List<Forecast>(), narrowest: i128? = none
-  for one in in_columns {
-    if narrowest is some(width) and one.width >= width { continue }
-    found.push(one)
-    narrowest = one.width
-  }
-
   found
 }

@@ -81,12 +81,14 @@ test "the estimate misses no phrase, and proposes none in vain" (
     ] {
       expect fitted(entries, room, style) == plain_fit(entries, room, style)
       if phrase.hidden_count > 1 and not phrase.parts.is_empty() {
-        expect promising_steps(ordered, cutoffs, room, style).has(step) == room.holds(phrase)
+        forecast = forecasts(ordered, cutoffs, room, style).first_where(one => one.step == step)
+        expect (forecast is some(one) and one.may_fit(room)) == room.holds(phrase)
       }
     }
 
     too_few_parts = Room { width, parts, measure: padded_size }
-    expect not narrowing_steps(ordered, cutoffs, too_few_parts, style).has(step)
+    fitting = Fitting { entries: ordered, too_long, room: too_few_parts, style }
+    expect not fitting.leads_among(cutoffs).narrowing.has(step)
   }
 }
 
@@ -229,9 +231,10 @@ fn grown(growths: [Growth]) -> List<Entry> {
 
 fn expect_exact_survey(entries: [Entry], too_long: [Bool], room: Room, style: Style) {
   tree = Tree(entries, too_long, style.conjunction)
-  in_columns = Survey(tree, 0, room.in_columns(), style)
-  in_room = Survey(tree, 0, room, style, in_columns.verdicts)
-  for step in 0..tree.steps.size - 1 {
+  last = tree.steps.size - 1
+  in_columns = Survey(tree, 0, last, room.in_columns(), style)
+  in_room = Survey(tree, 0, last, room, style, in_columns.verdicts)
+  for step in 0..last {
     plan = tree.plan_at(step, in_columns.verdicts)
     var phrases: List<Phrase> = [compose(entries, plan, style)]
     if phrases[0].outer_count() == 1 {

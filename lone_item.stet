@@ -10,8 +10,10 @@ part of prose
 
 // Returns the phrase for a plan, if it fits, or in its place one that shows the plan's lone item.
 fn Fitting.phrase_for(self, plan: Plan) -> Phrase? {
-  proved require not fits_hiding(self, 0)
-  claim if result is some(phrase) { is_sound_inside_groups(phrase, self) }
+  claim if result is some(phrase) and not fits_hiding(self, 0) {
+    is_sound_inside_groups(phrase, self)
+  }
+
   claim plan.roles.size == @entries.size
   claim if result is none
       and plan.roles.all(role => role is :hidden)

@@ -2,8 +2,9 @@
 
 pub module
 
-part entries, patterns, locales, outline, writing, hiding, estimating, rules, spelling
-part extents, branches, rows, surveying, shortening, passing, lone_item
+part entries, patterns, locales, outline, writing, rules, spelling
+part searching, hiding, shortening, branches, passing, lone_item
+part estimating, extents, rows, surveying
 part proofs/ranking, proofs/telling
 
 import unicode

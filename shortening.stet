@@ -12,19 +12,18 @@ fn Fitting.with_groups_shortened(self) -> Phrase? {
 
   if @entries.is_empty() { return none }
   var tree = Tree(@entries, @too_long, @style.conjunction)
-  (stop, phrase) = try @first_that_fits(tree, 0, tree.steps.size - 1)
+  (stop, phrase) = try @search(tree, 0, tree.steps.size - 1)
 
   // Hiding a label or an outer entry may have made room for members that went before it.
   returning = tree.put_returning_last(stop)
   if returning == 0 { return phrase }
-  (_, fuller) = @first_that_fits(tree, stop - returning, stop)
-    else panic("the phrase at `stop` has fitted already")
+  (_, fuller) =
+    @search(tree, stop - returning, stop) else panic("the phrase at `stop` has fitted already")
   fuller
 }
 
-// Returns the earliest step in `first..=last` whose phrase fits, and that phrase. This searches as
-// `least_shortened` does, and so it only trusts a phrase that it has written and measured.
-fn Fitting.first_that_fits(self, tree: Tree, first: Size, last: Size) -> (Size, Phrase)? {
+// Returns the earliest step in `first..=last` whose phrase fits, and that phrase.
+fn Fitting.search(self, tree: Tree, first: Size, last: Size) -> (Size, Phrase)? {
   proved require not fits_hiding(self, 0)
   claim if result is some((_, phrase)) { is_sound_inside_groups(phrase, self) }
   claim if result is none
@@ -34,57 +33,22 @@ fn Fitting.first_that_fits(self, tree: Tree, first: Size, last: Size) -> (Size, 
     not has_room_for_count(@room, copies(@entries, none), @style.locale)
   }
 
-  in_columns = Survey(tree, first, @room.in_columns(), @style)
-  verdicts = in_columns.verdicts
-  narrower = narrowing_among(in_columns.forecasts).filter(one => one.step < last)
+  (leads, verdicts) = @leads_in(tree, first, last)
+  first_that_fits(first, last, leads, step => @phrase_for(tree.plan_at(step, verdicts)))
+}
+
+// Columns decide which groups are whole, so there's a survey in columns whatever the measure.
+fn Fitting.leads_in(self, tree: Tree, first: Size, last: Size) -> (Leads, Verdicts) {
+  Survey { forecasts: in_columns, verdicts } = Survey(tree, first, last, @room.in_columns(), @style)
+  narrower = narrowing_among(in_columns)
   narrowing = narrower.map(one => one.step)
-
-  var likely = first_promising(in_columns.forecasts, last, @room)
-  if @room.needs_measuring() {
-    likely = first_promising(Survey(tree, first, @room, @style, verdicts).forecasts, last, @room)
-    if first_to_fit_as_filler(narrower, @room) is some(step) { likely.push_unique(step) }
-    likely.sort()
+  if not @room.needs_measuring() {
+    return (Leads { promising: promising_steps(in_columns, @room), narrowing }, verdicts)
   }
 
-  starts = likely + narrowing.last_items(1) + [last]
-  for tried, start in starts {
-    // The phrase that's tried last is the bare count, if every step has been taken by then.
-    invariant if tried == starts.size
-        and last == tree.steps.size - 1
-        and hides_each(tree.steps, outer, @entries.size)
-        and copies(@entries, none) > 0 {
-      not has_room_for_count(@room, copies(@entries, none), @style.locale)
-    }
-
-    var best = @phrase_for(tree.plan_at(start, verdicts)) else continue
-    var low = first, high = start
-    while low < high {
-      step = step_to_try(low, high, narrowing, trusts_estimate: high == start)
-      if @phrase_for(tree.plan_at(step, verdicts)) is some(fuller) {
-        best = fuller
-        high = step
-      } else {
-        low = step + 1
-      }
-    }
-
-    return (high, best)
-  }
-
-  none
-}
-
-fn first_promising(forecasts: [Forecast], last: Size, room: Room) -> List<Size> {
-  forecasts
-    .filter(one => one.step < last and one.may_fit(room))
-    .first_items(most_promising)
-    .map(one => one.step)
-}
-
-// If the measure grows with the columns, filler as wide as a phrase shows whether it fits. That's
-// much cheaper than writing the phrase, and so saves most of the bisecting.
-fn first_to_fit_as_filler(narrower: [Forecast], room: Room) -> Size? {
-  most = try room.width
-  too_wide = narrower.partition_point(one => room.measure("x".repeat(Int(one.width))) > most)
-  narrower.get(too_wide)?.step
+  in_room = Survey(tree, first, last, @room, @style, verdicts).forecasts
+  var promising = promising_steps(in_room, @room)
+  if first_to_fit_as_filler(narrower, @room) is some(step) { promising.push_unique(step) }
+  promising.sort()
+  (Leads { promising, narrowing }, verdicts)
 }

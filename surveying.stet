@@ -12,14 +12,15 @@ fn Verdicts.is_whole(self, branch: Size, step: Size) -> Bool {
   @changes[branch].partition_point(change => change >= step) % 2 == 1
 }
 
-// There's a forecast for each step that leaves few enough parts, in order. The last step has none.
+// There's a forecast for each step that leaves few enough parts, in order.
 data Survey { forecasts: List<Forecast>, verdicts: Verdicts }
 
-// Surveys the steps from `first` on. Columns decide which groups are whole, so a room with another
+// Surveys the steps in `first..last`. Columns decide which groups are whole, so a room with another
 // measure needs the verdicts of a survey in columns.
 fn Survey.new(
   tree: Tree,
   first: Size,
+  last: Size,
   room: Room,
   style: Style,
   take given: Verdicts? = none,
@@ -27,7 +28,9 @@ fn Survey.new(
   var surveyor = Surveyor(tree, room, style, given), forecasts = List<Forecast>()
   for step in reverse first..tree.steps.size - 1 {
     surveyor.undo(tree.steps[step + 1], step)
-    if surveyor.narrowest() is some(width) { forecasts.push(Forecast { step, width }) }
+    if step < last and surveyor.narrowest() is some(width) {
+      forecasts.push(Forecast { step, width })
+    }
   }
 
   forecasts.reverse()
