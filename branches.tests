@@ -4,11 +4,11 @@ fn labeled(label: Str, entries: [Entry]) -> Entry { group(entries, label: label)
 fn steps_for(entries: [Entry], room: Room = Room {}) -> Text {
   ordered = arranged(entries)
   tree = Tree(ordered, too_long_among(ordered, room, Style {}), :all_of)
-  names = tree.steps.map(step => {
-    branch = tree.branches[step.spot.branch]
-    match branch.inner[step.spot.index] {
+  names = tree.omissions.map(omission => {
+    branch = tree.branches[omission.spot.branch]
+    match branch.inner[omission.spot.index] {
       some(inner) => tree.branches[inner].label
-      none => join([branch.entries[step.spot.index]]).text
+      none => join([branch.entries[omission.spot.index]]).text
     }
   })
 

@@ -231,7 +231,7 @@ fn grown(growths: [Growth]) -> List<Entry> {
 
 fn expect_exact_survey(entries: [Entry], too_long: [Bool], room: Room, style: Style) {
   tree = Tree(entries, too_long, style.conjunction)
-  last = tree.steps.size - 1
+  last = tree.omissions.size - 1
   in_columns = Survey(tree, 0, last, room.in_columns(), style)
   in_room = Survey(tree, 0, last, room, style, in_columns.verdicts)
   for step in 0..last {

@@ -12,7 +12,7 @@ fn Fitting.with_groups_shortened(self) -> Phrase? {
 
   if @entries.is_empty() { return none }
   var tree = Tree(@entries, @too_long, @style.conjunction)
-  (stop, phrase) = try @search(tree, 0, tree.steps.size - 1)
+  (stop, phrase) = try @search(tree, 0, tree.omissions.size - 1)
 
   // Hiding a label or an outer entry may have made room for members that went before it.
   returning = tree.put_returning_last(stop)
@@ -27,8 +27,8 @@ fn Fitting.search(self, tree: Tree, first: Size, last: Size) -> (Size, Phrase)? 
   proved require not fits_hiding(self, 0)
   claim if result is some((_, phrase)) { is_sound_inside_groups(phrase, self) }
   claim if result is none
-      and last == tree.steps.size - 1
-      and hides_each(tree.steps, outer, @entries.size)
+      and last == tree.omissions.size - 1
+      and hides_each(tree.omissions, outer, @entries.size)
       and copies(@entries, none) > 0 {
     not has_room_for_count(@room, copies(@entries, none), @style.locale)
   }

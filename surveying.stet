@@ -26,8 +26,8 @@ fn Survey.new(
   take given: Verdicts? = none,
 ) -> Survey {
   var surveyor = Surveyor(tree, room, style, given), forecasts = List<Forecast>()
-  for step in reverse first..tree.steps.size - 1 {
-    surveyor.undo(tree.steps[step + 1], step)
+  for step in reverse first..tree.omissions.size - 1 {
+    surveyor.undo(tree.omissions[step + 1], step)
     if step < last and surveyor.narrowest() is some(width) {
       forecasts.push(Forecast { step, width })
     }
@@ -77,15 +77,15 @@ fn Surveyor.new(tree: Tree, room: Room, style: Style, take given: Verdicts?) -> 
 
     surveyor.whole[branch] = full.extent()
     spot = tree.branches[branch].parent else panic("only the outer list has no parent")
-    extent = surveyor.settled(branch, tree.steps.size - 1)
+    extent = surveyor.settled(branch, tree.omissions.size - 1)
     surveyor.rows[spot.branch].set_inner(spot.index, extent)
   }
 
   surveyor
 }
 
-// Goes back to the phrase at `step`, by undoing the step after it.
-fn Surveyor.undo(edit self, undone: Step, step: Size) {
+// Goes back to the phrase at `step`, by undoing the omission after it.
+fn Surveyor.undo(edit self, undone: Omission, step: Size) {
   Spot { branch, index } = undone.spot
   edit row = @rows[branch]
   if row.is_shown[index] { return }
@@ -149,17 +149,17 @@ fn Surveyor.narrowest(edit self) -> i128? {
   widths.min()
 }
 
-// What's shown once the steps up to `step` are taken. A lone outer item is still hidden.
+// What's shown at a step. A lone outer item is still hidden.
 fn Tree.plan_at(self, step: Size, verdicts: Verdicts) -> Plan {
-  claim every taken in @steps[..=step] {
+  claim every taken in @omissions[..=step] {
     if taken.spot.branch == outer { result.roles.get(taken.spot.index) is some(:hidden) }
   }
 
   var plans = @branches.map(branch => all_shown(branch.entries))
   var counts = List.filled(@branches.size, 0)
-  for taken in @steps[..=step] { counts[taken.spot.branch] += taken.item_count }
-  for at, taken in @steps[..=step] {
-    invariant every done in @steps[..at] {
+  for taken in @omissions[..=step] { counts[taken.spot.branch] += taken.item_count }
+  for at, taken in @omissions[..=step] {
+    invariant every done in @omissions[..at] {
       if done.spot.branch == outer {
         plans.size > 0 and plans[outer].roles.get(done.spot.index) is some(:hidden)
       }
@@ -171,7 +171,7 @@ fn Tree.plan_at(self, step: Size, verdicts: Verdicts) -> Plan {
 
   // Each plan is finished before the one that it goes in, which collects them from the last.
   loop {
-    invariant every taken in @steps[..=step] {
+    invariant every taken in @omissions[..=step] {
       if taken.spot.branch == outer {
         plans.size > 0 and plans[outer].roles.get(taken.spot.index) is some(:hidden)
       }

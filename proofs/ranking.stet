@@ -149,13 +149,13 @@ proof fn no_more_entries_than_items(entries: [Entry]) {
   claim entries.size <= copies(entries, none)
 }
 
-// There's a step for each of a branch's entries.
-spec fn hides_each(steps: [Step], branch: Int, size: Int) -> Bool {
+// There's an omission for each of a branch's entries.
+spec fn hides_each(omissions: [Omission], branch: Int, size: Int) -> Bool {
   every index in 0..size {
-    any step in steps { step.spot.branch == branch and step.spot.index == index }
+    any one in omissions { one.spot.branch == branch and one.spot.index == index }
   }
 }
 
-spec fn has_step_at(ranked: [RankedStep], spot: Spot) -> Bool {
-  any one in ranked { one.step.spot == spot }
+spec fn has_omission_at(ranked: [RankedOmission], spot: Spot) -> Bool {
+  any one in ranked { one.omission.spot == spot }
 }
