@@ -3,34 +3,10 @@
 
 part of prose
 
-// The totals of some pieces, without the punctuation between them. The widths come from the
-// caller's measure, so their sum may not fit in an Int.
-data Tally { census: Census = Census {}, width: i128 = 0 }
-
-fn Tally.plus(self, other: Tally, times: Int = 1) -> Tally {
-  census = Census {
-    pieces: @census.pieces + times * other.census.pieces,
-    with_conjunction: @census.with_conjunction + times * other.census.with_conjunction,
-    with_comma: @census.with_comma + times * other.census.with_comma,
-  }
-
-  Tally { census, width: @width + times * other.width }
-}
-
-fn Tally.minus(self, other: Tally) -> Tally { @plus(other, times: -1) }
-
-// The width of these pieces, of which there's at least one, with a count after them.
-fn Tally.width_with_count(self, hidden_count: Int, room: Room, style: Style) -> i128 {
-  count = write_count(hidden_count, style.locale)
-  var census = @census
-  census.add(count)
-  marks = style.locale.punctuation(style.conjunction, census)
-  separators: i128 = (@census.pieces - 1) * room.measure(marks.separator)
-  @width + separators + room.measure(style.locale.fill(marks.ending, "", count.text))
-}
-
+// The width of one list, kept up to date as its entries are revealed.
 type Estimate {
   entries: [Entry],
+  conjunction: Conjunction,
   shortest_range: RangeSize,
   ruler: Ruler,
 
@@ -43,13 +19,16 @@ type Estimate {
   // At each end of a run that's been revealed, the index of its other end. It's none while hidden.
   other_end: List<Size?>,
 
+  // The total of what's been revealed, and the indexes of its first and last entries.
   revealed: Tally = Tally {},
+  ends: (Size, Size)? = none,
 }
 
-fn Estimate.new(entries: [Entry], room: Room, style: Style) -> Estimate {
+// Every entry starts hidden.
+fn Estimate.new(entries: [Entry], conjunction: Conjunction, room: Room, style: Style) -> Estimate {
   ruler = Ruler { room, locale: style.locale }
   extents = List.filled_by(entries.size, index => {
-    ruler.extent_of(write_part(part_for(entries[index], style.shortest_range), style.locale), index)
+    ruler.part(part_for(entries[index], style.shortest_range), index)
   })
 
   var named_before: List<Tally> = [Tally {}]
@@ -59,6 +38,7 @@ fn Estimate.new(entries: [Entry], room: Room, style: Style) -> Estimate {
 
   Estimate {
     entries,
+    conjunction,
     shortest_range: style.shortest_range,
     ruler,
     extents,
@@ -85,6 +65,29 @@ fn Estimate.show(edit self, index: Size) {
   @add_run(first, last, times: 1)
   @other_end[first] = last
   @other_end[last] = first
+  @extend_ends(index)
+}
+
+// Shows an entry outside any run, with an extent that's given here and may change later.
+fn Estimate.show_apart(edit self, index: Size, take extent: Extent) {
+  @revealed = @revealed.plus(@ruler.tally(extent))
+  @extents[index] = extent
+  @extend_ends(index)
+}
+
+// Gives a new extent to an entry that's shown apart.
+fn Estimate.change(edit self, index: Size, take extent: Extent) {
+  @revealed = @revealed.minus(@ruler.tally(@extents[index]))
+  @show_apart(index, extent)
+}
+
+// The same, but only if nothing but the width differs. Returns the growth, which is the list's too.
+fn Estimate.widen(edit self, index: Size, extent: Extent) -> i128? {
+  if extent.opening != @extents[index].opening { return none }
+  growth = extent.width - @extents[index].width
+  @extents[index].width = extent.width
+  @revealed.width += growth
+  growth
 }
 
 // Takes each range that's been revealed apart into its names. No more can be shown after this.
@@ -95,6 +98,30 @@ fn Estimate.name_runs_in_full(edit self) {
     @revealed = @revealed.plus(@by_name(first, last))
     for index in first..=last { @other_end[index] = none }
   }
+}
+
+// The number of names, ranges and groups that have been revealed.
+fn Estimate.piece_count(self) -> Int { @revealed.census.pieces }
+
+// The extent of what `join_with_count` would write.
+fn Estimate.extent_with_count(edit self, count: Int) -> Extent {
+  (first, last) = @ends else return @ruler.count_alone(count)
+  if @piece_count() == 1 and count == 0 { return @piece_at(first) }
+
+  initial = @piece_at(first)
+  final = if count > 0 { @ruler.count_of_others(count) } else { @piece_at(last) }
+  total = if count > 0 { @revealed.plus(@ruler.tally(final)) } else { @revealed }
+  @ruler.list(total, @conjunction, initial, final)
+}
+
+// Just the width, of a list that shows something and has a count.
+fn Estimate.width_with_count(self, count: Int) -> i128 {
+  @ruler.width_ending_in_count(@revealed, @conjunction, count)
+}
+
+fn Estimate.extend_ends(edit self, index: Size) {
+  (first, last) = @ends else (index, index)
+  @ends = (min(first, index), max(last, index))
 }
 
 fn Estimate.continues_run(self, index: Size) -> Bool {
@@ -120,17 +147,27 @@ fn Estimate.range(edit self, first: Size, last: Size) -> Extent? {
   @ruler.range(@extents[first], @extents[last])
 }
 
+// The piece that has the first or the last entry that's shown.
+fn Estimate.piece_at(edit self, end: Size) -> Extent {
+  if @other_end[end] is some(other) and @range(min(end, other), max(end, other)) is some(extent) {
+    return extent
+  }
+
+  @extents[end]
+}
+
 // Has one for each cutoff that shows something and leaves few enough parts, from the one that hides
 // least.
 fn forecasts(entries: [Entry], cutoffs: [Cutoff], room: Room, style: Style) -> List<Forecast> {
-  var estimate = Estimate(entries, room, style), hidden_count = count_items(entries)
+  var estimate = Estimate(entries, style.conjunction, room, style)
+  var hidden_count = count_items(entries)
   var found = List<Forecast>()
   for step in reverse 1..cutoffs.size {
     index = cutoffs[step].index
     estimate.show(index)
     hidden_count -= entries[index].item_count()
-    if room.parts is some(most) and estimate.revealed.census.pieces >= most { continue }
-    width = estimate.revealed.width_with_count(hidden_count, room, style)
+    if room.parts is some(most) and estimate.piece_count() >= most { continue }
+    width = estimate.width_with_count(hidden_count)
     var forecast = Forecast { step: step - 1, width }
     forecast.allow_for_lone_item(hidden_count)
     found.push(forecast)

@@ -16,13 +16,24 @@ data Extent {
   width: i128,
 }
 
-// A count is new at each step, so nothing is saved by leaving it out.
-fn Extent.of_count(take count: Piece, room: Room) -> Extent {
-  Extent { width: room.measure(count.text), opening: count }
-}
-
 // Only forms read this, to find the next word. The index is that of its entry in the list.
 data LongText { text: Frozen<Text>, index: Size }
+
+// The totals of some pieces, without the punctuation between them. The widths come from the
+// caller's measure, so their sum may not fit in an Int.
+data Tally { census: Census = Census {}, width: i128 = 0 }
+
+fn Tally.plus(self, other: Tally, times: Int = 1) -> Tally {
+  census = Census {
+    pieces: @census.pieces + times * other.census.pieces,
+    with_conjunction: @census.with_conjunction + times * other.census.with_conjunction,
+    with_comma: @census.with_comma + times * other.census.with_comma,
+  }
+
+  Tally { census, width: @width + times * other.width }
+}
+
+fn Tally.minus(self, other: Tally) -> Tally { @plus(other, times: -1) }
 
 // Measures the pieces of one list.
 type Ruler {
@@ -42,6 +53,21 @@ fn Ruler.extent_of(self, take piece: Piece, index: Size) -> Extent {
     long_text: LongText { text: Frozen.of(take piece.text), index },
     width,
   }
+}
+
+fn Ruler.part(self, one_part: Part, index: Size) -> Extent {
+  @extent_of(write_part(one_part, @locale), index)
+}
+
+fn Ruler.count_of_others(self, count: Int) -> Extent { @in_full(write_count(count, @locale)) }
+
+fn Ruler.count_alone(self, count: Int) -> Extent {
+  @in_full(Piece { text: @locale.count_alone(count) })
+}
+
+// A count is new at each step, so nothing is saved by leaving it out.
+fn Ruler.in_full(self, take count: Piece) -> Extent {
+  Extent { width: @room.measure(count.text), opening: count }
 }
 
 fn Ruler.width_left_out(self, extent: Extent) -> i128 {
@@ -104,4 +130,40 @@ fn Ruler.range(edit self, first: Extent, last: Extent) -> Extent {
 fn Ruler.labeled(edit self, label: Extent, take members: Extent) -> Extent {
   inside = if @locale.has_open_labels() { @enclosed(members) } else { members }
   @fill(@locale.labeled, label, inside, label.opening.strongest)
+}
+
+// This is what `join_pieces` would write, for two or more pieces. The total includes both ends.
+fn Ruler.list(
+  edit self,
+  total: Tally,
+  conjunction: Conjunction,
+  first: Extent,
+  last: Extent,
+) -> Extent {
+  locale = @locale
+  marks = locale.punctuation(conjunction, total.census)
+  between = @between(marks.ending, @enclosed(last))
+  start = @enclosed(first)
+  Extent {
+    opening: Piece { text: marks.ending.before + start.opening.text, strongest: marks.strongest },
+    long_text: start.long_text,
+    width: @list_width(total, marks, marks.ending.before + between + marks.ending.after),
+  }
+}
+
+// The width of `shown` and then a count. Unlike `list`, this measures the count together with the
+// words that join it. The two agree if the measure adds up. If it doesn't, using one in place of
+// the other changes which steps are tried, and so can change the phrase that a caller gets.
+fn Ruler.width_ending_in_count(self, shown: Tally, conjunction: Conjunction, count: Int) -> i128 {
+  piece = write_count(count, @locale)
+  var total = shown
+  total.census.add(piece)
+  marks = @locale.punctuation(conjunction, total.census)
+  @list_width(total, marks, @locale.fill(marks.ending, "", piece.text))
+}
+
+// `ending` is all that the list has besides its separators and the width in its total.
+fn Ruler.list_width(self, total: Tally, marks: Punctuation, ending: Str) -> i128 {
+  separators: i128 = (total.census.pieces - 2) * @room.measure(marks.separator)
+  total.width + separators + @room.measure(ending)
 }

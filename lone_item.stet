@@ -109,8 +109,8 @@ fn Surveyor.allow_for_lone_item(edit self) {
   lone = @rows[outer].lone_entry() else return
   var usual = copy @rows[outer], named = copy @rows[outer]
   usual.show(lone, item_count: 1)
-  named.show_apart(lone)
+  named.show_by_name(lone)
   var in_full = copy named
-  in_full.estimate.name_runs_in_full()
+  in_full.name_runs_in_full()
   @lone_rows = [usual, named, in_full]
 }

@@ -68,17 +68,13 @@ fn Surveyor.new(tree: Tree, room: Room, style: Style, take given: Verdicts?) -> 
     var full = copy surveyor.rows[branch]
     for index, entry in tree.branches[branch].entries {
       if tree.branches[branch].inner[index] is some(inner) {
-        full.set_inner(index, surveyor.whole[inner])
-        full.show(index, tree.branches[inner].item_count)
+        full.show_inner(index, tree.branches[inner].item_count, surveyor.whole[inner])
       } else {
         full.show(index, entry.item_count())
       }
     }
 
     surveyor.whole[branch] = full.extent()
-    spot = tree.branches[branch].parent else panic("only the outer list has no parent")
-    extent = surveyor.settled(branch, tree.omissions.size - 1)
-    surveyor.rows[spot.branch].set_inner(spot.index, extent)
   }
 
   surveyor
@@ -87,39 +83,41 @@ fn Surveyor.new(tree: Tree, room: Room, style: Style, take given: Verdicts?) -> 
 // Goes back to the phrase at `step`, by undoing the omission after it.
 fn Surveyor.undo(edit self, undone: Omission, step: Size) {
   Spot { branch, index } = undone.spot
-  edit row = @rows[branch]
-  if row.is_shown[index] { return }
-  row.show(index, undone.item_count)
+  if @rows[branch].is_shown[index] { return }
+  if @rows[branch].branch.inner[index] is some(inner) {
+    extent = @settled(inner, step)
+    @rows[branch].show_inner(index, undone.item_count, extent)
+  } else {
+    @rows[branch].show(index, undone.item_count)
+  }
 
   if branch == outer {
     @allow_for_lone_item()
   } else {
     // A group's count is never one.
+    edit row = @rows[branch]
     if row.lone_entry() is some(lone) { row.show(lone, item_count: 1) }
     @shortened[branch] = row.extent()
     @settle_outward(branch, step)
   }
 }
 
-// Takes a change in a branch to each list that it's in.
+// Takes a change in a branch to each list that it's in. They all show it by then, since a label is
+// only hidden after everything under it.
 fn Surveyor.settle_outward(edit self, changed: Size, step: Size) {
   var branch = changed
   while @rows[branch].branch.parent is some(spot) {
     extent = @settled(branch, step)
-    edit row = @rows[spot.branch]
-    before = row.estimate.extents[spot.index]
-
-    // If only the width has changed, so has only the list's. That makes deep groups much cheaper.
-    growth = if extent.opening == before.opening { some(extent.width - before.width) } else { none }
-    for edit lone_row in @lone_rows {
-      if spot.branch == outer { lone_row.set_inner(spot.index, extent) }
+    if spot.branch == outer {
+      for edit lone_row in @lone_rows { lone_row.change_inner(spot.index, extent) }
     }
 
-    if growth is some(width) {
-      row.widen_inner(spot.index, width)
-      @shortened[spot.branch].width += width
+    // If only the width has changed, so has only the list's. That makes deep groups much cheaper.
+    edit row = @rows[spot.branch]
+    if row.widen_inner(spot.index, extent) is some(growth) {
+      @shortened[spot.branch].width += growth
     } else {
-      row.set_inner(spot.index, extent)
+      row.change_inner(spot.index, extent)
       @shortened[spot.branch] = row.extent()
     }
 
