@@ -4,15 +4,24 @@ part of prose
 
 // The outer list, or a labeled group that can be shortened.
 data Branch {
-  // These are arranged. One that's a branch itself is left empty here, and `inner` has its index.
-  entries: List<Entry> = [],
-  inner: List<Size?> = [],
+  // There's one for each of its entries, once they're arranged.
+  slots: List<Slot> = [],
   conjunction: Conjunction,
   label: Text = "",
   item_count: Int,
 
   // Where the group stands. It's none for the outer list.
   parent: Spot? = none,
+}
+
+// An entry that's shown or hidden whole, or the index of the branch that it has become.
+type Slot = whole(Entry) | branch(Size)
+
+fn Slot.entry(self) -> read Entry? {
+  match self {
+    :whole(entry) => entry
+    :branch(_) => none
+  }
 }
 
 // Names an entry of a branch.
@@ -26,6 +35,8 @@ const outer = 0
 
 // A step of the search is an index into `omissions`, and makes that one and all before it.
 data Tree { branches: List<Branch>, omissions: List<Omission> }
+
+fn Tree.slot_at(self, spot: Spot) -> read Slot { @branches[spot.branch].slots[spot.index] }
 
 // Takes entries that have been arranged, and puts the omissions in the order of hiding.
 fn Tree.new(entries: [Entry], too_long: [Bool], conjunction: Conjunction) -> Tree {
@@ -83,15 +94,13 @@ fn TreeBuilder.add(edit self, take empty: Branch, take entries: List<Entry>, dep
     if entry.is_labeled() and omission.item_count > 1 {
       :group(Group { entries: inside, conjunction, label }) =
         entry else panic("only groups have labels")
-      @branches[branch].entries.push(group([]))
-      @branches[branch].inner.push(@branches.size)
+      @branches[branch].slots.push(:branch(@branches.size))
       inner = Branch { conjunction, label, item_count: omission.item_count, parent: omission.spot }
 
       // allow(may-not-terminate): each level of the recursion is a group inside the one before.
       @add(inner, arranged(inside), depth + 1)
     } else {
-      @branches[branch].entries.push(entry)
-      @branches[branch].inner.push(none)
+      @branches[branch].slots.push(:whole(entry))
     }
   }
 
@@ -110,9 +119,7 @@ fn Tree.put_returning_last(edit self, stop: Size) -> Size {
 
   var is_shown = List.filled(@branches.size, true)
   for omission in @omissions[..=stop] {
-    if @branches[omission.spot.branch].inner[omission.spot.index] is some(inner) {
-      is_shown[inner] = false
-    }
+    if @slot_at(omission.spot) is :branch(inner) { is_shown[inner] = false }
   }
 
   priority = @omissions[stop].priority

@@ -5,10 +5,9 @@ fn steps_for(entries: [Entry], room: Room = Room {}) -> Text {
   ordered = arranged(entries)
   tree = Tree(ordered, too_long_among(ordered, room, Style {}), :all_of)
   names = tree.omissions.map(omission => {
-    branch = tree.branches[omission.spot.branch]
-    match branch.inner[omission.spot.index] {
-      some(inner) => tree.branches[inner].label
-      none => join([branch.entries[omission.spot.index]]).text
+    match tree.slot_at(omission.spot) {
+      :branch(inner) => tree.branches[inner].label
+      :whole(entry) => join([entry]).text
     }
   })
 

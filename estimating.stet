@@ -5,13 +5,15 @@ part of prose
 
 // The width of one list, kept up to date as its entries are revealed.
 type Estimate {
-  entries: [Entry],
   conjunction: Conjunction,
   shortest_range: RangeSize,
   ruler: Ruler,
 
   // Of each entry by itself. Only these are used from then on, since a text may be very long.
   extents: List<Extent>,
+
+  // Whether each entry comes directly after the one before it in a sequence.
+  continues_run: List<Bool>,
 
   // At each index, the total of the entries before it, if none were in a range.
   named_before: List<Tally>,
@@ -24,11 +26,25 @@ type Estimate {
   ends: (Size, Size)? = none,
 }
 
-// Every entry starts hidden.
-fn Estimate.new(entries: [Entry], conjunction: Conjunction, room: Room, style: Style) -> Estimate {
+// Every entry starts hidden. Where `entry_at` gives none, the extent is left for `show_apart`.
+fn Estimate.new(
+  size: Size,
+  entry_at: fn(Size) -> read Entry?,
+  conjunction: Conjunction,
+  room: Room,
+  style: Style,
+) -> Estimate {
   ruler = Ruler { room, locale: style.locale }
-  extents = List.filled_by(entries.size, index => {
-    ruler.part(part_for(entries[index], style.shortest_range), index)
+  extents = List.filled_by(size, index => {
+    entry = entry_at(index) else return Extent.empty()
+    ruler.part(part_for(entry, style.shortest_range), index)
+  })
+
+  continues_run = List.filled_by(size, index => {
+    index > 0
+      and entry_at(index - 1) is some(previous)
+      and entry_at(index) is some(next)
+      and is_successor(previous, next)
   })
 
   var named_before: List<Tally> = [Tally {}]
@@ -37,27 +53,27 @@ fn Estimate.new(entries: [Entry], conjunction: Conjunction, room: Room, style: S
   }
 
   Estimate {
-    entries,
     conjunction,
     shortest_range: style.shortest_range,
     ruler,
     extents,
+    continues_run,
     named_before,
-    other_end: List.filled(entries.size, none),
+    other_end: List.filled(size, none),
   }
 }
 
 // Shows one more entry, which may join the runs on either side of it into one.
 fn Estimate.show(edit self, index: Size) {
   var first = index, last = index
-  if index > 0 and @other_end[index - 1] is some(start) and @continues_run(index) {
+  if @continues_run[index] and @other_end[index - 1] is some(start) {
     first = start
     @add_run(first, index - 1, times: -1)
   }
 
-  if index + 1 < @entries.size
-      and @other_end[index + 1] is some(end)
-      and @continues_run(index + 1) {
+  if index + 1 < @extents.size
+      and @continues_run[index + 1]
+      and @other_end[index + 1] is some(end) {
     last = end
     @add_run(index + 1, last, times: -1)
   }
@@ -92,7 +108,7 @@ fn Estimate.widen(edit self, index: Size, extent: Extent) -> i128? {
 
 // Takes each range that's been revealed apart into its names. No more can be shown after this.
 fn Estimate.name_runs_in_full(edit self) {
-  for first in 0..@entries.size {
+  for first in 0..@extents.size {
     last = @other_end[first] else continue
     @add_run(first, last, times: -1)
     @revealed = @revealed.plus(@by_name(first, last))
@@ -122,10 +138,6 @@ fn Estimate.width_with_count(self, count: Int) -> i128 {
 fn Estimate.extend_ends(edit self, index: Size) {
   (first, last) = @ends else (index, index)
   @ends = (min(first, index), max(last, index))
-}
-
-fn Estimate.continues_run(self, index: Size) -> Bool {
-  is_successor(@entries[index - 1], @entries[index])
 }
 
 fn Estimate.add_run(edit self, first: Size, last: Size, times: Int) {
@@ -159,9 +171,8 @@ fn Estimate.piece_at(edit self, end: Size) -> Extent {
 // Has one for each cutoff that shows something and leaves few enough parts, from the one that hides
 // least.
 fn forecasts(entries: [Entry], cutoffs: [Cutoff], room: Room, style: Style) -> List<Forecast> {
-  var estimate = Estimate(entries, style.conjunction, room, style)
-  var hidden_count = count_items(entries)
-  var found = List<Forecast>()
+  var estimate = Estimate(entries.size, i => entries[i], style.conjunction, room, style)
+  var hidden_count = count_items(entries), found = List<Forecast>()
   for step in reverse 1..cutoffs.size {
     index = cutoffs[step].index
     estimate.show(index)

@@ -185,8 +185,7 @@ test "a row has the width and the break of its group, whichever entries are show
   members = sketches.map(((shape, position, priority)) => entry_for(shape, position, priority))
   entries = arranged(members)
   branch = Branch {
-    entries,
-    inner: List.filled(entries.size, none),
+    slots: entries.map(entry => Slot.whole(entry)),
     conjunction,
     label: "Staff",
     item_count: count_items(entries),

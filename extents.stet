@@ -16,6 +16,8 @@ data Extent {
   width: i128,
 }
 
+fn Extent.empty() -> Extent { Extent { opening: Piece { text: "" }, width: 0 } }
+
 // Only forms read this, to find the next word. The index is that of its entry in the list.
 data LongText { text: Frozen<Text>, index: Size }
 

@@ -16,6 +16,7 @@ type Row {
 
 // Every entry starts hidden.
 fn Row.new(branch: Branch, room: Room, style: Style) -> Row {
+  size = branch.slots.size
   ruler = Ruler { room, locale: style.locale }
   label = branch.parent.map(spot => {
     strongest = break_in_labeled(branch.label, style.locale)
@@ -25,9 +26,9 @@ fn Row.new(branch: Branch, room: Room, style: Style) -> Row {
   Row {
     branch,
     ruler,
-    estimate: Estimate(branch.entries, branch.conjunction, room, style),
+    estimate: Estimate(size, i => branch.slots[i].entry(), branch.conjunction, room, style),
     label,
-    is_shown: List.filled(branch.entries.size, false),
+    is_shown: List.filled(size, false),
     count: branch.item_count,
   }
 }
@@ -40,7 +41,8 @@ fn Row.show(edit self, index: Size, item_count: Int) {
 
 // Shows an entry of one item by its name alone.
 fn Row.show_by_name(edit self, index: Size) {
-  [name] = bare_names(@branch.entries[index]) else panic("only a lone item is shown by name")
+  :whole(entry) = @branch.slots[index] else panic("a branch has more than one item")
+  [name] = bare_names(entry) else panic("only a lone item is shown by name")
   @estimate.show_apart(index, @ruler.part(name, index))
   @mark_shown(index, item_count: 1)
 }

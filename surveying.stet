@@ -66,11 +66,11 @@ fn Surveyor.new(tree: Tree, room: Room, style: Style, take given: Verdicts?) -> 
 
   for branch in reverse 1..tree.branches.size {
     var full = copy surveyor.rows[branch]
-    for index, entry in tree.branches[branch].entries {
-      if tree.branches[branch].inner[index] is some(inner) {
-        full.show_inner(index, tree.branches[inner].item_count, surveyor.whole[inner])
-      } else {
-        full.show(index, entry.item_count())
+    for index, slot in tree.branches[branch].slots {
+      match slot {
+        :whole(entry) => full.show(index, entry.item_count())
+        :branch(inner) =>
+          full.show_inner(index, tree.branches[inner].item_count, surveyor.whole[inner])
       }
     }
 
@@ -84,7 +84,7 @@ fn Surveyor.new(tree: Tree, room: Room, style: Style, take given: Verdicts?) -> 
 fn Surveyor.undo(edit self, undone: Omission, step: Size) {
   Spot { branch, index } = undone.spot
   if @rows[branch].is_shown[index] { return }
-  if @rows[branch].branch.inner[index] is some(inner) {
+  if @rows[branch].branch.slots[index] is :branch(inner) {
     extent = @settled(inner, step)
     @rows[branch].show_inner(index, undone.item_count, extent)
   } else {
@@ -153,7 +153,7 @@ fn Tree.plan_at(self, step: Size, verdicts: Verdicts) -> Plan {
     if taken.spot.branch == outer { result.roles.get(taken.spot.index) is some(:hidden) }
   }
 
-  var plans = @branches.map(branch => all_shown(branch.entries))
+  var plans = @branches.map(branch => Plan { roles: List.filled(branch.slots.size, Role.shown) })
   var counts = List.filled(@branches.size, 0)
   for taken in @omissions[..=step] { counts[taken.spot.branch] += taken.item_count }
   for at, taken in @omissions[..=step] {
