@@ -1,5 +1,16 @@
-// Forecasts the width of the phrase for each cutoff. This reveals the entries one by one, most
-// important first, and keeps a running total of the width.
+// Forecasts the width of every step's phrase for searching.stet, without writing the phrases. It
+// starts with everything hidden, reveals the entries one by one, and keeps a running total.
+//
+// Each of these is built on those before it.
+// - An `Extent` (extents.stet) stands for a piece of text, such as a name, a range or a group. It
+//   has the piece's width, and just enough of its text to choose the marks and words around it.
+// - A `Ruler` (extents.stet) measures pieces, and combines extents as writing.stet combines texts.
+// - An `Estimate` (here) is the running total for one list. If groups are kept whole, `forecasts`
+//   needs just one, for the outer list.
+// - A `Row` (rows.stet) adds a label and a count to an estimate. If groups are shortened, there's
+//   one for each branch, and its extent is an entry in the row around it.
+// - A `Survey` (surveying.stet) then has the forecasts. A `Surveyor` makes it, by taking all of the
+//   rows through the steps.
 
 part of prose
 

@@ -5,11 +5,21 @@
 
 part of prose
 
-// For each branch, the steps at which it changes between shortened and whole, from the last step.
-data Verdicts { changes: List<List<Size>> }
+// Which branches are shown whole, because shortening them would save no columns. A branch starts
+// out shortened, and has a verdict for each step at which that changes, from the last step.
+data Verdicts { changes: List<List<Verdict>> }
+
+// It holds at its step and the earlier ones, until another replaces it.
+data Verdict { step: Size, is_whole: Bool }
 
 fn Verdicts.is_whole(self, branch: Size, step: Size) -> Bool {
-  @changes[branch].partition_point(change => change >= step) % 2 == 1
+  reached = @changes[branch].partition_point(verdict => verdict.step >= step)
+  reached > 0 and @changes[branch][reached - 1].is_whole
+}
+
+// The steps have to be recorded from the last.
+fn Verdicts.record(edit self, branch: Size, step: Size, is_whole: Bool) {
+  if is_whole != @is_whole(branch, step) { @changes[branch].push(Verdict { step, is_whole }) }
 }
 
 // There's a forecast for each step that leaves few enough parts, in order.
@@ -37,6 +47,7 @@ fn Survey.new(
   Survey { forecasts, verdicts: take surveyor.verdicts }
 }
 
+// The state of a survey, with a row for each branch.
 type Surveyor {
   room: read Room,
   rows: List<Row>,
@@ -48,36 +59,40 @@ type Surveyor {
   whole: List<Extent>,
   shortened: List<Extent>,
   verdicts: Verdicts,
+
+  // It's false if the verdicts were given.
   is_judging: Bool,
 }
 
+// Every entry starts hidden.
 fn Surveyor.new(tree: Tree, room: Room, style: Style, take given: Verdicts?) -> Surveyor {
   var rows = tree.branches.map(branch => Row(branch, room, style))
-  hidden = List.filled_by(rows.size, branch => rows[branch].extent())
+  shortened = List.filled_by(rows.size, branch => rows[branch].extent())
+  whole = whole_extents(rows)
   is_judging = given is none
-  var surveyor = Surveyor {
-    room,
-    rows,
-    whole: hidden,
-    shortened: hidden,
-    verdicts: given else Verdicts { changes: List.filled(tree.branches.size, []) },
-    is_judging,
-  }
+  verdicts = given else Verdicts { changes: List.filled(rows.size, []) }
+  Surveyor { room, rows, whole, shortened, verdicts, is_judging }
+}
 
-  for branch in reverse 1..tree.branches.size {
-    var full = copy surveyor.rows[branch]
-    for index, slot in tree.branches[branch].slots {
+// Measures each group with nothing hidden, from rows that show nothing yet. The outer list is never
+// compared with its whole text, so its extent is left empty.
+fn whole_extents(rows: [Row]) -> List<Extent> {
+  var whole = List.filled(rows.size, Extent.empty())
+
+  // The groups inside a branch come after it, so they're measured first.
+  for branch in reverse outer + 1..rows.size {
+    var full = copy rows[branch]
+    for index, slot in rows[branch].branch.slots {
       match slot {
         :whole(entry) => full.show(index, entry.item_count())
-        :branch(inner) =>
-          full.show_inner(index, tree.branches[inner].item_count, surveyor.whole[inner])
+        :branch(inner) => full.show_inner(index, rows[inner].count, whole[inner])
       }
     }
 
-    surveyor.whole[branch] = full.extent()
+    whole[branch] = full.extent()
   }
 
-  surveyor
+  whole
 }
 
 // Goes back to the phrase at `step`, by undoing the omission after it.
@@ -129,10 +144,7 @@ fn Surveyor.settle_outward(edit self, changed: Size, step: Size) {
 // columns.
 fn Surveyor.settled(edit self, branch: Size, step: Size) -> Extent {
   saves_nothing = @shortened[branch].width >= @whole[branch].width
-  if @is_judging and saves_nothing != @verdicts.is_whole(branch, step) {
-    @verdicts.changes[branch].push(step)
-  }
-
+  if @is_judging { @verdicts.record(branch, step, is_whole: saves_nothing) }
   if @verdicts.is_whole(branch, step) { @whole[branch] } else { @shortened[branch] }
 }
 
