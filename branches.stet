@@ -109,7 +109,7 @@ fn TreeBuilder.add(edit self, take empty: Branch, take entries: List<Entry>, dep
   for gone, at in members { @ranked[at].urgency = members.size - gone }
 }
 
-fn Entry.is_labeled(self) -> Bool { self is :group(inner) and not looks_empty(inner.label) }
+fn Entry.is_labeled(self) -> Bool { self is :group(inner) and not is_blank_text(inner.label) }
 
 // Of the omissions up to `stop`, moves those whose members may come back to the end, and returns
 // how many there are. Stopping earlier then brings them back in reverse order.

@@ -84,18 +84,18 @@ fn Entry.has_blank_item(self) -> Bool {
   claim result == holds_a_blank(self)
 
   match self {
-    :item(one) => looks_empty(one.text)
+    :item(one) => is_blank_text(one.text)
     :group(inner) => inner.entries.any(entry => entry.has_blank_item())
   }
 }
 
 // This goes by columns and not by a room's measure, so that `join` and `fit` agree.
-fn looks_empty(text: Str) -> Bool {
+fn is_blank_text(text: Str) -> Bool {
   claim result == is_blank(text)
 
   text.chars.all(c => c.is_space() or unicode.char_width(c) == 0)
 }
 
 fn shown_label(label: Str) -> Str {
-  if looks_empty(label) { "" } else { label }
+  if is_blank_text(label) { "" } else { label }
 }

@@ -5,8 +5,9 @@
 
 part of prose
 
-// Names the last entry to be hidden. So are all that are less important. Among those that are as
-// important, the ones that are too long go first, and otherwise the later.
+// A place to stop hiding, given by the entry that's hidden last. A cutoff hides that entry and all
+// that go before it. Less important entries go first. Among equally important ones, those that are
+// too long go first, and then those that are later in the list.
 data Cutoff { importance: Int, is_too_long: Bool, index: Size }
 
 fn Cutoff.hides(self, entry: Entry, is_too_long: Bool, index: Int) -> Bool {

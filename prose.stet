@@ -5,7 +5,7 @@ pub module
 part entries, patterns, locales, outline, writing, rules, spelling
 part searching, hiding, shortening, branches, passing, lone_item
 part estimating, extents, rows, surveying
-part proofs/ranking, proofs/telling
+part proofs/outlining, proofs/ranking, proofs/fitting, proofs/telling
 
 import unicode
 

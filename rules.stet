@@ -1,4 +1,5 @@
-// The terms that the package's claims are written in. They're never compiled.
+// The terms that the claims on `join`, `join_texts` and `fit` are written in. They're never
+// compiled. Those that only the helpers' claims need are in proofs/.
 
 part of prose
 
@@ -86,7 +87,7 @@ spec fn holds_a_blank(entry: Entry) -> Bool {
   }
 }
 
-// Only white space takes any columns.
+// Each character is white space or takes no columns, so a reader would see nothing.
 spec fn is_blank(text: Str) -> Bool {
   every c in text.char_list() { c.is_space() or unicode.char_width(c) == 0 }
 }
@@ -110,13 +111,6 @@ spec fn is_after(first: Item, later: Item, steps: Int) -> Bool {
     and later.position is some(to)
     and to == from + steps
     and later.sequence == first.sequence
-}
-
-// The entries are a single one, or else items at consecutive positions.
-spec fn is_run(entries: [Entry]) -> Bool {
-  entries.size == 1 or every offset, entry in entries {
-    entries[0] is :item(first) and entry is :item(one) and is_after(first, one, offset)
-  }
 }
 
 // Whatever its punctuation, the text has each name, each label, both ends of each range, and the
@@ -179,41 +173,6 @@ spec fn part_reaches(one_part: Part, priority: Int) -> Bool {
     :name(one) => one.priority >= priority
     :range(run) => every one in run { one.priority >= priority }
     :group(_) => any one: Item { one.priority >= priority and mentions_in(one_part, one) > 0 }
-  }
-}
-
-spec fn entry_reaches(entry: Entry, priority: Int) -> Bool {
-  match entry {
-    :item(one) => one.priority >= priority
-    :group(_) => any one: Item { one.priority >= priority and copies_in(entry, one) > 0 }
-  }
-}
-
-spec fn has_no_empty_group(entries: [Entry]) -> Bool {
-  every entry in entries { copies_in(entry, none) > 0 }
-}
-
-spec fn stays_under(entry: Entry, priority: Int) -> Bool {
-  every wanted: Item {
-    if wanted.priority > priority { copies_in(entry, wanted) == 0 }
-  }
-}
-
-// The roles hide nothing above a priority, show nothing below it, and only hide or show.
-spec fn divides_at(entries: [Entry], roles: [Role], priority: Int) -> Bool {
-  roles.size == entries.size and every i, entry in entries {
-    match roles[i] {
-      :hidden => stays_under(entry, priority)
-      :shown => entry_reaches(entry, priority)
-      :apart | :shortened => false
-    }
-  }
-}
-
-// The same, of the result.
-spec fn is_divided_at(parts: [Part], hidden: [Entry], priority: Int) -> Bool {
-  parts_reach(parts, priority) and every wanted: Item {
-    if wanted.priority > priority { copies(hidden, wanted) == 0 }
   }
 }
 
@@ -310,8 +269,9 @@ spec fn fits_with_ranges_or_full_runs(given: Fitting, plan: Plan) -> Bool {
       or plan_fits(given, Plan { ..plan, roles: roles_in_full(given.entries, plan.roles) }))
 }
 
-// If just one item is hidden, no way of showing it would fit: in the whole phrase, where a range
-// may cover it or a label come with it, or by its name alone, beside ranges or runs in full.
+// If just one item is hidden, the whole phrase wouldn't fit. Nor would the one that has that item
+// by its name alone, either beside the outer list's ranges or with all of its runs in full. This
+// says nothing about a mixture of ranges and full runs, which isn't tried.
 spec fn names_a_lone_item_if_it_fits(phrase: Phrase, given: Fitting) -> Bool {
   if phrase.hidden_count != 1 { return true }
   plan = plan_hiding(given.entries, given.too_long, 1, :apart)
@@ -359,8 +319,4 @@ spec fn is_named(entry: Entry, parts: [Part]) -> Bool {
   every one: Item {
     if copies_in(entry, one) > 0 { parts.has(:name(one)) }
   }
-}
-
-proof fn no_copies_if_empty(entry: Entry) {
-  claim every wanted: Item? { copies_in(entry, wanted) <= copies_in(entry, none) }
 }

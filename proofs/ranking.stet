@@ -15,50 +15,6 @@ spec fn begins_hiding_order(cutoffs: [Cutoff], entries: [Entry], too_long: [Bool
   }
 }
 
-// All that `shortened` guarantees of its phrase, for the cutoff that hides `count` entries.
-spec fn is_shortening(phrase: Phrase, given: Fitting, count: Int) -> Bool {
-  is_sound(phrase, given)
-    and if not phrase.hidden.is_empty() {
-      phrase.hidden.size == count and phrase == phrase_hiding(given, count)
-    }
-}
-
-// The claims that hold of every phrase, whatever it hides and whether or not it fits.
-spec fn is_faithful(phrase: Phrase, entries: [Entry], style: Style) -> Bool {
-  accounts_for(phrase, entries)
-    and groups_add_up(phrase.parts, entries)
-    and has_no_gaps(phrase.parts)
-    and phrase.text == spelled(phrase.parts, counted_outside(phrase), style)
-    and tells_all(phrase, style.locale)
-}
-
-// The claims on `fit` that hold however much is hidden, if groups stay whole.
-spec fn is_sound(phrase: Phrase, given: Fitting) -> Bool {
-  is_faithful(phrase, given.entries, given.style)
-    and is_within(phrase, given.room)
-    and counted(phrase.parts) == 0
-    and hides_least_important(phrase)
-    and names_a_lone_item_if_it_fits(phrase, given)
-}
-
-// The same, if groups may be shortened.
-spec fn is_sound_inside_groups(phrase: Phrase, given: Fitting) -> Bool {
-  is_faithful(phrase, given.entries, given.style)
-    and is_within(phrase, given.room)
-    and shows_a_lone_item_if_it_fits(phrase, given)
-}
-
-// The entries that were hidden had that role, and those that were kept apart have their own names.
-spec fn follows_roles(parts: [Part], hidden: [Entry], entries: [Entry], roles: [Role]) -> Bool {
-  roles.size == entries.size
-    and (every entry in hidden {
-      any i in 0..entries.size { roles[i] is :hidden and entries[i] == entry }
-    })
-    and every i, entry in entries {
-      if roles[i] is :apart { is_named(entry, parts) }
-    }
-}
-
 spec fn comes_before(a: Cutoff, b: Cutoff) -> Bool {
   if a.importance != b.importance { return a.importance < b.importance }
   if a.is_too_long != b.is_too_long { a.is_too_long } else { a.index > b.index }
@@ -142,20 +98,4 @@ proof fn includes_itself(entries: [Entry], too_long: [Bool], last: Int, size: In
   decreases size
 
   if size > 0 { includes_itself(entries, too_long, last, size - 1) }
-}
-
-proof fn no_more_entries_than_items(entries: [Entry]) {
-  require has_no_empty_group(entries)
-  claim entries.size <= copies(entries, none)
-}
-
-// There's an omission for each of a branch's entries.
-spec fn hides_each(omissions: [Omission], branch: Int, size: Int) -> Bool {
-  every index in 0..size {
-    any one in omissions { one.spot.branch == branch and one.spot.index == index }
-  }
-}
-
-spec fn has_omission_at(ranked: [RankedOmission], spot: Spot) -> Bool {
-  any one in ranked { one.omission.spot == spot }
 }

@@ -1,0 +1,47 @@
+// The terms in which the helpers of `fit` pass its claims along.
+
+part of prose
+
+// The claims that hold of every phrase, whatever it hides and whether or not it fits.
+spec fn is_faithful(phrase: Phrase, entries: [Entry], style: Style) -> Bool {
+  accounts_for(phrase, entries)
+    and groups_add_up(phrase.parts, entries)
+    and has_no_gaps(phrase.parts)
+    and phrase.text == spelled(phrase.parts, counted_outside(phrase), style)
+    and tells_all(phrase, style.locale)
+}
+
+// The claims on `fit` that hold however much is hidden, if groups stay whole.
+spec fn is_sound(phrase: Phrase, given: Fitting) -> Bool {
+  is_faithful(phrase, given.entries, given.style)
+    and is_within(phrase, given.room)
+    and counted(phrase.parts) == 0
+    and hides_least_important(phrase)
+    and names_a_lone_item_if_it_fits(phrase, given)
+}
+
+// The same, if groups may be shortened.
+spec fn is_sound_inside_groups(phrase: Phrase, given: Fitting) -> Bool {
+  is_faithful(phrase, given.entries, given.style)
+    and is_within(phrase, given.room)
+    and shows_a_lone_item_if_it_fits(phrase, given)
+}
+
+// All that `shortened` guarantees of its phrase, for the cutoff that hides `count` entries.
+spec fn is_shortening(phrase: Phrase, given: Fitting, count: Int) -> Bool {
+  is_sound(phrase, given)
+    and if not phrase.hidden.is_empty() {
+      phrase.hidden.size == count and phrase == phrase_hiding(given, count)
+    }
+}
+
+// There's an omission for each of a branch's entries.
+spec fn hides_each(omissions: [Omission], branch: Int, size: Int) -> Bool {
+  every index in 0..size {
+    any one in omissions { one.spot.branch == branch and one.spot.index == index }
+  }
+}
+
+spec fn has_omission_at(ranked: [RankedOmission], spot: Spot) -> Bool {
+  any one in ranked { one.omission.spot == spot }
+}
