@@ -61,7 +61,7 @@ fn Fitting.least_shortened(self) -> Phrase? {
   if @entries.is_empty() { return none }
   cutoffs = hiding_order(@entries, @too_long)
   leads = @leads_among(cutoffs)
-  (_, phrase) = try first_that_fits(0, cutoffs.size - 1, leads, step => @shortened(cutoffs[step]))
+  (_, phrase) = try @first_that_fits(:whole_groups(cutoffs), 0, cutoffs.size - 1, leads)
   phrase
 }
 
@@ -76,17 +76,31 @@ fn Fitting.leads_among(self, cutoffs: [Cutoff]) -> Leads {
 
 // Returns the phrase for a cutoff, if it fits.
 fn Fitting.shortened(self, cutoff: Cutoff) -> Phrase? {
-  spec is_valid = has_no_empty_group(@entries)
-    and is_cutoff_of(cutoff, @entries, @too_long)
-    and not fits_hiding(self, 0)
+  proved require has_no_empty_group(@entries) and is_cutoff_of(cutoff, @entries, @too_long)
+  proved require not fits_hiding(self, 0)
   spec count = turn(@entries, @too_long, cutoff.index) + 1
-  claim if is_valid and result is some(shorter) { is_shortening(shorter, self, count) }
-  claim if is_valid and result is none { not fits_hiding(self, count) }
+  claim if result is some(shorter) { is_shortening(shorter, self, count) }
+  claim if result is none { not fits_hiding(self, count) }
+  claim if result is none and count == @entries.size {
+    not has_room_for_count(@room, copies(@entries, none), @style.locale)
+  }
 
   // One item is never hidden if the same phrase would fit with its name.
-  claim if is_valid and result is some(shorter) and shorter.hidden_count == 1 {
+  claim if result is some(shorter) and shorter.hidden_count == 1 {
     not fits_with_ranges_or_full_runs(self, plan_hiding(@entries, @too_long, count, :apart))
   }
 
-  @phrase_for(cutoff.plan(@entries, @too_long))
+  proof turns_are_in_order(@entries, @too_long, cutoff.index)
+  plan = cutoff.plan(@entries, @too_long)
+  prove if count == @entries.size { plan.roles.all(role => role is :hidden) }
+  spec named = plan_hiding(@entries, @too_long, count, :apart)
+  prove roles_unhiding(plan, :apart) == named.roles
+  phrase = try @phrase_for(plan)
+  if phrase.hidden_count == 1 {
+    proof no_more_entries_than_items(phrase.hidden)
+    prove count == 1
+    prove names_instead(compose(@entries, named, @style), phrase.hidden)
+  }
+
+  phrase
 }

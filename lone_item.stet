@@ -10,11 +10,26 @@ part of prose
 
 // Returns the phrase for a plan, if it fits, or in its place one that shows the plan's lone item.
 fn Fitting.phrase_for(self, plan: Plan) -> Phrase? {
-  claim if result is some(phrase) and not fits_hiding(self, 0) {
-    is_sound_inside_groups(phrase, self)
+  proved require not fits_hiding(self, 0)
+  claim if result is some(phrase) { is_sound_inside_groups(phrase, self) }
+  claim plan.roles.size == @entries.size
+  claim if result is none { not plan_fits(self, plan) }
+
+  // It's the plan's own phrase, unless that has a lone item which can be shown.
+  spec own = compose(@entries, plan, @style)
+  claim if result is some(phrase) {
+    phrase == own
+      or (counted_outside(own) == 1
+        and counted_outside(phrase) == 0
+        and if not plan.roles.has(:shortened) {
+          phrase.hidden.is_empty() and counted(phrase.parts) == 0
+        })
   }
 
-  claim plan.roles.size == @entries.size
+  claim if result is some(phrase) and counted_outside(phrase) == 1 {
+    not fits_with_ranges_or_full_runs(self, Plan { ..plan, roles: roles_unhiding(plan, :apart) })
+  }
+
   claim if result is none
       and plan.roles.all(role => role is :hidden)
       and copies(@entries, none) > 0 {

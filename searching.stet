@@ -8,36 +8,55 @@
 
 part of prose
 
-// Returns the earliest step in `first..=last` that's found to fit, and its phrase. `phrase_at`
-// writes a step's phrase, and returns none if that doesn't fit.
-fn first_that_fits(
+// An order of hiding, which has a phrase for each step.
+type Order = whole_groups([Cutoff]) | inside_groups(read Tree, read Verdicts)
+
+// Returns the phrase for a step, if it fits.
+fn Fitting.phrase_at(self, order: Order, step: Size) -> Phrase? {
+  proved require is_order_for(order, self)
+  claim if result is some(phrase) { is_found_at(phrase, self, order, step) }
+  claim if result is none { is_ruled_out(self, order, step) }
+
+  match order {
+    :whole_groups(cutoffs) => @shortened(cutoffs[step])
+    :inside_groups(tree, verdicts) => @phrase_for(tree.plan_at(step, verdicts))
+  }
+}
+
+// Returns the earliest step in `first..=last` that's found to fit, and its phrase.
+fn Fitting.first_that_fits(
+  self,
+  order: Order,
   first: Size,
   last: Size,
   leads: Leads,
-  phrase_at: pure fn(Size) -> Phrase?,
 ) -> (Size, Phrase)? {
+  proved require is_order_for(order, self)
+
+  // Whatever the leads, the step before the one that's found doesn't fit.
   claim if result is some((step, phrase)) {
-    phrase_at(step) == phrase and (step <= first or phrase_at(step - 1) is none)
+    is_found_at(phrase, self, order, step)
+      and (step <= first or is_ruled_out(self, order, step - 1))
   }
 
-  claim if result is none { phrase_at(last) is none }
+  claim if result is none { is_ruled_out(self, order, last) }
 
   // If nothing promising fits, that leaves the narrowest phrase before the last, and the last.
   starts = leads.promising + leads.narrowing.last_items(1) + [last]
   for tried, start in starts {
-    invariant if tried == starts.size { phrase_at(last) is none }
+    invariant if tried == starts.size { is_ruled_out(self, order, last) }
 
-    var best = phrase_at(start) else continue
+    var best = @phrase_at(order, start) else continue
 
     // A forecast is too high if a measure gives a text less than the sum of its pieces, so an
     // earlier step may fit too.
     var low = first, high = start
     while low < high {
-      invariant phrase_at(high) == best
-      invariant low == first or (first < low <= high and phrase_at(low - 1) is none)
+      invariant is_found_at(best, self, order, high)
+      invariant low == first or (first < low <= high and is_ruled_out(self, order, low - 1))
 
       step = step_to_try(low, high, leads.narrowing, trusts_forecast: high == start)
-      if phrase_at(step) is some(fuller) {
+      if @phrase_at(order, step) is some(fuller) {
         best = fuller
         high = step
       } else {

@@ -34,7 +34,7 @@ fn Fitting.search(self, tree: Tree, first: Size, last: Size) -> (Size, Phrase)? 
   }
 
   (leads, verdicts) = @leads_in(tree, first, last)
-  first_that_fits(first, last, leads, step => @phrase_for(tree.plan_at(step, verdicts)))
+  @first_that_fits(:inside_groups(tree, verdicts), first, last, leads)
 }
 
 // Columns decide which groups are whole, so there's a survey in columns whatever the measure.

@@ -35,6 +35,38 @@ spec fn is_shortening(phrase: Phrase, given: Fitting, count: Int) -> Bool {
     }
 }
 
+// What the search needs of an order. The whole phrase has been tried already.
+spec fn is_order_for(order: Order, given: Fitting) -> Bool {
+  not fits_hiding(given, 0)
+    and if order is :whole_groups(cutoffs) {
+      has_no_empty_group(given.entries)
+        and begins_hiding_order(cutoffs, given.entries, given.too_long)
+    }
+}
+
+// What's known of a step's phrase, if it fits.
+spec fn is_found_at(phrase: Phrase, given: Fitting, order: Order, step: Int) -> Bool {
+  match order {
+    :whole_groups(_) => is_shortening(phrase, given, step + 1)
+    :inside_groups(_, _) => is_sound_inside_groups(phrase, given)
+  }
+}
+
+// What's known if it doesn't. A step that hides everything has the bare count.
+spec fn is_ruled_out(given: Fitting, order: Order, step: Int) -> Bool {
+  count = copies(given.entries, none)
+  hides_all = match order {
+    :whole_groups(_) => step == given.entries.size - 1
+    :inside_groups(tree, _) =>
+      step == tree.omissions.size - 1 and hides_each(tree.omissions, outer, given.entries.size)
+  }
+
+  (if order is :whole_groups(_) { not fits_hiding(given, step + 1) })
+    and if hides_all and 1 <= count <= Int.max_value() {
+      not has_room_for_count(given.room, count, given.style.locale)
+    }
+}
+
 // There's an omission for each of a branch's entries.
 spec fn hides_each(omissions: [Omission], branch: Int, size: Int) -> Bool {
   every index in 0..size {
