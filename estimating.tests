@@ -1,4 +1,4 @@
-import ./tests/markup { visible_width, without_tags }
+import ./test/support/widths { bytes_in, padded_size, visible_width, without_tags }
 
 // The plain version of `fit`, which writes out the phrase for every cutoff.
 fn plain_fit(entries: [Entry], room: Room, style: Style) -> Phrase? {
@@ -86,7 +86,7 @@ test "the estimate misses no phrase, and proposes none in vain" (
       }
     }
 
-    too_few_parts = Room { width, parts, measure: padded_size }
+    too_few_parts = Room { width, parts, measure: padded_size(_, 6) }
     fitting = Fitting { entries: ordered, too_long, room: too_few_parts, style }
     expect not fitting.leads_among(cutoffs).narrowing.has(step)
   }
@@ -133,12 +133,10 @@ test "a range that fits on one line is found, even if its beginning doesn't fit"
     == "Monday through Friday and two others"
 }
 
-fn padded_size(text: Str) -> Int { text.size + 6 }
-
 test "a measure that adds padding gives the same phrase as a narrower room" {
   (size, width) = (each(1, 2, 3, 12), each(9..110))
   crowd = List.filled(size, item("Annabel"))
-  padded = Room { width: width + 6, measure: padded_size }
+  padded = Room { width: width + 6, measure: padded_size(_, 6) }
   expect fitted(crowd, padded) == fitted(crowd, Room { width })
 }
 
@@ -251,8 +249,6 @@ fn expect_exact_survey(entries: [Entry], too_long: [Bool], room: Room, style: St
   }
 }
 
-fn bytes_of(text: Str) -> Int { text.size }
-
 test "a survey has the width of every step, in columns or in a measure that adds up" (
   growths: Growths,
   shortest: Small,
@@ -264,7 +260,7 @@ test "a survey has the width of every step, in columns or in a measure that adds
   style = uneven_style(conjunction, shortest, is_closed)
   entries = arranged(grown(growths))
   too_long = List.filled_by(entries.size, i => marks[i] and entries[i] is :item(_))
-  expect_exact_survey(entries, too_long, Room { parts, measure: bytes_of }, style)
+  expect_exact_survey(entries, too_long, Room { parts, measure: bytes_in }, style)
 }
 
 // One medium link is short enough to be written out at each step, but two together aren't.

@@ -1,3 +1,5 @@
+import ./test/support/widths { bytes_in }
+
 fn guests() -> List<Entry> {
   items(["Annabel", "Benedict", "Cornelia", "Dorothea", "Edmund", "Flo"])
 }
@@ -73,8 +75,6 @@ test "only the commas of items that are shown bring semicolons" {
   expect within_width(cities, 30) == "Rome, Oslo, and 1,200 others"
   expect within_width(cities, 42) == "Rome; Oslo; Paris, Texas; and 1,199 others"
 }
-
-fn bytes_in(text: Str) -> Int { text.size }
 
 test "width is in columns, unless the caller measures it" {
   cities = items(["東京", "北京", "上海", "香港"])

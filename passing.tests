@@ -1,3 +1,5 @@
+import ./test/support/widths { bytes_in }
+
 fn plan() -> Entry { item("Quarterly planning review (final draft).docx") }
 fn files() -> List<Entry> { [plan()] + items(["notes.txt", "logo.svg"]) }
 
@@ -20,13 +22,11 @@ test "the count beside a name is of items at any depth, and a single item has no
   expect marks([item("Ann")], Room { width: 2 }) == "x"
 }
 
-fn size_in_bytes(text: Str) -> Int { text.size }
-
 test "what's too long goes by the call's locale, conjunction, punctuation and measure" {
   expect marks(files(), Room { width: 58 }, Style { conjunction: :one_of }) == "---"
   in_spanish = Style { locale: spanish() }
   expect marks(files(), Room { width: 54 }, in_spanish) == "---"
-  expect marks(files(), Room { width: 54, measure: size_in_bytes }, in_spanish) == "x--"
+  expect marks(files(), Room { width: 54, measure: bytes_in }, in_spanish) == "x--"
   expect marks(items(["Paris, Texas", "Paris, Tx", "Paris Texas."]), Room { width: 27 }) == "x--"
 }
 

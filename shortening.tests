@@ -1,4 +1,4 @@
-import ./tests/markup { visible_width, without_tags }
+import ./test/support/widths { visible_width, without_tags }
 
 fn people(label: Str, names: Str) -> Entry { group(items(names.words().list()), label: label) }
 

@@ -1,27 +1,9 @@
 // Shortens very long lists, each of which would take hours if the search were quadratic.
 
-import prose { Entry, Room }
+import prose
+import ./support/endings { expect_ending }
 
 const size = 200_000
-
-data Mismatch { expected: Text, found: Text }
-
-fn padded_size(text: Str, padding: Int) -> Int { text.size + padding }
-
-fn expect_ending(name: Str, entries: [Entry], width: Size, ending: Str, padding: Int = 0) {
-  start = Clock.monotonic()
-  room = if padding == 0 {
-    Room { width }
-  } else {
-    Room { width: width + padding, measure: padded_size(_, padding) }
-  }
-
-  phrase = prose.fit(entries, room)
-  Console.print("{name}: {Clock.monotonic() - start}")
-  if not phrase.text.ends_with(ending) or phrase.text.size > width {
-    fail Mismatch { expected: ending, found: phrase.text.last_bytes(80) }
-  }
-}
 
 fn main() {
   people = List.filled_by(size, n => prose.item("u{n.zero_pad(7)}"))

@@ -1,23 +1,15 @@
 // Shortens inside very large groups and very many, which would take hours if the search were
 // quadratic.
 
-import prose { Entry, Room }
+import prose { Entry }
+import ./support/endings { expect_ending }
 
 const size = 200_000
 
-data Mismatch { name: Text, expected: Text, found: Text }
-
-fn padded_size(text: Str) -> Int { text.size + 1_000 }
-
-// A measure that adds padding has to give the same phrase as columns do, by bisecting.
-fn expect_ending(name: Str, entries: [Entry], width: Size, ending: Str) {
-  for room in [Room { width }, Room { width: width + 1_000, measure: padded_size }] {
-    start = Clock.monotonic()
-    phrase = prose.fit(entries, Room { ..room, shortens_groups: true })
-    Console.print("{name}, in {room.width else 0}: {Clock.monotonic() - start}")
-    if not phrase.text.ends_with(ending) or phrase.text.size > width {
-      fail Mismatch { name, expected: ending, found: phrase.text.last_bytes(80) }
-    }
+// In columns the forecasts find the phrase, and with padding it takes bisecting.
+fn expect_shortened(name: Str, entries: [Entry], width: Size, ending: Str) {
+  for padding in [0, 1_000] {
+    expect_ending(name, entries, width, ending, padding, shortens_groups: true)
   }
 }
 
@@ -36,11 +28,11 @@ fn paired_up(take groups: List<Entry>) -> List<Entry> {
 
 fn main() {
   everyone = [prose.group(people(0, size), label: "All")]
-  expect_ending("one group", everyone, 46, "All (u0000000, u0000001, and 199,998 others)")
-  expect_ending("one wide group", everyone, 1_000_024, "u0099999, and 100,000 others)")
+  expect_shortened("one group", everyone, 46, "All (u0000000, u0000001, and 199,998 others)")
+  expect_shortened("one wide group", everyone, 1_000_024, "u0099999, and 100,000 others)")
 
   striped = List.filled_by(size, n => prose.item("page {n}", position: n, priority: n % 2))
-  expect_ending(
+  expect_shortened(
     "a broken run",
     [prose.group(striped, label: "Book")],
     32,
@@ -49,15 +41,15 @@ fn main() {
 
   // With its separator, a team takes 19 columns as a count, and 34 with one name.
   teams = List.filled_by(size / 4, n => prose.group(people(n * 4, 4), label: "Team"))
-  expect_ending("two of many groups", teams, 60, "Team (four items), and 199,992 others")
-  expect_ending("half of them", teams, 475_018, "Team (four items), and 100,000 others")
-  expect_ending("all of them", teams, 1_700_002, "and Team (u0199996 and three others)")
+  expect_shortened("two of many groups", teams, 60, "Team (four items), and 199,992 others")
+  expect_shortened("half of them", teams, 475_018, "Team (four items), and 100,000 others")
+  expect_shortened("all of them", teams, 1_700_002, "and Team (u0199996 and three others)")
 
   with_guest = teams + [prose.item("Bartholomew", priority: -1)]
-  expect_ending("a lone item", with_guest, 950_015, "Team (four items), and Bartholomew")
+  expect_shortened("a lone item", with_guest, 950_015, "Team (four items), and Bartholomew")
 
   long = List.filled_by(size / 2, n => prose.item("{"too long ".repeat(6)}{n}"))
-  expect_ending(
+  expect_shortened(
     "long names before groups",
     long + teams[..size / 8],
     60,
@@ -66,7 +58,7 @@ fn main() {
 
   // This has nearly 50,000 groups too, 16 deep.
   larger = List.filled_by(size / 8, n => prose.group(people(n * 8, 8), label: "Team"))
-  expect_ending(
+  expect_shortened(
     "groups of groups",
     paired_up(larger),
     50,
@@ -78,5 +70,5 @@ fn main() {
     nested = prose.group([nested, prose.item("u0000000")], label: "Level")
   }
 
-  expect_ending("deep groups", [nested], 40, "Level (Level (1,000 items) and u0000000)")
+  expect_shortened("deep groups", [nested], 40, "Level (Level (1,000 items) and u0000000)")
 }

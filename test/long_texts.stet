@@ -3,6 +3,7 @@
 
 import prose { Entry, Form, Locale, Pattern, Room, Style }
 import unicode
+import ./support/widths { bytes_in }
 
 const size = 200_000
 
@@ -75,7 +76,6 @@ fn pages_with(text: Str, place: Place, order: Order) -> List<Entry> {
   }
 }
 
-fn bytes_in(text: Str) -> Int { text.size }
 fn has_even_width(text: Str) -> Bool { unicode.display_width(text) % 2 == 0 }
 
 // Every pattern here has a form, which reads all of the text that it's given.

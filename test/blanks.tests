@@ -2,6 +2,7 @@
 
 import prose { BlankItem, Room, group, item, items }
 import unicode
+import ./support/widths { bytes_in }
 
 table Character   | text: Str {
   space           | " "
@@ -24,7 +25,6 @@ type Characters = List<Character> where it.size <= 4
 
 fn takes_no_columns(text: Str) -> Bool { unicode.display_width(unicode.words(text).join("")) == 0 }
 
-fn bytes_in(text: Str) -> Int { text.size }
 fn always_zero(_text: Str) -> Int { 0 }
 
 test "an item is refused if it takes no columns, and otherwise written, whatever the measure" (
