@@ -2,7 +2,8 @@
 // to the next semicolon outside brackets, or else to the end of its own brackets or of the phrase.
 
 import prose { Entry, Locale, Pattern, Room, Style }
-import ./model { Priority, items_in }
+import ./support/lists { Priority }
+import ./support/model { Language, items_in, read_count }
 
 type Few = Int where 1 <= it <= 3
 
@@ -38,8 +39,6 @@ fn entries_from(steps: [Step], edit teams: Map<Text, List<Text>>) -> List<Entry>
 // What's read under a label, which stands inside `depth` brackets.
 data Reading { label: Text, depth: Int, names: List<Text> = [], counted: Int = 0 }
 
-const number_words = ["one", "two", "three", "four", "five", "six", "seven", "eight", "nine"]
-
 fn read_labels(text: Str) -> List<Reading> {
   var open = List<Reading>(), closed = List<Reading>(), depth = 0
   spaced = text.replace("(", "( ").replace(")", " )").replace(";", " ;").replace(",", "")
@@ -53,7 +52,7 @@ fn read_labels(text: Str) -> List<Reading> {
       open.push(Reading { label: word, depth })
     } else if word.starts_with("Person") {
       for edit reading in open { reading.names.push(word) }
-    } else if (number_words.find(word).map(at => at + 1) else word.to_int()) is some(count) {
+    } else if read_count(word) is some(count) {
       for edit reading in open { reading.counted += count }
     }
   }
@@ -61,12 +60,11 @@ fn read_labels(text: Str) -> List<Reading> {
   closed + open
 }
 
-const widest_count = "three items".size
-
 test "the text alone says which items are under which label" (steps: Steps, shortens_groups: Bool) {
   var teams = Map<Text, List<Text>>()
   entries = entries_from(steps, edit teams)
   style = Style { locale: Locale { ..prose.english(), labeled: Pattern.parse(`{0}: {1}`) } }
+  widest_count = Language.american.widest_count()
   for width in widest_count..prose.join(entries, style).text.size + widest_count by 5 {
     for reading in read_labels(prose.fit(entries, Room { width, shortens_groups }, style).text) {
       given = teams.get(reading.label) else panic("there's no {reading.label}")

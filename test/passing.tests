@@ -1,7 +1,8 @@
 // Looks for what a reader would mind about items that are passed over, without the order of hiding.
 
 import prose { Entry, Item, Phrase, Room }
-import ./model { Priority, Wording, items_in, model_count, model_join, plain_words }
+import ./support/lists { Priority }
+import ./support/model { Language, Wording, items_in, model_count, model_join, plain_words }
 
 type Length = Int where 0 <= it <= 40
 type Names = List<(Length, Priority)> where 2 <= it.size <= 8
@@ -21,8 +22,6 @@ fn named_in(phrase: Phrase) -> List<Item> {
   phrase.parts.filter_map(one_part => if one_part is :name(one) { some(one) } else { none })
 }
 
-const widest_count = "cuatro elementos".size
-
 test "a long name is counted once and returned, and only crowds out what's less important" (
   names: Names,
   wording: Wording,
@@ -31,7 +30,8 @@ test "a long name is counted once and returned, and only crowds out what's less 
   entries = entries_for(names)
   given = entries.flat_map(entry => items_in(entry))
   top = given.map(one => one.priority).max() else panic("there are at least two")
-  for width in widest_count..prose.join(entries, wording.style()).text.char_count() {
+  for width in Language.spanish.widest_count()..prose.join(entries, wording.style()).text
+      .char_count() {
     phrase = prose.fit(entries, Room { width, shortens_groups }, wording.style())
     named = named_in(phrase)
     hidden = phrase.hidden.flat_map(entry => items_in(entry))
@@ -52,7 +52,7 @@ test "it makes no difference to the text where a long name stands" (
 ) {
   entries = entries_for(names)
   long = prose.item("y".repeat(100), priority: priority)
-  for width in widest_count..100 by 3 {
+  for width in Language.spanish.widest_count()..100 by 3 {
     room = Room { width, shortens_groups }
     at_the_end = prose.fit(entries + [long], room).text
     for at in 0..entries.size {

@@ -14,3 +14,26 @@ pub fn without_tags(text: Str) -> Text {
 
 // For names that are links.
 pub fn visible_width(text: Str) -> Int { unicode.display_width(without_tags(text)) }
+
+pub type Padding = Int where 0 <= it <= 30
+pub type Unit = Int where 1 <= it <= 30
+
+// A measure that never falls as a text gains columns. It can add padding, count lines or round
+// down.
+pub data Scale { padding: Padding = 0, unit: Unit = 1 }
+
+pub fn scaled_width(text: Str, scale: Scale) -> Int {
+  (text.char_count() + scale.padding) / scale.unit
+}
+
+pub type Measure = lines | padded | squared | erratic
+
+// None of these gives a text the sum of its pieces' widths.
+pub fn odd_width(text: Str, measure: Measure) -> Int {
+  match measure {
+    :lines => text.size.ceil_div(25)
+    :padded => text.size + 4
+    :squared => text.size * text.size
+    :erratic => text.size * 7 % 31
+  }
+}
