@@ -1,3 +1,4 @@
+import ./test/support/lists { Few, Shape, ShapeSteps, entry_for, nested_shapes }
 import ./test/support/widths { bytes_in, padded_size, visible_width, without_tags }
 
 // The plain version of `fit`, which writes out the phrase for every cutoff.
@@ -40,27 +41,11 @@ fn uneven_locale() -> Locale {
   }
 }
 
-type Small = Int where 0 <= it <= 5
-type Shape = word | place | numbered | pair | places | team | run | empty
-type Sketches = List<(Shape, Small, Small)> where it.size <= 10
-
-fn entry_for(shape: Shape, position: Small, priority: Small) -> Entry {
-  (ann, paris) = (item("Ann", priority: priority), item("Paris, TX"))
-  match shape {
-    :word => item("東京", priority: priority)
-    :place => item("Oslo, NO", position, priority: priority)
-    :numbered => item("{position + 7}", position, priority: priority)
-    :pair => group([ann, ann], :one_of)
-    :places => group([ann, paris])
-    :team => group([ann, paris], label: "Team")
-    :run => group([item("c", 3), item("a", 1), item("b", 2, priority: priority)])
-    :empty => group([])
-  }
-}
+type Sketches = List<(Shape, Few, Few)> where it.size <= 10
 
 test "the estimate misses no phrase, and proposes none in vain" (
   sketches: Sketches,
-  shortest: Small,
+  shortest: Few,
   conjunction: Conjunction,
   marks: [Bool; 10],
 ) {
@@ -157,7 +142,7 @@ test "a measure that rounds down doesn't make a long list slow" {
 }
 
 // Every pattern here changes its width before some words, and the label's may not close.
-fn uneven_style(conjunction: Conjunction, shortest: Small, is_closed: Bool) -> Style {
+fn uneven_style(conjunction: Conjunction, shortest: Few, is_closed: Bool) -> Style {
   locale = Locale {
     ..uneven_locale(),
     labeled: Pattern { between: " o ", after: if is_closed { "]" } else { "" } },
@@ -175,7 +160,7 @@ fn starts_with_bracket(text: Str) -> Bool { text.starts_with("(") or text.starts
 
 test "a row has the width and the break of its group, whichever entries are shown" (
   sketches: Sketches,
-  shortest: Small,
+  shortest: Few,
   conjunction: Conjunction,
   is_closed: Bool,
 ) {
@@ -205,27 +190,6 @@ test "a row has the width and the break of its group, whichever entries are show
   }
 }
 
-type Label = unlabeled | plain | with_form | with_comma
-
-// Each either adds an entry, or makes a group of the last few.
-type Growth = add(Shape, Small, Small) | enclose(Small, Conjunction, Label)
-type Growths = List<Growth> where it.size <= 14
-
-fn grown(growths: [Growth]) -> List<Entry> {
-  var entries: List<Entry> = [item("Ann"), item("ocho", priority: 1)]
-  for growth in growths {
-    match growth {
-      :add(shape, position, priority) => entries.push(entry_for(shape, position, priority / 2))
-      :enclose(count, conjunction, label) => {
-        members = entries.split_off(max(entries.size - count, 0))
-        entries.push(group(members, conjunction, ["", "A", "Oslo", "B, C"][Int(label)]))
-      }
-    }
-  }
-
-  entries
-}
-
 fn expect_exact_survey(entries: [Entry], too_long: [Bool], room: Room, style: Style) {
   tree = Tree(entries, too_long, style.conjunction)
   last = tree.omissions.size - 1
@@ -250,15 +214,15 @@ fn expect_exact_survey(entries: [Entry], too_long: [Bool], room: Room, style: St
 }
 
 test "a survey has the width of every step, in columns or in a measure that adds up" (
-  growths: Growths,
-  shortest: Small,
+  steps: ShapeSteps,
+  shortest: Few,
   conjunction: Conjunction,
   is_closed: Bool,
-  parts: Small?,
+  parts: Few?,
   marks: [Bool; 16],
 ) {
   style = uneven_style(conjunction, shortest, is_closed)
-  entries = arranged(grown(growths))
+  entries = arranged(nested_shapes(steps))
   too_long = List.filled_by(entries.size, i => marks[i] and entries[i] is :item(_))
   expect_exact_survey(entries, too_long, Room { parts, measure: bytes_in }, style)
 }
@@ -306,7 +270,7 @@ fn linked_style(conjunction: Conjunction, is_closed: Bool, size: LinkSize) -> St
 }
 
 test "each estimate is exact, however long the names, the labels and the locale's words are" (
-  growths: Growths,
+  steps: ShapeSteps,
   conjunction: Conjunction,
   is_closed: Bool,
   sizes: [LinkSize; 3],
@@ -314,7 +278,7 @@ test "each estimate is exact, however long the names, the labels and the locale'
 ) {
   set_time_limit(120s)
   style = linked_style(conjunction, is_closed, size_in_locale)
-  entries = arranged(grown(growths).map(entry => linked(entry, sizes)))
+  entries = arranged(nested_shapes(steps).map(entry => linked(entry, sizes)))
   unmarked = List.filled(entries.size, false)
   room = Room { measure: visible_width }
   expect_exact_survey(entries, unmarked, room, style)

@@ -1,7 +1,8 @@
 // Reads phrases as a person would, and looks for what would mislead one.
 
 import prose { Entry, Locale, Part, Pattern, Room, Style }
-import ./support/lists { Label, Priority, Sketch, Spelling, run_of }
+import ./support/lists { Label, ListSteps, Priority, Sketch, Spelling, Step }
+import ./support/lists { entries_from, nested_list, run_of, teams_in }
 import ./support/model { Language, items_in, read_count }
 
 // Returns the numbers that a phrase about numbers names or covers, and its count.
@@ -63,13 +64,13 @@ test "nothing is hidden if every name would fit in a plain list" (
 }
 
 test "a count of one never stands for a name in groups that would fit" (
-  steps: lists.Steps,
+  steps: ListSteps,
   spelling: Spelling,
   labels: [Label; 2],
 ) {
   name = Sketch { kind: :loose, position: 0, priority: -1, spelling }.entry()
   wrapped = prose.group([prose.group([name], label: labels[0].text)], label: labels[1].text)
-  entries = lists.entries_from(steps) + [wrapped]
+  entries = nested_list(steps) + [wrapped]
   whole_width = prose.join(entries).text.char_count()
   for width in max(whole_width - 40, 11)..whole_width {
     phrase = prose.fit(entries, Room { width })
@@ -94,44 +95,20 @@ fn outside_brackets(text: Str) -> Text {
   outside
 }
 
-test "a phrase's strongest mark is only found between its parts" (steps: lists.Steps) {
+test "a phrase's strongest mark is only found between its parts" (steps: ListSteps) {
   labeled = Pattern.parse(each(`{0} ({1})`, `[{0}: {1}]`, `{0}: {1}`, `for {0} {1}`))
   style = Style { locale: Locale { ..prose.english(), labeled } }
-  phrase = prose.join(lists.entries_from(steps) + [prose.item("Zed")], style)
+  phrase = prose.join(nested_list(steps) + [prose.item("Zed")], style)
   outside = outside_brackets(phrase.text).replace(" or ", " and ")
   strongest = [";", ","].first_where(mark => outside.contains(mark)) else " and "
   expect outside.count(strongest) == phrase.parts.size - 1
 }
 
-type Few = Int where 1 <= it <= 4
+type TeamSteps = List<Step> where it.size <= 10
 
-// A step adds a few names, or puts a label on the last few entries.
-type Step = add(Few, Priority) | enclose(Few)
-type Steps = List<Step> where it.size <= 10
-
-// Every name and label is a different word, and a name is longer than any count. `sizes` gets the
-// number of items under each label.
-fn entries_from(steps: [Step], edit sizes: Map<Text, Int>) -> List<Entry> {
-  var entries = List<Entry>()
-  for at, step in steps {
-    match step {
-      :add(count, priority) => for n in 0..count {
-        entries.push(prose.item("Featherstonehaugh-{at}-{n}", priority: priority))
-      }
-      :enclose(count) => {
-        members = entries.split_off(max(entries.size - count, 0))
-        sizes["Team{at}"] = members.flat_map(member => items_in(member)).size
-        entries.push(prose.group(members, label: "Team{at}"))
-      }
-    }
-  }
-
-  entries
-}
-
-test "every group in the text adds up by itself, and none has a count of one" (steps: Steps) {
-  var sizes = Map<Text, Int>()
-  entries = entries_from(steps, edit sizes)
+test "every group in the text adds up by itself, and none has a count of one" (steps: TeamSteps) {
+  entries = entries_from(steps, [:add_long_names, :enclose_team])
+  teams = teams_in(entries)
   given = entries.flat_map(entry => items_in(entry)).map(one => one.text)
   for width in Language.american.widest_count()..prose.join(entries).text.size by 7 {
     phrase = prose.fit(entries, Room { width, shortens_groups: true })
@@ -143,7 +120,7 @@ test "every group in the text adds up by itself, and none has a count of one" (s
         open.push((word, 0))
       } else if word == ")" {
         (label, total) = open.pop() else panic("no list is open")
-        expect sizes.get(label) == total
+        expect teams.get(label)?.size == total
         open[open.size - 1].1 += total
       } else if given.has(word) {
         named.push(word)

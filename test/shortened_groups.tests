@@ -1,8 +1,8 @@
 // Compares `fit` with the model when groups are shortened.
 
-import prose { Conjunction, Entry, Room }
+import prose { Entry, Room }
 import ./support/group_model { every_outcome, fits, model_fit, stops }
-import ./support/lists { Label, PartLimit, Priority, Sketch, Sketches }
+import ./support/lists { PartLimit, Sketches, Step, entries_from }
 import ./support/model { Language, Wording, bands }
 import ./support/widths { Measure, Scale, odd_width, scaled_width }
 
@@ -24,60 +24,15 @@ fn expect_as_model(entries: [Entry], wording: Wording, take room: Room) {
   }
 }
 
-type Few = Int where 0 <= it <= 4
-
-// A step adds an entry, a run whose range is wider than its names, or a labeled group of names or
-// of days. Or it makes a group of the last few entries.
-type Step =
-  | add(Sketch)
-  | add_digits(Priority)
-  | add_names(Few, Priority)
-  | add_days(Few, Priority)
-  | enclose(Few, Conjunction, Label)
-
 type Steps = List<Step> where it.size <= 7
 
-fn entries_from(steps: [Step]) -> List<Entry> {
-  var entries = List<Entry>()
-  for at, step in steps {
-    match step {
-      :add(sketch) => entries.push(sketch.entry())
-      :add_digits(priority) => for n in 1..=3 {
-        entries.push(prose.item("{n}", n, sequence: "digits {at}", priority: priority))
-      }
-      :add_names(count, priority) => {
-        names = ["Annabel", "Bo", "Isla Grande", "Paris, Texas"].first_items(count)
-        entries.push(
-          prose.group(
-            [prose.item("Maximilian", priority: priority)] + prose.items(names),
-            label: "Crew",
-          )
-        )
-      }
-      :add_days(odd_one, priority) => {
-        days = List.filled_by(
-          5,
-          day => prose.item(
-            "day {4 - day}",
-            4 - day,
-            priority: if day == odd_one { priority } else { 0 },
-          ),
-        )
-        entries.push(prose.group(days, :one_of, "Open"))
-      }
-      :enclose(count, conjunction, label) => {
-        members = entries.split_off(max(entries.size - count, 0))
-        entries.push(prose.group(members, conjunction, label.text))
-      }
-    }
-  }
-
-  entries
+fn with_teams(steps: Steps) -> List<Entry> {
+  entries_from(steps, [:add_sketch, :add_digits, :add_crew, :add_week, :enclose])
 }
 
 test "shortened groups agree with the model" (steps: Steps, wording: Wording, parts: PartLimit?) {
   set_time_limit(120s)
-  expect_as_model(entries_from(steps), wording, Room { parts, shortens_groups: true })
+  expect_as_model(with_teams(steps), wording, Room { parts, shortens_groups: true })
 }
 
 test "they agree under a measure that grows with the columns" (
@@ -88,7 +43,7 @@ test "they agree under a measure that grows with the columns" (
 ) {
   set_time_limit(120s)
   room = Room { parts, measure: scaled_width(_, scale), shortens_groups: true }
-  expect_as_model(entries_from(steps), wording, room)
+  expect_as_model(with_teams(steps), wording, room)
 }
 
 // As in a proportional font, this adds up, but a text with more columns can be narrower.
@@ -97,7 +52,7 @@ fn font_width(text: Str) -> Int { text.size + 9 * text.count("n") + 4 * text.cou
 test "they agree under a measure that adds up" (steps: Steps, wording: Wording, parts: PartLimit?) {
   set_time_limit(120s)
   room = Room { parts, measure: font_width, shortens_groups: true }
-  expect_as_model(entries_from(steps), wording, room)
+  expect_as_model(with_teams(steps), wording, room)
 }
 
 test "under any measure, the phrase is one that the rules give, and the step before doesn't fit" (
@@ -106,7 +61,7 @@ test "under any measure, the phrase is one that the rules give, and the step bef
   measure: Measure,
 ) {
   set_time_limit(120s)
-  entries = entries_from(steps)
+  entries = with_teams(steps)
   var room = Room { measure: odd_width(_, measure), shortens_groups: true }
   for band in bands(entries, wording, room) {
     all_stops = stops(entries, band.too_long, wording)

@@ -1,7 +1,7 @@
 // Compares `join`, and `fit` when groups are kept whole, with the model.
 
 import prose { Entry, Room }
-import ./support/lists { PartLimit, Priority, Sketches, Spelling, Steps, entries_from, run_of }
+import ./support/lists { ListSteps, PartLimit, Priority, Sketches, Spelling, nested_list, run_of }
 import ./support/model { Wording, bands, model_choices }
 import ./support/widths { Measure, Scale, odd_width, scaled_width }
 
@@ -43,27 +43,27 @@ test "a whole run agrees with the model" (
   expect_as_model(run_of(days), wording, parts)
 }
 
-test "nested groups agree with the model" (steps: Steps, wording: Wording, parts: PartLimit?) {
-  expect_as_model(entries_from(steps), wording, parts)
+test "nested groups agree with the model" (steps: ListSteps, wording: Wording, parts: PartLimit?) {
+  expect_as_model(nested_list(steps), wording, parts)
 }
 
 test "a measure that grows with the columns agrees with the model" (
   days: [(Priority, Spelling); 6],
-  steps: Steps,
+  steps: ListSteps,
   wording: Wording,
   parts: PartLimit?,
   scale: Scale,
 ) {
-  expect_as_model(entries_from(steps), wording, parts, scale)
-  expect_as_model(run_of(days) + entries_from(steps.first_items(3)), wording, parts, scale)
+  expect_as_model(nested_list(steps), wording, parts, scale)
+  expect_as_model(run_of(days) + nested_list(steps.first_items(3)), wording, parts, scale)
 }
 
 test "under any measure, the phrase fits and the model's next fuller one doesn't" (
-  steps: Steps,
+  steps: ListSteps,
   wording: Wording,
   measure: Measure,
 ) {
-  entries = entries_from(steps)
+  entries = nested_list(steps)
   room = Room { measure: odd_width(_, measure) }
   for band in bands(entries, wording, room) {
     choices = model_choices(entries, band.too_long, wording)
