@@ -1,3 +1,4 @@
+import ./test/support/styles { uneven_style }
 import ./test/support/widths { bytes_in }
 
 fn plan() -> Entry { item("Quarterly planning review (final draft).docx") }
@@ -121,4 +122,15 @@ test "hiding stops at a phrase that fits, even if a long name is left" {
   entries = items(["Bartholomew", "Maximilian Featherstonehaugh", "Al"])
   expect marks(entries, Room { width: 30 }, style) == "xx-"
   expect fit(entries, Room { width: 30 }, style).text == "Bartholomew, Al, and 1 more"
+}
+
+test "an item is too long from just below the width of its phrase with a count" (
+  conjunction: Conjunction,
+) {
+  style = uneven_style(conjunction, 2, is_closed: true)
+  entries = [item(each("東京", "Paris, TX"))] + List.filled(each(0, 1, 8), item("Ann"))
+  roles = List.filled_by(entries.size, i => if i == 0 { Role.shown } else { Role.hidden })
+  width = unicode.display_width(compose(entries, Plan { roles }, style).text)
+  expect not too_long_among(entries, Room { width }, style)[0]
+  expect too_long_among(entries, Room { width: width - 1 }, style)[0]
 }

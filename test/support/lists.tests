@@ -51,7 +51,7 @@ pub type Several = Int where 1 <= it <= 4
 // Entries whose breaks, runs and first sounds each bring other marks or forms to a list.
 pub type Shape = word | place | numbered | pair | places | team | run | empty
 
-pub fn entry_for(shape: Shape, position: Few, priority: Int) -> Entry {
+fn entry_for(shape: Shape, position: Few, priority: Int) -> Entry {
   (ann, paris) = (item("Ann", priority: priority), item("Paris, TX"))
   match shape {
     :word => item("東京", priority: priority)
@@ -63,6 +63,13 @@ pub fn entry_for(shape: Shape, position: Few, priority: Int) -> Entry {
     :run => group([item("c", 3), item("a", 1), item("b", 2, priority: priority)])
     :empty => group([])
   }
+}
+
+// Each has a position and a priority.
+pub type Shapes = List<(Shape, Few, Few)> where it.size <= 10
+
+pub fn shaped(shapes: Shapes) -> List<Entry> {
+  shapes.map(((shape, position, priority)) => entry_for(shape, position, priority))
 }
 
 // A move adds entries to a list, or makes a group of its last few.
