@@ -54,9 +54,7 @@ fn Fitting.least_shortened(self) -> Phrase? {
     is_sound(phrase, self) and hides_no_more_than_needed(phrase, self)
   }
 
-  claim if result is none and not @entries.is_empty() {
-    not has_room_for_count(@room, copies(@entries, none), @style.locale)
-  }
+  claim if result is none and not @entries.is_empty() { lacks_room_for_count(self) }
 
   if @entries.is_empty() { return none }
   cutoffs = hiding_order(@entries, @too_long)
@@ -81,9 +79,7 @@ fn Fitting.shortened(self, cutoff: Cutoff) -> Phrase? {
   spec count = turn(@entries, @too_long, cutoff.index) + 1
   claim if result is some(shorter) { is_shortening(shorter, self, count) }
   claim if result is none { not fits_hiding(self, count) }
-  claim if result is none and count == @entries.size {
-    not has_room_for_count(@room, copies(@entries, none), @style.locale)
-  }
+  claim if result is none and count == @entries.size { lacks_room_for_count(self) }
 
   // One item is never hidden if the same phrase would fit with its name.
   claim if result is some(shorter) and shorter.hidden_count == 1 {
@@ -95,12 +91,32 @@ fn Fitting.shortened(self, cutoff: Cutoff) -> Phrase? {
   prove if count == @entries.size { plan.roles.all(role => role is :hidden) }
   spec named = plan_hiding(@entries, @too_long, count, :apart)
   prove roles_unhiding(plan, :apart) == named.roles
+  prove not plan.roles.has(:shortened)
   phrase = try @phrase_for(plan)
+
+  // The claims about the plan's own phrase are taken one at a time, or the proof needs a long
+  // search.
+  prove counted(phrase.parts) == 0
+  if not phrase.hidden.is_empty() {
+    prove phrase == compose(@entries, plan, @style)
+    prove phrase.hidden.size == count
+    prove is_divided_at(phrase.parts, phrase.hidden, cutoff.importance)
+  }
+
+  prove hides_least_important(phrase)
   if phrase.hidden_count == 1 {
+    prove not phrase.hidden.is_empty()
+    prove follows_roles(phrase.parts, phrase.hidden, @entries, plan.roles)
     proof no_more_entries_than_items(phrase.hidden)
     prove count == 1
+    prove not named.roles.has(:hidden) and not named.roles.has(:shortened)
+    prove every entry in phrase.hidden {
+      any i in 0..@entries.size { named.roles[i] is :apart and @entries[i] == entry }
+    }
+
     prove names_instead(compose(@entries, named, @style), phrase.hidden)
   }
 
+  prove names_a_lone_item_if_it_fits(phrase, self)
   phrase
 }

@@ -33,18 +33,29 @@ fn Fitting.phrase_for(self, plan: Plan) -> Phrase? {
   claim if result is none
       and plan.roles.all(role => role is :hidden)
       and copies(@entries, none) > 0 {
-    not has_room_for_count(@room, copies(@entries, none), @style.locale)
+    lacks_room_for_count(self)
   }
 
   phrase = compose(@entries, plan, @style)
   if phrase.outer_count() == 1 {
     // The whole phrase is known to be too long, so it isn't written again.
     usual = plan.unhiding(:shown)
+    prove usual.roles == roles_unhiding(plan, :shown) and not usual.roles.has(:hidden)
+    prove all_shown(@entries).roles == roles_hiding(@entries, @too_long, 0, :hidden)
     if usual != all_shown(@entries) and @written_if_it_fits(usual) is some(shown) { return shown }
     if @naming_lone_item(plan) is some(named) { return named }
   }
 
-  if @room.holds(phrase) { phrase } else { none }
+  if not @room.holds(phrase) { return none }
+
+  // Without these steps, the proof takes a long search.
+  prove is_faithful(phrase, @entries, @style)
+  prove if counted_outside(phrase) == 1 {
+    not plan_fits(self, Plan { ..plan, roles: roles_unhiding(plan, :shown) })
+  }
+
+  prove shows_a_lone_item_if_it_fits(phrase, self)
+  phrase
 }
 
 // Tries the two ways that name the item which a plan hides.

@@ -84,7 +84,8 @@ fn step_to_try(low: Size, high: Size, narrowing: [Size], trusts_forecast: Bool) 
   untried[if trusts_forecast { untried.size - 1 } else { untried.size / 2 }]
 }
 
-// The steps before the last that are worth trying, in order.
+// The steps before the last that are worth trying, in order. Each order of hiding finds its own,
+// since whole groups need only one estimate, and shortened ones need a costlier survey.
 data Leads {
   // These are expected to fit.
   promising: List<Size>,

@@ -6,9 +6,7 @@ part of prose
 fn Fitting.with_groups_shortened(self) -> Phrase? {
   proved require not fits_hiding(self, 0)
   claim if result is some(phrase) { is_sound_inside_groups(phrase, self) }
-  claim if result is none and copies(@entries, none) > 0 {
-    not has_room_for_count(@room, copies(@entries, none), @style.locale)
-  }
+  claim if result is none and copies(@entries, none) > 0 { lacks_room_for_count(self) }
 
   if @entries.is_empty() { return none }
   var tree = Tree(@entries, @too_long, @style.conjunction)
@@ -30,7 +28,7 @@ fn Fitting.search(self, tree: Tree, first: Size, last: Size) -> (Size, Phrase)? 
       and last == tree.omissions.size - 1
       and hides_each(tree.omissions, outer, @entries.size)
       and copies(@entries, none) > 0 {
-    not has_room_for_count(@room, copies(@entries, none), @style.locale)
+    lacks_room_for_count(self)
   }
 
   (leads, verdicts) = @leads_in(tree, first, last)

@@ -35,6 +35,12 @@ spec fn is_shortening(phrase: Phrase, given: Fitting, count: Int) -> Bool {
     }
 }
 
+// The count of all the items doesn't fit by itself.
+spec fn lacks_room_for_count(given: Fitting) -> Bool {
+  count = copies(given.entries, none)
+  count <= Int.max_value() and not has_room_for_count(given.room, count, given.style.locale)
+}
+
 // What the search needs of an order. The whole phrase has been tried already.
 spec fn is_order_for(order: Order, given: Fitting) -> Bool {
   not fits_hiding(given, 0)
@@ -54,7 +60,6 @@ spec fn is_found_at(phrase: Phrase, given: Fitting, order: Order, step: Int) -> 
 
 // What's known if it doesn't. A step that hides everything has the bare count.
 spec fn is_ruled_out(given: Fitting, order: Order, step: Int) -> Bool {
-  count = copies(given.entries, none)
   hides_all = match order {
     :whole_groups(_) => step == given.entries.size - 1
     :inside_groups(tree, _) =>
@@ -62,9 +67,7 @@ spec fn is_ruled_out(given: Fitting, order: Order, step: Int) -> Bool {
   }
 
   (if order is :whole_groups(_) { not fits_hiding(given, step + 1) })
-    and if hides_all and 1 <= count <= Int.max_value() {
-      not has_room_for_count(given.room, count, given.style.locale)
-    }
+    and if hides_all and copies(given.entries, none) > 0 { lacks_room_for_count(given) }
 }
 
 // There's an omission for each of a branch's entries.

@@ -9,6 +9,8 @@ pub fn padded_size(text: Str, padding: Int) -> Int { text.size + padding }
 pub fn without_tags(text: Str) -> Text {
   (before, some(rest)) = text.cut('<') else return text
   (_, some(after)) = rest.cut('>') else return before
+
+  // allow(may-not-terminate): each call has less of the text than the one before.
   before + without_tags(after)
 }
 
