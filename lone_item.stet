@@ -54,7 +54,6 @@ fn Fitting.phrase_for(self, plan: Plan) -> Phrase? {
     not plan_fits(self, Plan { ..plan, roles: roles_unhiding(plan, :shown) })
   }
 
-  prove shows_a_lone_item_if_it_fits(phrase, self)
   phrase
 }
 

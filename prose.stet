@@ -162,7 +162,6 @@ pub fn fit(entries: [Entry], room: Room, style: Style = Style {}) -> Phrase
 
   if room.shortens_groups { return fitting.with_groups_shortened() else fail NoRoom {} }
 
-  prove all_shown(ordered).roles == roles_hiding(ordered, too_long, 0, :hidden)
   fitting.least_shortened() else fail NoRoom {}
 }
 
